@@ -1,0 +1,3 @@
+# The Town Without Streets
+
+A building game for two to five players, served over TCP to any line-by-line client.

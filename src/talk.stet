@@ -1,0 +1,67 @@
+// Handles one connection: it reads each line as a command, and sends whatever is in its outbox.
+import net
+import shared_state
+import tasks
+import server/listener
+import ./outboxes { Client }
+import ./protocol
+import ./state { Shared }
+
+const max_line_size = 256
+
+pub const options: listener.Options = listener.Options {
+  idle_timeout: 1h,  // A player may wait a long time for friends, or for a turn.
+  shutdown_timeout: 4s,
+  files_per_connection: 0,
+  memory_per_connection: 128 << 10,
+  limits: tasks.Limits { cpu: :per_slice(10s), memory: 4 << 20 },
+}
+
+// However the connection ends, even in a panic, its Visit is dropped, and that runs the cleanup.
+unique type Visit { client: Client } cleanup disconnect(client)
+
+fn disconnect(client: Client) {
+  shared_state.change(Shared, (state, _) => state.disconnect(client))
+}
+
+pub fn handle_connection(edit connection: listener.Connection) {
+  visit = Visit { client: shared_state.change(Shared, (state, tx) => state.connect(edit tx)) }
+  loop {
+    outbox = shared_state.change(Shared, (state, _) => state.outboxes.take_output(visit.client))
+    connection.send(outbox.text)
+    if outbox.is_last { return }
+
+    connection.mark_idle()  // A shutdown doesn't wait for a connection that is between commands.
+    line = connection.read_line_or(
+      max_line_size,
+      visit.client.doorbell(),
+      () => shared_state.read(Shared, state => state.outboxes.has_output(visit.client)),
+    ) else continue
+
+    if not line.trim().is_empty() { handle_line(visit.client, line) }
+  }
+}
+
+// People type these lines by hand, so a mistake doesn't end the connection.
+fn handle_line(client: Client, line: [u8]) {
+  command = protocol.parse(line) else return refuse(client, "that isn't a command. Try 'help'")
+  shared_state.change(Shared, (state, tx) => state.run(edit tx, client, command))
+}
+
+fn refuse(client: Client, reason: Str) {
+  shared_state.change(
+    Shared,
+    (state, tx) => state.outboxes.tell(edit tx, client, "error: {reason}"),
+  )
+}
+
+// The listener calls this whenever a connection ends, unless handle_connection returned normally.
+pub fn send_goodbye(socket: net.Conn, reason: listener.EndReason) {
+  match reason {
+    :full => _ = Net.write(socket, "error: the server is full\n")
+    :draining => _ = Net.write(socket, "error: the server is shutting down\n")
+    :idle => _ = Net.write(socket, "error: you were silent for too long\n")
+    :too_long => _ = Net.write(socket, "error: that line is too long\n")
+    :stopped(_) | :closed | :aborted => {}
+  }
+}
