@@ -1,0 +1,118 @@
+// The building moves and their rules. A Town is a layout in which everyone can reach the well.
+import ./grid { Plot, plot_count }
+import ./layout { House, Ladder, Layout, Seat, max_floors }
+import ./routes { Chart, is_way }
+
+pub const ladders_per_player = 3
+
+// A new room or floor may come with a ladder from there to a neighboring plot.
+pub type Move =
+  | room(plot: Plot, ladder_to: Plot?)
+  | raise(plot: Plot, ladder_to: Plot?)
+  | ladder(from: Plot, to: Plot)
+
+pub type Forbidden =
+  | not_open_ground
+  | stands_alone
+  | not_your_house
+  | too_tall
+  | not_neighbors
+  | not_one_floor_apart
+  | ladder_is_there
+  | no_ladder_left
+  | cuts_off(home: Plot)
+
+pub type Town { pub readonly layout: Layout }
+  // No household is ever without a way to the well.
+  claim everyone_has_water(@layout)
+
+pub spec fn everyone_has_water(layout: Layout) -> Bool {
+  every home: Plot {
+    layout.houses[home] is none or any route: List<Plot> { is_way(layout, :well, home, route) }
+  }
+}
+
+pub fn Town.new() -> Town { Town { layout: Layout {} } }
+
+// Accepts a layout unless it leaves a household without a way to the well.
+pub fn Town.checked(take layout: Layout) -> Town fails Forbidden {
+  claim succeeds == everyone_has_water(old layout)
+  claim if succeeds { result.layout == old layout }
+
+  // Who is walking changes what a way costs, but not whether there is one.
+  chart = Chart(layout, 0, :well)
+  for home in 0..plot_count {
+    invariant every done in 0..home {
+      layout.houses[done] is none or any route: List<Plot> { is_way(layout, :well, done, route) }
+    }
+
+    if layout.houses[home] is not none and chart.route(home) is none {
+      fail Forbidden.cuts_off(home)
+    }
+  }
+
+  Town { layout }
+}
+
+// Returns the town as it would be after a player's move.
+pub fn Town.after(self, player: Seat, move: Move) -> Town fails Forbidden {
+  // Nobody takes, raises or lowers a rival's house, or builds one in a rival's name.
+  claim if succeeds {
+    every plot: Plot {
+      result.layout.houses[plot] == @layout.houses[plot]
+        or (result.layout.houses[plot]?.owner == player and @layout.rival_at(plot, player) is none)
+    }
+  }
+
+  var changed = copy @layout
+  match move {
+    :room(plot, ladder_to) => {
+      add_room(edit changed, player, plot)
+      if ladder_to is some(to) { add_ladder(edit changed, player, plot, to) }
+    }
+    :raise(plot, ladder_to) => {
+      add_floor(edit changed, player, plot)
+      if ladder_to is some(to) { add_ladder(edit changed, player, plot, to) }
+    }
+    :ladder(from, to) => add_ladder(edit changed, player, from, to)
+  }
+
+  Town.checked(changed)
+}
+
+pub fn ladders_left(layout: Layout, player: Seat) -> Int {
+  ladders_per_player - layout.ladders.count(ladder => ladder.owner == player)
+}
+
+fn add_room(edit layout: Layout, player: Seat, plot: Plot) {
+  if plot == grid.well or grid.is_field(plot) or layout.houses[plot] is not none {
+    fail Forbidden.not_open_ground
+  }
+
+  if not grid.neighbors(plot).any(next => next == grid.well or layout.houses[next] is not none) {
+    fail Forbidden.stands_alone
+  }
+
+  build(edit layout, plot, House { owner: player, floors: 1 })
+}
+
+fn add_floor(edit layout: Layout, player: Seat, plot: Plot) {
+  house = layout.houses[plot] else fail Forbidden.not_your_house
+  if house.owner != player { fail Forbidden.not_your_house }
+  if house.floors == max_floors { fail Forbidden.too_tall }
+  build(edit layout, plot, House { ..house, floors: house.floors + 1 })
+}
+
+// The plot is now a floor higher, so none of its ladders fits. They go back to their owners.
+fn build(edit layout: Layout, plot: Plot, house: House) {
+  layout.houses[plot] = house
+  layout.ladders.retain(ladder => not ladder.touches(plot))
+}
+
+fn add_ladder(edit layout: Layout, player: Seat, from: Plot, to: Plot) {
+  if not grid.neighbors(from).has(to) { fail Forbidden.not_neighbors }
+  if not layout.are_one_floor_apart(from, to) { fail Forbidden.not_one_floor_apart }
+  if layout.has_ladder(from, to) { fail Forbidden.ladder_is_there }
+  if ladders_left(layout, player) == 0 { fail Forbidden.no_ladder_left }
+  layout.ladders.push(Ladder { owner: player, ends: (from, to) })
+}
