@@ -1,0 +1,42 @@
+import ./sketch { sketch }
+
+fn scored(words: Str) -> Tallies {
+  var tallies = blank
+  layout = sketch(words)
+  score(edit tallies, layout, journeys.plan(layout))
+  tallies
+}
+
+test "a journey scores ten less its effort, and never less than nothing" {
+  // The well takes an effort of 4, and the fields 4 + 3 + 3 + 3 + 3.
+  expect scored("e3:0:1 e3=e4")[0] == Tally { journey_points: 6 }
+
+  // The fields now take 4 + 3 + 3, and the well 4 + 3 + 3.
+  expect scored("d4:0:1 d4=c4")[0] == Tally { journey_points: 0 }
+}
+
+test "a household that can't reach the fields still goes to the well" {
+  walled_in = "e3:0:1 d4:0:1 f4:0:1 e5:0:1 e3=e4 d4=e4 f4=e4 e5=e4"
+  expect scored(walled_in)[0] == Tally { journey_points: 24 }
+}
+
+test "each rival roof is paid for, to its own owner" {
+  tallies = scored("d4:0:1 c4:1:1 b4:2:1 d4=e4 b4=a4")
+  expect tallies[..3].map(tally => (tally.favors_paid, tally.favors_received))
+    == [(2, 2), (2, 2), (2, 2)]
+
+  one_way = scored("d4:0:1 c4:1:1 b4:2:1 d4=e4")
+  expect one_way[..3].map(tally => (tally.favors_paid, tally.favors_received))
+    == [(0, 4), (2, 2), (4, 0)]
+}
+
+test "each floor has a household that walks and pays" {
+  tallies = scored("e3:0:1 e2:1:2 e3=e4 e2=e3")
+  expect tallies[1] == Tally { journey_points: 2 * 4, favors_paid: 4 }
+  expect tallies[0].favors_received == 4
+}
+
+test "a roof is busy from four crossings, which may be its owner's" {
+  expect scored("d4:0:1 c4:0:1 b4:0:1 d4=e4")[0].roof_points == 2
+  expect scored("d4:0:1 c4:0:1 c3:0:1 d4=e4 c3=b3")[0].roof_points == 0
+}
