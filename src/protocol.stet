@@ -1,13 +1,32 @@
 // Reads a line from a client as a command.
+import ./refusal { Refusal }
 
-pub type Command = help | quit
+// The name of a player or a town. Others see it, so it can't hold anything that passes for news.
+pub type Name = Text
+  where 1 <= it.size <= 16 and it.bytes.all(byte => byte is 'a'..='z' | '0'..='9')
+
+pub type Command = help | quit | towns | join(town: Name, player: Name) | leave
 
 // Capitals and extra spaces make no difference.
-pub fn parse(line: [u8]) -> Command? {
-  text = (try line.utf8()).lower_ascii()
+pub fn parse(line: [u8]) -> Command {
+  text = (line.utf8() else fail Refusal.not_a_command).lower_ascii()
   match text.words().list() {
     ["help"] => :help
     ["quit"] => :quit
-    else => none
+    ["towns"] => :towns
+    ["join", town, player] => :join(parse_name(town), parse_name(player))
+    ["leave"] => :leave
+    else => fail Refusal.not_a_command
   }
+}
+
+fn parse_name(word: Str) -> Name { Name.of(word) else fail Refusal.bad_name }
+
+expect parse(" JOIN  Tell2\tAnn") == :join("tell2", "ann")
+expect parse("join tell") fails :not_a_command
+expect parse([0xff]) fails :not_a_command
+
+test "a name is short and plain" {
+  name = each("a".repeat(17), "a\u{1b}b", "ann:", "zoë")
+  expect parse("join tell {name}") fails :bad_name
 }

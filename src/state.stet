@@ -1,15 +1,27 @@
 // The state that all connections share, and what each command does to it. A change runs on a draft,
 // so if it fails or panics, the state stays as it was and the other connections carry on.
-import shared_state { SharedState, Tx, Visitor }
+import shared_state { SharedState, Table, Tx, Visitor }
 import ./help
 import ./outboxes { Client, Outboxes }
-import ./protocol { Command }
+import ./party { Party }
+import ./protocol { Command, Name }
+import ./refusal { Refusal }
+
+const max_towns_listed = 50
 
 pub shared port Shared = SharedState<State>
 
-pub type State { pub outboxes: Outboxes = Outboxes() }
+pub type State {
+  pub outboxes: Outboxes = Outboxes(),
+  parties: Table<Name, Party> = Table(),   // by the name of their town
+  town_of: Table<Client, Name> = Table(),  // for exactly the clients that some party has
+}
 
-fn State.visit_tables(edit self, edit visitor: Visitor) { @outboxes.visit_tables(edit visitor) }
+fn State.visit_tables(edit self, edit visitor: Visitor) {
+  @outboxes.visit_tables(edit visitor)
+  @parties.visit(edit visitor)
+  @town_of.visit(edit visitor)
+}
 
 pub fn new() -> SharedState<State> { shared_state.new(State {}, State.visit_tables) }
 
@@ -19,11 +31,55 @@ pub fn State.connect(edit self, edit tx: Tx) -> Client {
   client
 }
 
-pub fn State.disconnect(edit self, client: Client) { @outboxes.remove(client) }
+pub fn State.disconnect(edit self, edit tx: Tx, client: Client) {
+  if @town_of.get(client) is some(town) { @leave(edit tx, client, town) }
+  @outboxes.remove(client)
+}
 
 pub fn State.run(edit self, edit tx: Tx, client: Client, command: Command) {
   match command {
     :help => @outboxes.tell(edit tx, client, help.commands)
     :quit => @outboxes.tell_last(edit tx, client, "Goodbye.")
+    :towns => @outboxes.tell(edit tx, client, @list_towns())
+    :join(town, player) => @join(edit tx, client, town, player)
+    :leave => {
+      town = @town(client)
+      @leave(edit tx, client, town)
+      @outboxes.tell(edit tx, client, "You have left {town}.")
+    }
   }
+}
+
+fn State.town(self, client: Client) -> Name { @town_of.get(client) else fail Refusal.not_in_a_town }
+
+fn State.list_towns(self) -> Text {
+  towns = @parties.keys().sorted()
+  if towns.is_empty() {
+    return "No town is waiting for players. Found one with 'join TOWN NAME'."
+  }
+
+  var lines = towns.first_items(max_towns_listed).map(town => @parties.at(town).summary())
+  if towns.size > lines.size { lines.push("and {towns.size - lines.size} more") }
+  lines.join("\n")
+}
+
+fn State.join(edit self, edit tx: Tx, client: Client, town: Name, player: Name) {
+  if @town_of.has(client) { fail Refusal.in_a_town }
+  news = @parties.get_or_insert(town, Party(town)).join(client, player)
+  @town_of.put(client, town)
+  @announce(edit tx, town, news)
+}
+
+fn State.leave(edit self, edit tx: Tx, client: Client, town: Name) {
+  news = @parties.at_to_edit(town).leave(client)
+  @town_of.remove(client)
+  @announce(edit tx, town, news)
+}
+
+// Every change to a party ends here. Its players are told the news, and if it's finished, it's
+// closed.
+fn State.announce(edit self, edit tx: Tx, town: Name, news: Str) {
+  party = @parties.at(town)
+  for client in party.clients() { @outboxes.tell(edit tx, client, news) }
+  if party.is_finished() { @parties.remove(town) }
 }

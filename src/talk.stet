@@ -21,7 +21,7 @@ pub const options: listener.Options = listener.Options {
 unique type Visit { client: Client } cleanup disconnect(client)
 
 fn disconnect(client: Client) {
-  shared_state.change(Shared, (state, _) => state.disconnect(client))
+  shared_state.change(Shared, (state, tx) => state.disconnect(edit tx, client))
 }
 
 pub fn handle_connection(edit connection: listener.Connection) {
@@ -44,15 +44,17 @@ pub fn handle_connection(edit connection: listener.Connection) {
 
 // People type these lines by hand, so a mistake doesn't end the connection.
 fn handle_line(client: Client, line: [u8]) {
-  command = protocol.parse(line) else return refuse(client, "that isn't a command. Try 'help'")
-  shared_state.change(Shared, (state, tx) => state.run(edit tx, client, command))
+  run_line(client, line) catch refusal {
+    shared_state.change(
+      Shared,
+      (state, tx) => state.outboxes.tell(edit tx, client, "error: {refusal.message}"),
+    )
+  }
 }
 
-fn refuse(client: Client, reason: Str) {
-  shared_state.change(
-    Shared,
-    (state, tx) => state.outboxes.tell(edit tx, client, "error: {reason}"),
-  )
+fn run_line(client: Client, line: [u8]) {
+  command = protocol.parse(line)
+  shared_state.change(Shared, (state, tx) => state.run(edit tx, client, command))
 }
 
 // The listener calls this whenever a connection ends, unless handle_connection returned normally.
