@@ -5,6 +5,13 @@ pub const welcome: Text = "Welcome to The Town Without Streets. Type 'help' for 
 pub const commands: Text = """
   towns               list the towns that are waiting for players
   join TOWN NAME      take a seat in a town, or found it
+  start               start the game, once two to five players have joined
+  room PLOT [TO]      add a room, as in 'room e3', or with a ladder, as in 'room e3 e4'
+  raise PLOT [TO]     raise one of your houses by a floor, with or without a ladder
+  ladder PLOT TO      place a ladder, which doesn't end your turn
+  pass                end your turn
+  map                 draw the town
+  score               show the points so far
   leave               give up your seat
   help                print this list
   quit                close the connection

@@ -20,6 +20,13 @@ fn join(town: Str, player: Str) -> Text {
   send(player, "join {town} {player}\n")
 }
 
+// Starts a game in the town of tell, and reads what each player has been sent so far.
+fn start_game(players: [Str]) {
+  for player in players { _ = join("tell", player) }
+  _ = send(players[0], "start\n")
+  for player in players { _ = receive(player) }
+}
+
 test "a client is greeted, may mistype, and can quit" with scenarios {
   with_server(() => {
     expect receive("ann").starts_with("Welcome to The Town Without Streets.")
@@ -83,5 +90,78 @@ test "a long list of towns is cut short" with scenarios {
     for i in 0..52 { _ = join("t{i}", "p{i}") }
     lines = send("p0", "towns\n").lines().map(line => Text(line))
     expect lines.size == 51 and lines[50] == "and 2 more"
+  })
+}
+
+test "a game starts once, with at least two players, and takes no latecomer" with scenarios {
+  with_server(() => {
+    _ = join("tell", "ann")
+    expect send("ann", "start\n") == "error: a game needs at least two players\n"
+    command = each("room e3 e4", "pass", "map", "score")
+    expect send("ann", "{command}\n") == "error: the game hasn't started. Try 'start'\n"
+
+    _ = join("tell", "bob")
+    expect send("bob", "start\n")
+      .ends_with("Round 1 of 10: @ ann to move, with 3 ladders in hand.\n")
+    expect receive("ann").ends_with("in hand.\nYour turn.\n")
+    expect send("ann", "start\n") == "error: that town's game has started already\n"
+    expect join("tell", "cy") == "error: that town's game has started already\n"
+    expect send("cy", "towns\n").starts_with("No town is waiting")
+  })
+}
+
+test "two players build, walk and play to the end" with scenarios {
+  with_server(() => {
+    start_game(["ann", "bob"])
+    expect send("bob", "room e3 e4\npass\n") == "error: it isn't your turn\n".repeat(2)
+    expect send("ann", "room e3\n") == "error: that would leave e3 with no way to the well\n"
+    expect send("ann", "room e3 e4\n").starts_with("ann adds a room at e3, with a ladder to e4.\n")
+    expect receive("bob").contains("[@  ]")
+
+    expect send("bob", "room e2\n").ends_with("""
+      Round 1 ends, and the households walk.
+             journeys  busy roofs  favors in  favors out  points  total
+      @ ann         6           0          2           0       8      8
+      $ bob         5           0          0           2       3      3
+      Round 2 of 10: $ bob to move, with 3 ladders in hand.
+      Your turn.
+
+      """)
+
+    for i in 0..17 { _ = send(["bob", "ann", "ann", "bob"][i % 4], "pass\n") }
+    expect send("ann", "score\n").ends_with("""
+      @ ann        54           0         18           0      72        2
+      $ bob        45           0          0          18      27        3
+
+      """)
+    expect send("ann", "pass\n").ends_with("30\nThe game is over: ann wins.\n")
+    expect join("tell", "bob") == "bob joins tell (bob).\n"
+  })
+}
+
+test "a player who leaves is passed over, and their houses go on earning" with scenarios {
+  with_server(() => {
+    start_game(["ann", "bob", "cy"])
+    _ = send("ann", "room e3 e4\nleave\n")
+    _ = send("bob", "room e2\n")
+    expect send("cy", "leave\n").ends_with("You have left tell.\n")
+
+    news = send("bob", "pass\n")
+    expect news.contains("cy has left, and passes.\nann has left, and passes.\nRound 2 ends")
+    expect news.contains("@ ann         6           0          2           0       8     16")
+    expect news.ends_with("Round 3 of 9: $ bob to move, with 3 ladders in hand.\nYour turn.\n")
+
+    _ = send("bob", "leave\n")
+    expect join("tell", "dee") == "dee joins tell (dee).\n"
+  })
+}
+
+test "of players who build on one plot at once, only the mover gets it" with scenarios {
+  with_server(() => {
+    players = ["ann", "bob", "cy"]
+    start_game(players)
+    replies = simulate(only: [], () => tasks.map(players, player => send(player, "room e3 e4\n")))
+    expect replies.map(reply => reply.contains("error: ")) == [false, true, true]
+    expect send("cy", "map\n").contains("$ bob to move")
   })
 }

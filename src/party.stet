@@ -1,38 +1,120 @@
-// The players who share a town. A method that changes the party returns the news for all of them.
+// The players who share a town, and their game once it has started. A method that changes the party
+// returns the news for all of them.
+import ./drawing
+import ./game { Game, PlayerCount }
 import ./layout { Seat, max_players }
 import ./outboxes { Client }
 import ./protocol { Name }
 import ./refusal { Refusal }
+import ./reports
+import ./town { Move }
 
-data Player { name: Name, client: Client }
+// A player who leaves a game that has started keeps their houses and their score.
+type Presence = here(Client) | gone
+
+data Player { name: Name, presence: Presence }
 
 // A player's seat is their position in `players`.
-pub type Party { pub readonly town_name: Name, players: List<Player> = [] }
+pub type Party { pub readonly town_name: Name, players: List<Player> = [], game: Game? = none }
   claim @players.size <= max_players
 
 pub fn Party.new(town_name: Name) -> Party { Party { town_name } }
 
 pub fn Party.names(self) -> List<Text> { @players.map(player => Text(player.name)) }
 
-pub fn Party.clients(self) -> List<Client> { @players.map(player => player.client) }
+pub fn Party.clients(self) -> List<Client> { @players.filter_map(player => player.client()) }
 
-fn Party.seat_of(self, client: Client) -> Seat {
-  @players.find_where(player => player.client == client) else panic("the client is in this party")
+fn Player.client(self) -> Client? {
+  if @presence is :here(client) { client } else { none }
 }
 
+fn Party.seat_of(self, client: Client) -> Seat {
+  @players.find_where(player => player.client() == client) else panic("the client is in this party")
+}
+
+pub fn Party.has_started(self) -> Bool { @game is not none }
+
+pub fn Party.started_game(self) -> read Game { @game else fail Refusal.not_started }
+
+pub fn Party.client_to_move(self) -> Client? { @players[try (try @game).mover()].client() }
+
 // Whether there's no more reason to keep the party.
-pub fn Party.is_finished(self) -> Bool { @players.is_empty() }
+pub fn Party.is_finished(self) -> Bool {
+  @players.all(player => player.presence is :gone) or (@game is some(game) and game.mover() is none)
+}
 
 pub fn Party.summary(self) -> Text { "{@town_name} ({@names().join(", ")})" }
 
+// ## Coming and going
+
 pub fn Party.join(edit self, client: Client, name: Name) -> Text {
+  if @has_started() { fail Refusal.has_started }
   if @players.any(player => player.name == name) { fail Refusal.name_taken }
   if @players.size == max_players { fail Refusal.town_is_full }
-  @players.push(Player { name, client })
+  @players.push(Player { name, presence: :here(client) })
   "{name} joins {@summary()}."
 }
 
 pub fn Party.leave(edit self, client: Client) -> Text {
-  player = @players.remove(@seat_of(client))
-  "{player.name} leaves."
+  seat = @seat_of(client)
+  news = "{@players[seat].name} leaves."
+  if not @has_started() {
+    _ = @players.remove(seat)
+    return news
+  }
+
+  @players[seat].presence = :gone
+  if @game?.mover() == seat { @end_turn(seat, news) } else { news }
 }
+
+// ## Playing
+
+pub fn Party.start(edit self, client: Client) -> Text {
+  if @has_started() { fail Refusal.has_started }
+  game = Game(PlayerCount.of(@players.size) else fail Refusal.too_few_players)
+  @game = game
+  [
+    "{@players[@seat_of(client)].name} starts the game.",
+    reports.map_with_key(game.town.layout, @names()),
+    reports.status(game, @names()),
+  ].join("\n")
+}
+
+pub fn Party.play(edit self, client: Client, move: Move) -> Text {
+  seat = @seat_of(client)
+  edit playing = @game else fail Refusal.not_started
+  playing.play(seat, move)
+  news = "{reports.move_news(@players[seat].name, move)}\n{drawing.map(playing.town.layout)}"
+  if game.ends_turn(move) { @begin_next_turn(news) } else { "{news}\n{@status()}" }
+}
+
+pub fn Party.pass(edit self, client: Client) -> Text {
+  seat = @seat_of(client)
+  if @started_game().mover() != seat { fail game.OutOfTurn {} }
+  @end_turn(seat, "{@players[seat].name} passes.")
+}
+
+fn Party.end_turn(edit self, mover: Seat, news: Str) -> Text {
+  @game_in_play().end_turn(mover) catch _ { panic("it's the mover's turn") }
+  @begin_next_turn(news)
+}
+
+// Follows the news of a turn's end with what comes of it. Players who have gone are passed over.
+fn Party.begin_next_turn(edit self, news: Str) -> Text {
+  game = @game_in_play()
+  report = if game.is_between_rounds() {
+    "{news}\n{reports.round_news(game, @names())}"
+  } else {
+    Text(news)
+  }
+
+  if game.mover() is some(next) and @players[next].presence is :gone {
+    return @end_turn(next, "{report}\n{@players[next].name} has left, and passes.")
+  }
+
+  "{report}\n{@status()}"
+}
+
+fn Party.status(self) -> Text { reports.status(@game_in_play(), @names()) }
+
+fn Party.game_in_play(self) -> edit Game { @game else panic("the game has started") }

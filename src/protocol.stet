@@ -1,11 +1,23 @@
 // Reads a line from a client as a command.
+import ./grid { Plot }
 import ./refusal { Refusal }
+import ./town { Move }
 
 // The name of a player or a town. Others see it, so it can't hold anything that passes for news.
 pub type Name = Text
   where 1 <= it.size <= 16 and it.bytes.all(byte => byte is 'a'..='z' | '0'..='9')
 
-pub type Command = help | quit | towns | join(town: Name, player: Name) | leave
+pub type Command =
+  | help
+  | quit
+  | towns
+  | join(town: Name, player: Name)
+  | leave
+  | start
+  | play(Move)
+  | pass
+  | map
+  | score
 
 // Capitals and extra spaces make no difference.
 pub fn parse(line: [u8]) -> Command {
@@ -16,14 +28,33 @@ pub fn parse(line: [u8]) -> Command {
     ["towns"] => :towns
     ["join", town, player] => :join(parse_name(town), parse_name(player))
     ["leave"] => :leave
+    ["start"] => :start
+    ["pass"] => :pass
+    ["map"] => :map
+    ["score"] => :score
+    words => :play(parse_move(words))
+  }
+}
+
+fn parse_move(words: [Str]) -> Move {
+  match words {
+    ["room", plot] => :room(parse_plot(plot), none)
+    ["room", plot, to] => :room(parse_plot(plot), parse_plot(to))
+    ["raise", plot] => :raise(parse_plot(plot), none)
+    ["raise", plot, to] => :raise(parse_plot(plot), parse_plot(to))
+    ["ladder", from, to] => :ladder(parse_plot(from), parse_plot(to))
     else => fail Refusal.not_a_command
   }
 }
+
+fn parse_plot(word: Str) -> Plot { grid.parse(word) else fail Refusal.bad_plot }
 
 fn parse_name(word: Str) -> Name { Name.of(word) else fail Refusal.bad_name }
 
 expect parse(" JOIN  Tell2\tAnn") == :join("tell2", "ann")
 expect parse("join tell") fails :not_a_command
+expect parse("raise A1 b1") == :play(:raise(0, 1))
+expect parse("room j9") fails :bad_plot
 expect parse([0xff]) fails :not_a_command
 
 test "a name is short and plain" {

@@ -97,6 +97,13 @@ pub fn score(edit tallies: Tallies, layout: Layout, journeys: [Journey]) {
   }
 }
 
+// What one round would score in this layout.
+pub fn forecast(layout: Layout) -> Tallies {
+  var tallies = blank
+  score(edit tallies, layout, journeys.plan(layout))
+  tallies
+}
+
 fn pay_favors(edit tallies: Tallies, layout: Layout, journey: Journey) {
   claim every player: Seat {
     tallies[player].favors_paid

@@ -1,11 +1,6 @@
 import ./sketch { sketch }
 
-fn scored(words: Str) -> Tallies {
-  var tallies = blank
-  layout = sketch(words)
-  score(edit tallies, layout, journeys.plan(layout))
-  tallies
-}
+fn scored(words: Str) -> Tallies { forecast(sketch(words)) }
 
 test "a journey scores ten less its effort, and never less than nothing" {
   // The well takes an effort of 4, and the fields 4 + 3 + 3 + 3 + 3.

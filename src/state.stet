@@ -1,11 +1,13 @@
 // The state that all connections share, and what each command does to it. A change runs on a draft,
 // so if it fails or panics, the state stays as it was and the other connections carry on.
 import shared_state { SharedState, Table, Tx, Visitor }
+import ./game { Game }
 import ./help
 import ./outboxes { Client, Outboxes }
 import ./party { Party }
 import ./protocol { Command, Name }
 import ./refusal { Refusal }
+import ./reports
 
 const max_towns_listed = 50
 
@@ -47,13 +49,25 @@ pub fn State.run(edit self, edit tx: Tx, client: Client, command: Command) {
       @leave(edit tx, client, town)
       @outboxes.tell(edit tx, client, "You have left {town}.")
     }
+    :start => @change_party(edit tx, client, party => party.start(client))
+    :play(move) => @change_party(edit tx, client, party => party.play(client, move))
+    :pass => @change_party(edit tx, client, party => party.pass(client))
+    :map => @answer(
+      edit tx,
+      client,
+      (
+        game,
+        names,
+      ) => "{reports.map_with_key(game.town.layout, names)}\n{reports.status(game, names)}",
+    )
+    :score => @answer(edit tx, client, (game, names) => reports.standings(game, names))
   }
 }
 
 fn State.town(self, client: Client) -> Name { @town_of.get(client) else fail Refusal.not_in_a_town }
 
 fn State.list_towns(self) -> Text {
-  towns = @parties.keys().sorted()
+  towns = @parties.keys_where((_, party) => not party.has_started()).sorted()
   if towns.is_empty() {
     return "No town is waiting for players. Found one with 'join TOWN NAME'."
   }
@@ -76,10 +90,38 @@ fn State.leave(edit self, edit tx: Tx, client: Client, town: Name) {
   @announce(edit tx, town, news)
 }
 
-// Every change to a party ends here. Its players are told the news, and if it's finished, it's
-// closed.
+// Replies to a question about the client's game.
+fn State.answer<E>(
+  edit self,
+  edit tx: Tx,
+  client: Client,
+  describe: fn(Game, [Text]) -> Text fails E,
+) {
+  party = @parties.at(@town(client))
+  @outboxes.tell(edit tx, client, describe(party.started_game(), party.names()))
+}
+
+fn State.change_party<E>(
+  edit self,
+  edit tx: Tx,
+  client: Client,
+  change: fn(edit Party) -> Text fails E,
+) {
+  town = @town(client)
+  news = change(edit @parties.at_to_edit(town))
+  @announce(edit tx, town, news)
+}
+
+// Every change to a party ends here. Its players are told the news, and if it's finished, they're
+// free to join another.
 fn State.announce(edit self, edit tx: Tx, town: Name, news: Str) {
   party = @parties.at(town)
   for client in party.clients() { @outboxes.tell(edit tx, client, news) }
-  if party.is_finished() { @parties.remove(town) }
+  if party.client_to_move() is some(client) { @outboxes.tell(edit tx, client, "Your turn.") }
+  if party.is_finished() { @close(town) }
+}
+
+fn State.close(edit self, town: Name) {
+  for client in @parties.at(town).clients() { @town_of.remove(client) }
+  @parties.remove(town)
 }

@@ -3,9 +3,12 @@ import net
 import shared_state
 import tasks
 import server/listener
+import ./game { OutOfTurn }
 import ./outboxes { Client }
 import ./protocol
+import ./refusal { Refusal }
 import ./state { Shared }
+import ./town { Forbidden }
 
 const max_line_size = 256
 
@@ -44,10 +47,16 @@ pub fn handle_connection(edit connection: listener.Connection) {
 
 // People type these lines by hand, so a mistake doesn't end the connection.
 fn handle_line(client: Client, line: [u8]) {
-  run_line(client, line) catch refusal {
+  run_line(client, line) catch failure {
+    reason: Text = match failure {
+      Refusal(refused) => refused.message
+      Forbidden(forbidden) => refusal.explain(forbidden)
+      OutOfTurn(_) => refusal.out_of_turn
+    }
+
     shared_state.change(
       Shared,
-      (state, tx) => state.outboxes.tell(edit tx, client, "error: {refusal.message}"),
+      (state, tx) => state.outboxes.tell(edit tx, client, "error: {reason}"),
     )
   }
 }
