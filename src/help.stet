@@ -10,6 +10,8 @@ pub const commands: Text = """
   raise PLOT [TO]     raise one of your houses by a floor, with or without a ladder
   ladder PLOT TO      place a ladder, which doesn't end your turn
   pass                end your turn
+  try MOVE            show what a move would do, as in 'try raise e3 e2'
+  route PLOT          show the routes that a house's households take
   map                 draw the town
   score               show the points so far
   leave               give up your seat

@@ -123,6 +123,7 @@ test "two players build, walk and play to the end" with scenarios {
              journeys  busy roofs  favors in  favors out  points  total
       @ ann         6           0          2           0       8      8
       $ bob         5           0          0           2       3      3
+      No roof is busy.
       Round 2 of 10: $ bob to move, with 3 ladders in hand.
       Your turn.
 
@@ -134,7 +135,7 @@ test "two players build, walk and play to the end" with scenarios {
       $ bob        45           0          0          18      27        3
 
       """)
-    expect send("ann", "pass\n").ends_with("30\nThe game is over: ann wins.\n")
+    expect send("ann", "pass\n").ends_with("30\nNo roof is busy.\nThe game is over: ann wins.\n")
     expect join("tell", "bob") == "bob joins tell (bob).\n"
   })
 }
@@ -163,5 +164,46 @@ test "of players who build on one plot at once, only the mover gets it" with sce
     replies = simulate(only: [], () => tasks.map(players, player => send(player, "room e3 e4\n")))
     expect replies.map(reply => reply.contains("error: ")) == [false, true, true]
     expect send("cy", "map\n").contains("$ bob to move")
+  })
+}
+
+test "a player can try a move out of turn, which nobody else sees and changes nothing"
+    with scenarios {
+  with_server(() => {
+    start_game(["ann", "bob"])
+    _ = send("ann", "room e3 e4\n")
+    _ = send("bob", "room e2\n")
+    _ = receive("ann")
+    before = send("ann", "map\n")
+
+    expect send("ann", "try raise e3 e2\n")
+      == "error: that would leave e2 with no way to the well\n"
+    expect send("ann", "try room e1 d1\n").ends_with("""
+      After that move, a round would score:
+             journeys  busy roofs  favors in  favors out  points  change
+      @ ann        10           0          2           2      10      +2
+      $ bob         5           0          2           2       5      +2
+      No roof is busy.
+
+      """)
+    expect receive("bob") == ""
+    expect send("ann", "map\n") == before
+  })
+}
+
+test "a new room changes a neighbor's route" with scenarios {
+  with_server(() => {
+    start_game(["ann", "bob"])
+    _ = send("ann", "room d4 c4\n")
+    expect send("ann", "route d4\nroute c4\n") == """
+      To the well: d4 c4 c3 d3 e3 e4, effort 16 for 0 points, and no favors.
+      To the fields: d4 c4 b4 a4, effort 10 for 0 points, and no favors.
+      error: there's no house there
+
+      """
+
+    _ = send("bob", "room c4 b4\n")
+    expect send("bob", "route d4\n")
+      .ends_with("fields: d4 c4 b4 a4, effort 8 for 2 points, and a favor to bob.\n")
   })
 }

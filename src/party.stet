@@ -28,7 +28,7 @@ fn Player.client(self) -> Client? {
   if @presence is :here(client) { client } else { none }
 }
 
-fn Party.seat_of(self, client: Client) -> Seat {
+pub fn Party.seat_of(self, client: Client) -> Seat {
   @players.find_where(player => player.client() == client) else panic("the client is in this party")
 }
 
@@ -73,11 +73,7 @@ pub fn Party.start(edit self, client: Client) -> Text {
   if @has_started() { fail Refusal.has_started }
   game = Game(PlayerCount.of(@players.size) else fail Refusal.too_few_players)
   @game = game
-  [
-    "{@players[@seat_of(client)].name} starts the game.",
-    reports.map_with_key(game.town.layout, @names()),
-    reports.status(game, @names()),
-  ].join("\n")
+  "{@players[@seat_of(client)].name} starts the game.\n{reports.overview(game, @names())}"
 }
 
 pub fn Party.play(edit self, client: Client, move: Move) -> Text {

@@ -16,13 +16,16 @@ pub type Command =
   | start
   | play(Move)
   | pass
+  | preview(Move)
+  | route(home: Plot)
   | map
   | score
 
 // Capitals and extra spaces make no difference.
 pub fn parse(line: [u8]) -> Command {
   text = (line.utf8() else fail Refusal.not_a_command).lower_ascii()
-  match text.words().list() {
+  words = text.words().list()
+  match words {
     ["help"] => :help
     ["quit"] => :quit
     ["towns"] => :towns
@@ -30,9 +33,11 @@ pub fn parse(line: [u8]) -> Command {
     ["leave"] => :leave
     ["start"] => :start
     ["pass"] => :pass
+    ["try", ..] => :preview(parse_move(words[1..]))
+    ["route", home] => :route(parse_plot(home))
     ["map"] => :map
     ["score"] => :score
-    words => :play(parse_move(words))
+    else => :play(parse_move(words))
   }
 }
 
@@ -54,6 +59,8 @@ fn parse_name(word: Str) -> Name { Name.of(word) else fail Refusal.bad_name }
 expect parse(" JOIN  Tell2\tAnn") == :join("tell2", "ann")
 expect parse("join tell") fails :not_a_command
 expect parse("raise A1 b1") == :play(:raise(0, 1))
+expect parse("try ladder a1 b1") == :preview(:ladder(0, 1))
+expect parse("try") fails :not_a_command
 expect parse("room j9") fails :bad_plot
 expect parse([0xff]) fails :not_a_command
 

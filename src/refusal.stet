@@ -12,6 +12,7 @@ pub table Refusal | message: Str {
   town_is_full    | "that town has five players already"
   has_started     | "that town's game has started already"
   not_started     | "the game hasn't started. Try 'start'"
+  no_house        | "there's no house there"
   too_few_players | "a game needs at least two players"
 }
 

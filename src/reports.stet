@@ -3,7 +3,10 @@ import unicode
 import ./drawing
 import ./game { Game }
 import ./grid { Plot }
+import ./journeys { Journey }
 import ./layout { Layout, Seat }
+import ./refusal { Refusal }
+import ./routes { Errand }
 import ./scoring { Tallies }
 import ./town { Move }
 
@@ -19,9 +22,9 @@ fn with_ladder(ladder_to: Plot?) -> Text {
   ", with a ladder to {grid.name(ladder_to else return "")}"
 }
 
-pub fn map_with_key(layout: Layout, names: [Text]) -> Text {
+pub fn overview(game: Game, names: [Text]) -> Text {
   owners = List.filled_by(names.size, seat => label(names, seat)).join("   ")
-  [drawing.map(layout), owners, drawing.legend].join("\n")
+  [drawing.map(game.town.layout), owners, drawing.legend, status(game, names)].join("\n")
 }
 
 // Says whose turn it is, or who has won.
@@ -43,8 +46,59 @@ pub fn round_news(game: Game, names: [Text]) -> Text {
   [
     "Round {game.rounds_played()} ends, and the households walk.",
     tally_table(names, round, "total", seat => "{game.tallies[seat].total()}"),
+    talk_of_the_town(game.town.layout),
   ].join("\n")
 }
+
+// Names the busy roofs, and any houses that have no way to the fields.
+fn talk_of_the_town(layout: Layout) -> Text {
+  walked = journeys.plan(layout)
+  busy = scoring.busy_roofs(layout, walked)
+  line = if busy.is_empty() { "No roof is busy." } else { "Busy roofs: {plot_names(busy)}." }
+
+  var cut_off =
+    walked.filter(journey => journey.route is none).map(journey => journey.home).sorted()
+  cut_off.dedup()
+  if cut_off.is_empty() { line } else { "{line} No way to the fields: {plot_names(cut_off)}." }
+}
+
+// Shows what a move would do to everyone's points for a round, without making it.
+pub fn preview(game: Game, names: [Text], player: Seat, move: Move) -> Text {
+  layout = game.town.after(player, move).layout
+  (before, after) = (scoring.forecast(game.town.layout), scoring.forecast(layout))
+  [
+    drawing.map(layout),
+    "After that move, a round would score:",
+    tally_table(names, after, "change", seat => signed(after[seat].total() - before[seat].total())),
+    talk_of_the_town(layout),
+  ].join("\n")
+}
+
+fn signed(number: Int) -> Text {
+  if number > 0 { "+{number}" } else { "{number}" }
+}
+
+// Shows the routes that a house's households would take now.
+pub fn routes_from(layout: Layout, names: [Text], home: Plot) -> Text {
+  walked = journeys.plan(layout)
+  lines = Errand.all.map(errand => {
+    journey = walked.first_where(each => each.home == home and each.errand == errand)
+      else fail Refusal.no_house
+    "To the {errand.name}: {describe_journey(layout, names, journey)}."
+  })
+
+  lines.join("\n")
+}
+
+fn describe_journey(layout: Layout, names: [Text], journey: Journey) -> Text {
+  route = journey.route else return "no way"
+  owed = route.filter_map(plot => layout.rival_at(plot, journey.walker)).map(owner => names[owner])
+  favors = if owed.is_empty() { "no favors" } else { "a favor to {owed.join(", ")}" }
+  points = scoring.journey_points(layout, journey).with_noun("point", "points")
+  "{plot_names([journey.home] + route)}, effort {journey.effort(layout)} for {points}, and {favors}"
+}
+
+fn plot_names(plots: [Plot]) -> Text { plots.map(plot => grid.name(plot)).join(" ") }
 
 pub fn standings(game: Game, names: [Text]) -> Text {
   tally_table(names, game.tallies, "ladders", seat => "{town.ladders_left(game.town.layout, seat)}")

@@ -3,6 +3,7 @@
 import shared_state { SharedState, Table, Tx, Visitor }
 import ./game { Game }
 import ./help
+import ./layout { Seat }
 import ./outboxes { Client, Outboxes }
 import ./party { Party }
 import ./protocol { Command, Name }
@@ -52,15 +53,15 @@ pub fn State.run(edit self, edit tx: Tx, client: Client, command: Command) {
     :start => @change_party(edit tx, client, party => party.start(client))
     :play(move) => @change_party(edit tx, client, party => party.play(client, move))
     :pass => @change_party(edit tx, client, party => party.pass(client))
-    :map => @answer(
+    :preview(move) =>
+      @answer(edit tx, client, (game, names, seat) => reports.preview(game, names, seat, move))
+    :route(home) => @answer(
       edit tx,
       client,
-      (
-        game,
-        names,
-      ) => "{reports.map_with_key(game.town.layout, names)}\n{reports.status(game, names)}",
+      (game, names, _) => reports.routes_from(game.town.layout, names, home),
     )
-    :score => @answer(edit tx, client, (game, names) => reports.standings(game, names))
+    :map => @answer(edit tx, client, (game, names, _) => reports.overview(game, names))
+    :score => @answer(edit tx, client, (game, names, _) => reports.standings(game, names))
   }
 }
 
@@ -95,10 +96,14 @@ fn State.answer<E>(
   edit self,
   edit tx: Tx,
   client: Client,
-  describe: fn(Game, [Text]) -> Text fails E,
+  describe: fn(Game, [Text], Seat) -> Text fails E,
 ) {
   party = @parties.at(@town(client))
-  @outboxes.tell(edit tx, client, describe(party.started_game(), party.names()))
+  @outboxes.tell(
+    edit tx,
+    client,
+    describe(party.started_game(), party.names(), party.seat_of(client)),
+  )
 }
 
 fn State.change_party<E>(
