@@ -1,11 +1,18 @@
 // Scores a round's journeys: points for short ones, points for busy roofs, and the favors paid.
 import ./grid { Plot, plot_count }
 import ./journeys { Journey }
-import ./layout { Layout, Seat, max_players }
+import ./layout { Floors, Layout, Seat, max_players }
 
-pub const journey_allowance = 10  // A journey scores what its effort leaves of this.
-pub const busy_crossings = 4      // A roof is busy if this many journeys cross it in a round.
-pub const busy_roof_points = 2
+const busy_crossings = 6  // A roof is busy if this many journeys cross it in a round.
+const busy_roof_points = 3
+
+// A journey scores what its effort leaves of this. Without more for a taller house, the extra
+// climbing would make it a mistake to raise one.
+table allowance(floors: Floors) -> Int {
+  1 => 10
+  2 => 12
+  3 => 14
+}
 
 pub data Tally {
   journey_points: Int = 0,
@@ -25,7 +32,8 @@ pub fn Tally.total(self) -> Int {
 
 pub fn journey_points(layout: Layout, journey: Journey) -> Int {
   if journey.route is none { return 0 }
-  max(journey_allowance - journey.effort(layout), 0)
+  house = layout.houses[journey.home] else panic("a journey starts at a house")
+  max(allowance(house.floors) - journey.effort(layout), 0)
 }
 
 pub fn busy_roofs(layout: Layout, journeys: [Journey]) -> List<Plot> {

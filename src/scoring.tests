@@ -27,11 +27,20 @@ test "each rival roof is paid for, to its own owner" {
 
 test "each floor has a household that walks and pays" {
   tallies = scored("e3:0:1 e2:1:2 e3=e4 e2=e3")
-  expect tallies[1] == Tally { journey_points: 2 * 4, favors_paid: 4 }
+  expect tallies[1] == Tally { journey_points: 2 * 6, favors_paid: 4 }
   expect tallies[0].favors_received == 4
 }
 
-test "a roof is busy from four crossings, which may be its owner's" {
-  expect scored("d4:0:1 c4:0:1 b4:0:1 d4=e4")[0].roof_points == 2
-  expect scored("d4:0:1 c4:0:1 c3:0:1 d4=e4 c3=b3")[0].roof_points == 0
+test "a taller house allows for its climb" {
+  // The well takes efforts of 4, 6 and 8, and the fields more than any house allows.
+  expect scored("e3:0:1 e2:1:2 e1:2:3 e3=e4 e2=e3 e1=e2")[..3].map(tally => tally.journey_points)
+    == [6, 2 * 6, 3 * 6]
+}
+
+test "a roof is busy from six crossings, which may be its owner's" {
+  // Three households cross e3 on both errands.
+  expect scored("e3:0:1 e2:0:1 d3:0:1 f3:0:1 e3=e4")[0].roof_points == 3
+
+  // Here d3 has its own way to the fields, so only five journeys cross e3.
+  expect scored("e3:0:1 e2:0:2 d3:0:1 e3=e4 e2=e3 d3=c3")[0].roof_points == 0
 }
