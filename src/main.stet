@@ -1,4 +1,4 @@
-// town --listen HOST:PORT
+// town --listen HOST:PORT [--turn-seconds N]
 //
 // Serves The Town Without Streets to clients that send and receive plain lines.
 
@@ -8,14 +8,18 @@ import tasks
 import server/listener
 import ./state { Shared }
 import ./talk
+import ./turn_clock
+
+type Seconds = Int where it >= 1
 
 data Options is cli.Cli {
-  listen: net.Address,  // where players connect
+  listen: net.Address,          // where players connect
+  turn_seconds: Seconds = 180,  // how long a turn may take
 }
 
 // The exit code is 2 for a bad option, and 1 for any other failure.
 fn main() {
-  Options { listen: address } = cli.read<Options>("town")
+  Options { listen: address, turn_seconds } = cli.read<Options>("town")
   with Shared = state.new() {
     has_listened = listener.serve(
       address.host,
@@ -24,6 +28,7 @@ fn main() {
       port => Console.line("listening on {address.line_with_port(port)}"),
       connection => talk.handle_connection(edit connection),
       talk.send_goodbye,
+      background: () => turn_clock.run(turn_seconds),
     )
     if not has_listened { tasks.quit(1) }
   }

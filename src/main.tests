@@ -1,7 +1,7 @@
 // These tests run the real main on a simulated network and clock, so a wait takes no time and a
 // race can be repeated.
 import tasks
-import server/scenarios { checkpoint, close, send_sigterm, write_bytes }
+import server/scenarios { checkpoint, close, send_sigterm, wait, write_bytes }
 
 fn with_server(scenario: fn()) {
   scenarios.run(main, settings: ["--listen", "127.0.0.1:8090"], scenario)
@@ -205,5 +205,40 @@ test "a new room changes a neighbor's route" with scenarios {
     _ = send("bob", "room c4 b4\n")
     expect send("bob", "route d4\n")
       .ends_with("fields: d4 c4 b4 a4, effort 8 for 2 points, and a favor to bob.\n")
+  })
+}
+
+test "a quiet player is warned and then passes, and a ladder buys no time" with scenarios {
+  with_server(() => {
+    start_game(["ann", "bob"])
+    wait(100s)
+    _ = send("ann", "room e3 e4\n")
+    wait(150s)
+    expect send("bob", "ladder e3 e2\n").ends_with("2 ladders in hand.\nYour turn.\n")
+    wait(20s)
+    expect receive("bob") == "bob has 20 seconds left.\nYour turn.\n"
+    wait(11s)
+    expect receive("bob").starts_with("bob runs out of time, and passes.\nRound 1 ends")
+  })
+}
+
+test "a game ends by itself if nobody moves" with scenarios {
+  scenarios.run(main, settings: ["--listen", "127.0.0.1:8090", "--turn-seconds", "5"], () => {
+    start_game(["ann", "bob"])
+    wait(100s)
+    expect receive("bob").ends_with("The game is over: ann and bob share the win.\n")
+  })
+}
+
+test "a client that doesn't read holds up nobody, and is dropped" with scenarios {
+  with_server(() => {
+    (town, guest) = ("t".repeat(16), "g".repeat(16))
+    _ = join(town, "ann")
+    _ = receive(guest)
+    replies = send(guest, "join {town} {guest}\nleave\n".repeat(1500))
+    expect replies.lines().size == 3000
+
+    reply = write_bytes("ann", "", 1s)
+    expect reply.bytes().ends_with("error: you fell too far behind\n") and reply.is_closed()
   })
 }

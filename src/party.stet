@@ -9,13 +9,20 @@ import ./refusal { Refusal }
 import ./reports
 import ./town { Move }
 
+const warning_seconds = 20
+
 // A player who leaves a game that has started keeps their houses and their score.
 type Presence = here(Client) | gone
 
 data Player { name: Name, presence: Presence }
 
 // A player's seat is their position in `players`.
-pub type Party { pub readonly town_name: Name, players: List<Player> = [], game: Game? = none }
+pub type Party {
+  pub readonly town_name: Name,
+  players: List<Player> = [],
+  game: Game? = none,
+  seconds_used: Size = 0,  // of the current turn
+}
   claim @players.size <= max_players
 
 pub fn Party.new(town_name: Name) -> Party { Party { town_name } }
@@ -90,6 +97,17 @@ pub fn Party.pass(edit self, client: Client) -> Text {
   @end_turn(seat, "{@players[seat].name} passes.")
 }
 
+// Counts a second of the current turn. A player who takes too long is warned, and then passes.
+pub fn Party.tick(edit self, turn_seconds: Int) -> Text? {
+  mover = try (try @game).mover()
+  name = @players[mover].name
+  @seconds_used += 1
+  seconds_left = turn_seconds - @seconds_used
+  if seconds_left == warning_seconds { return "{name} has {seconds_left} seconds left." }
+  if seconds_left > 0 { return none }
+  @end_turn(mover, "{name} runs out of time, and passes.")
+}
+
 fn Party.end_turn(edit self, mover: Seat, news: Str) -> Text {
   @game_in_play().end_turn(mover) catch _ { panic("it's the mover's turn") }
   @begin_next_turn(news)
@@ -97,6 +115,7 @@ fn Party.end_turn(edit self, mover: Seat, news: Str) -> Text {
 
 // Follows the news of a turn's end with what comes of it. Players who have gone are passed over.
 fn Party.begin_next_turn(edit self, news: Str) -> Text {
+  @seconds_used = 0
   game = @game_in_play()
   report = if game.is_between_rounds() {
     "{news}\n{reports.round_news(game, @names())}"

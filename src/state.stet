@@ -65,6 +65,19 @@ pub fn State.run(edit self, edit tx: Tx, client: Client, command: Command) {
   }
 }
 
+pub fn State.is_playing(self, client: Client) -> Bool {
+  @town_of.get(client) is some(town) and @parties.at(town).has_started()
+}
+
+pub fn State.towns_in_play(self) -> List<Name> {
+  @parties.keys_where((_, party) => party.has_started())
+}
+
+pub fn State.tick(edit self, edit tx: Tx, town: Name, turn_seconds: Int) {
+  edit party = @parties.get_to_edit(town) else return  // It may have closed since it was listed.
+  if party.tick(turn_seconds) is some(news) { @announce(edit tx, town, news) }
+}
+
 fn State.town(self, client: Client) -> Name { @town_of.get(client) else fail Refusal.not_in_a_town }
 
 fn State.list_towns(self) -> Text {

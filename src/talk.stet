@@ -13,7 +13,8 @@ import ./town { Forbidden }
 const max_line_size = 256
 
 pub const options: listener.Options = listener.Options {
-  idle_timeout: 1h,  // A player may wait a long time for friends, or for a turn.
+  idle_timeout: 1h,  // A player may wait a long time for friends.
+  read_timeout: 1h,
   shutdown_timeout: 4s,
   files_per_connection: 0,
   memory_per_connection: 128 << 10,
@@ -34,6 +35,10 @@ pub fn handle_connection(edit connection: listener.Connection) {
     connection.send(outbox.text)
     if outbox.is_last { return }
 
+    // In a game, a player may only be waiting for their turn, and the turn clock deals with the
+    // rest.
+    is_playing = shared_state.read(Shared, state => state.is_playing(visit.client))
+    connection.idle_timeout = if is_playing { forever } else { options.idle_timeout }
     connection.mark_idle()  // A shutdown doesn't wait for a connection that is between commands.
     line = connection.read_line_or(
       max_line_size,
