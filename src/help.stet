@@ -14,7 +14,8 @@ pub const commands: Text = """
   route PLOT          show the routes that a house's households take
   map                 draw the town
   score               show the points so far
-  leave               give up your seat
+  leave               leave the town, where your turns will be passed over
+  rejoin TOWN KEY     come back to a game
   help                print this list
-  quit                close the connection
+  quit                leave, and close the connection
   """

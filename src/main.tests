@@ -27,6 +27,17 @@ fn start_game(players: [Str]) {
   for player in players { _ = receive(player) }
 }
 
+// Starts a game between ann and bob, and returns the line that each may come back with.
+fn start_with_keys() -> (Text, Text) {
+  for player in ["ann", "bob"] { _ = join("tell", player) }
+  (rejoin_line(send("ann", "start\n")), rejoin_line(receive("bob")))
+}
+
+fn rejoin_line(received: Str) -> Text {
+  [_, rest] = received.split_text("come back with: ").list() else panic("there isn't just one key")
+  "{rest.cut('\n').0}\n"
+}
+
 test "a client is greeted, may mistype, and can quit" with scenarios {
   with_server(() => {
     expect receive("ann").starts_with("Welcome to The Town Without Streets.")
@@ -240,5 +251,60 @@ test "a client that doesn't read holds up nobody, and is dropped" with scenarios
 
     reply = write_bytes("ann", "", 1s)
     expect reply.bytes().ends_with("error: you fell too far behind\n") and reply.is_closed()
+  })
+}
+
+test "only a player's own key brings them back to their seat" with scenarios {
+  with_server(() => {
+    (as_ann, as_bob) = start_with_keys()
+    expect as_ann != as_bob
+    close("ann")
+    expect receive("bob") == "ann has lost the connection.\n"
+    expect send("bob", as_ann) == "error: you're in a town already. Try 'leave' first\n"
+
+    _ = receive("new")
+    guess =
+      each("rejoin tell {"0".repeat(32)}\n", as_ann.replace("tell", "mound"), "{as_ann[..20]}\n")
+    expect send("new", guess) == "error: no game in that town has a seat with that key\n"
+    expect send("new", as_ann).ends_with("@ ann to move, with 3 ladders in hand.\nYour turn.\n")
+    expect send("new", "room e3 e4\n").starts_with("ann adds a room")
+  })
+}
+
+test "of several connections that use one key at once, one ends up with the seat" with scenarios {
+  with_server(() => {
+    (as_ann, _) = start_with_keys()
+    replies = simulate(only: [], () => tasks.map_index(3, i => send("new-{i}", as_ann)))
+    expect replies.count(reply => reply.ends_with("used on another connection\n")) == 2
+    expect receive("ann") == "error: your key was used on another connection\n"
+    expect not receive("bob").contains("lost the connection")
+  })
+}
+
+test "the others wait one turn for a lost connection, and not at all after a quit" with scenarios {
+  with_server(() => {
+    (as_ann, _) = start_with_keys()
+    close("ann")
+    wait(181s)
+    expect receive("bob").contains("ann runs out of time")
+    expect send("bob", "pass\npass\n").contains("ann has left, and passes.\nRound 2 ends")
+
+    _ = send("ann", as_ann)
+    expect send("bob", "pass\n")
+      .ends_with("Round 4 of 10: $ bob to move, with 3 ladders in hand.\nYour turn.\n")
+    _ = send("bob", "quit\n")
+    expect receive("ann")
+      .ends_with("Round 4 of 10: @ ann to move, with 3 ladders in hand.\nYour turn.\n")
+  })
+}
+
+test "a game outlasts everyone's connection for a while, and then frees its name" with scenarios {
+  with_server(() => {
+    _ = start_with_keys()
+    for player in ["ann", "bob"] { close(player) }
+    wait(350s)
+    expect join("tell", "cy") == "error: that town's game has started already\n"
+    wait(15s)
+    expect join("tell", "cy") == "cy joins tell (cy).\n"
   })
 }

@@ -1,5 +1,6 @@
 // The players who share a town, and their game once it has started. A method that changes the party
 // returns the news for all of them.
+import sha256
 import ./drawing
 import ./game { Game, PlayerCount }
 import ./layout { Seat, max_players }
@@ -11,10 +12,14 @@ import ./town { Move }
 
 const warning_seconds = 20
 
-// A player who leaves a game that has started keeps their houses and their score.
-type Presence = here(Client) | gone
+// Whoever leaves a game that has started keeps their seat, their houses and their score.
+type Presence =
+  | here(Client)
+  | away  // Their connection dropped, and the others will wait one turn for them.
+  | gone  // Their turns are passed over.
 
-data Player { name: Name, presence: Presence }
+// The key is a secret that lets the player come back to their seat.
+data Player { name: Name, key: Text, presence: Presence }
 
 // A player's seat is their position in `players`.
 pub type Party {
@@ -43,7 +48,7 @@ pub fn Party.has_started(self) -> Bool { @game is not none }
 
 pub fn Party.started_game(self) -> read Game { @game else fail Refusal.not_started }
 
-pub fn Party.client_to_move(self) -> Client? { @players[try (try @game).mover()].client() }
+pub fn Party.client_to_move(self) -> Client? { @client_at(try (try @game).mover()) }
 
 // Whether there's no more reason to keep the party.
 pub fn Party.is_finished(self) -> Bool {
@@ -54,11 +59,11 @@ pub fn Party.summary(self) -> Text { "{@town_name} ({@names().join(", ")})" }
 
 // ## Coming and going
 
-pub fn Party.join(edit self, client: Client, name: Name) -> Text {
+pub fn Party.join(edit self, client: Client, name: Name, key: Str) -> Text {
   if @has_started() { fail Refusal.has_started }
   if @players.any(player => player.name == name) { fail Refusal.name_taken }
   if @players.size == max_players { fail Refusal.town_is_full }
-  @players.push(Player { name, presence: :here(client) })
+  @players.push(Player { name, key, presence: :here(client) })
   "{name} joins {@summary()}."
 }
 
@@ -72,6 +77,26 @@ pub fn Party.leave(edit self, client: Client) -> Text {
 
   @players[seat].presence = :gone
   if @game?.mover() == seat { @end_turn(seat, news) } else { news }
+}
+
+pub fn Party.lose_connection(edit self, client: Client) -> Text {
+  if not @has_started() { return @leave(client) }
+  edit player = @players[@seat_of(client)]
+  player.presence = :away
+  "{player.name} has lost the connection."
+}
+
+pub fn Party.key_of(self, client: Client) -> Text { @players[@seat_of(client)].key }
+
+pub fn Party.seat_with_key(self, key: Str) -> Seat? {
+  try @players.find_where(player => sha256.constant_time_eq(player.key, key))
+}
+
+pub fn Party.client_at(self, seat: Seat) -> Client? { @players[seat].client() }
+
+pub fn Party.rejoin(edit self, client: Client, seat: Seat) -> Text {
+  @players[seat].presence = :here(client)
+  "{@players[seat].name} is back.\n{@status()}"
 }
 
 // ## Playing
@@ -105,6 +130,7 @@ pub fn Party.tick(edit self, turn_seconds: Int) -> Text? {
   seconds_left = turn_seconds - @seconds_used
   if seconds_left == warning_seconds { return "{name} has {seconds_left} seconds left." }
   if seconds_left > 0 { return none }
+  if @players[mover].presence is :away { @players[mover].presence = :gone }
   @end_turn(mover, "{name} runs out of time, and passes.")
 }
 

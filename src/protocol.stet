@@ -12,6 +12,7 @@ pub type Command =
   | quit
   | towns
   | join(town: Name, player: Name)
+  | rejoin(town: Name, key: Text)
   | leave
   | start
   | play(Move)
@@ -30,6 +31,7 @@ pub fn parse(line: [u8]) -> Command {
     ["quit"] => :quit
     ["towns"] => :towns
     ["join", town, player] => :join(parse_name(town), parse_name(player))
+    ["rejoin", town, key] => :rejoin(parse_name(town), key)
     ["leave"] => :leave
     ["start"] => :start
     ["pass"] => :pass

@@ -10,6 +10,7 @@ pub table Refusal | message: Str {
   in_a_town       | "you're in a town already. Try 'leave' first"
   name_taken      | "someone in that town has that name"
   town_is_full    | "that town has five players already"
+  wrong_key       | "no game in that town has a seat with that key"
   has_started     | "that town's game has started already"
   not_started     | "the game hasn't started. Try 'start'"
   no_house        | "there's no house there"

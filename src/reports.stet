@@ -23,8 +23,12 @@ fn with_ladder(ladder_to: Plot?) -> Text {
 }
 
 pub fn overview(game: Game, names: [Text]) -> Text {
+  "{map_with_legend(game.town.layout, names)}\n{status(game, names)}"
+}
+
+pub fn map_with_legend(layout: Layout, names: [Text]) -> Text {
   owners = List.filled_by(names.size, seat => label(names, seat)).join("   ")
-  [drawing.map(game.town.layout), owners, drawing.legend, status(game, names)].join("\n")
+  [drawing.map(layout), owners, drawing.legend].join("\n")
 }
 
 // Says whose turn it is, or who has won.

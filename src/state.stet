@@ -1,5 +1,6 @@
 // The state that all connections share, and what each command does to it. A change runs on a draft,
 // so if it fails or panics, the state stays as it was and the other connections carry on.
+import codec
 import shared_state { SharedState, Table, Tx, Visitor }
 import ./game { Game }
 import ./help
@@ -11,6 +12,10 @@ import ./refusal { Refusal }
 import ./reports
 
 const max_towns_listed = 50
+
+// From this many towns on, founding one closes a game that nobody is connected to. The rest are
+// limited by the number of connections.
+const crowded_town_count = 1000
 
 pub shared port Shared = SharedState<State>
 
@@ -35,22 +40,26 @@ pub fn State.connect(edit self, edit tx: Tx) -> Client {
 }
 
 pub fn State.disconnect(edit self, edit tx: Tx, client: Client) {
-  if @town_of.get(client) is some(town) { @leave(edit tx, client, town) }
+  @depart(edit tx, client, party => party.lose_connection(client))
   @outboxes.remove(client)
 }
 
 pub fn State.run(edit self, edit tx: Tx, client: Client, command: Command) {
   match command {
     :help => @outboxes.tell(edit tx, client, help.commands)
-    :quit => @outboxes.tell_last(edit tx, client, "Goodbye.")
+    :quit => {
+      @depart(edit tx, client, party => party.leave(client))
+      @outboxes.tell_last(edit tx, client, "Goodbye.")
+    }
     :towns => @outboxes.tell(edit tx, client, @list_towns())
     :join(town, player) => @join(edit tx, client, town, player)
+    :rejoin(town, key) => @rejoin(edit tx, client, town, key)
     :leave => {
       town = @town(client)
-      @leave(edit tx, client, town)
+      @depart(edit tx, client, party => party.leave(client))
       @outboxes.tell(edit tx, client, "You have left {town}.")
     }
-    :start => @change_party(edit tx, client, party => party.start(client))
+    :start => @start(edit tx, client)
     :play(move) => @change_party(edit tx, client, party => party.play(client, move))
     :pass => @change_party(edit tx, client, party => party.pass(client))
     :preview(move) =>
@@ -93,14 +102,56 @@ fn State.list_towns(self) -> Text {
 
 fn State.join(edit self, edit tx: Tx, client: Client, town: Name, player: Name) {
   if @town_of.has(client) { fail Refusal.in_a_town }
-  news = @parties.get_or_insert(town, Party(town)).join(client, player)
+  if not @parties.has(town) { @make_room() }
+  key = codec.hex(Random.bytes(16))
+  news = @parties.get_or_insert(town, Party(town)).join(client, player, key)
   @town_of.put(client, town)
   @announce(edit tx, town, news)
 }
 
-fn State.leave(edit self, edit tx: Tx, client: Client, town: Name) {
-  news = @parties.at_to_edit(town).leave(client)
+fn State.make_room(edit self) {
+  if @parties.size() < crowded_town_count { return }
+  deserted = @parties.keys_where((_, party) => party.clients().is_empty())
+  if deserted.first() is some(town) { @close(town) }
+}
+
+fn State.start(edit self, edit tx: Tx, client: Client) {
+  town = @town(client)
+  edit party = @parties.at_to_edit(town)
+  news = party.start(client)
+  for player in party.clients() {
+    advice = "If your connection drops, come back with: rejoin {town} {party.key_of(player)}"
+    @outboxes.tell(edit tx, player, advice)
+  }
+
+  @announce(edit tx, town, news)
+}
+
+// The seat's last connection may still look open, since a dead one takes a while to be noticed.
+fn State.rejoin(edit self, edit tx: Tx, client: Client, town: Name, key: Str) {
+  if @town_of.has(client) { fail Refusal.in_a_town }
+  edit party = @parties.get_to_edit(town) else fail Refusal.wrong_key
+  seat = party.seat_with_key(key) else fail Refusal.wrong_key
+  if party.client_at(seat) is some(previous) {
+    @town_of.remove(previous)
+    @outboxes.tell_last(edit tx, previous, "error: your key was used on another connection")
+  }
+
+  @outboxes.tell(
+    edit tx,
+    client,
+    reports.map_with_legend(party.started_game().town.layout, party.names()),
+  )
+  news = party.rejoin(client, seat)
+  @town_of.put(client, town)
+  @announce(edit tx, town, news)
+}
+
+// Takes the client out of their town, if they're in one.
+fn State.depart(edit self, edit tx: Tx, client: Client, change: fn(edit Party) -> Text) {
+  town = copy (@town_of.get(client) else return)
   @town_of.remove(client)
+  news = change(edit @parties.at_to_edit(town))
   @announce(edit tx, town, news)
 }
 
