@@ -308,3 +308,11 @@ test "a game outlasts everyone's connection for a while, and then frees its name
     expect join("tell", "cy") == "cy joins tell (cy).\n"
   })
 }
+
+test "the first move that the rules suggest is allowed" with scenarios {
+  with_server(() => {
+    start_game(["ann", "bob"])
+    expect send("ann", "rules\n").contains("A good first move is 'room d4 e4'.")
+    expect send("ann", "room d4 e4\n").starts_with("ann adds a room at d4")
+  })
+}

@@ -9,6 +9,7 @@ pub type Name = Text
 
 pub type Command =
   | help
+  | rules
   | quit
   | towns
   | join(town: Name, player: Name)
@@ -28,6 +29,7 @@ pub fn parse(line: [u8]) -> Command {
   words = text.words().list()
   match words {
     ["help"] => :help
+    ["rules"] => :rules
     ["quit"] => :quit
     ["towns"] => :towns
     ["join", town, player] => :join(parse_name(town), parse_name(player))

@@ -47,6 +47,7 @@ pub fn State.disconnect(edit self, edit tx: Tx, client: Client) {
 pub fn State.run(edit self, edit tx: Tx, client: Client, command: Command) {
   match command {
     :help => @outboxes.tell(edit tx, client, help.commands)
+    :rules => @outboxes.tell(edit tx, client, help.rules)
     :quit => {
       @depart(edit tx, client, party => party.leave(client))
       @outboxes.tell_last(edit tx, client, "Goodbye.")
