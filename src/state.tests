@@ -1,3 +1,6 @@
+import random
+import ./grid
+
 fn State.client_in(edit self, edit tx: Tx, town: Name, player: Name) -> Client {
   client = @connect(edit tx)
   @run(edit tx, client, :join(town, player))
@@ -16,4 +19,63 @@ test "deserted games don't pile up, and never push out one that's being played" 
 
   expect state.parties.size() == crowded_town_count and state.town_of.size() == 5
   for i in 0..5 { expect state.parties.has("t{i}") }
+}
+
+// These are chosen so that games start and get somewhere, while people come and go.
+fn random_line(edit rng: random.Rng, keys: [Text]) -> Text {
+  town = ["tell", "mound"][rng.below(2)]
+  plot = grid.Plot((2 + rng.below(3)) * 9 + 2 + rng.below(5))
+  (here, next) = (grid.name(plot), grid.name(grid.neighbors(plot)[rng.below(4)]))
+  match rng.below(30) {
+    0 => "leave"
+    1 => "start"
+    2 => "rejoin {town} {rng.choice(keys) else "none"}"
+    3..=5 => "join {town} p{rng.below(6)}"
+    6..=9 => "pass"
+    10 => "try raise {here} {next}"
+    11 => "route {here}"
+    12 => "ladder {here} {next}"
+    13..=16 => "raise {here} {next}"
+    17..=22 => "room {here}"
+    else => "room {here} {next}"
+  }
+}
+
+test "whatever a crowd does, every client has one seat at most, and no game is stuck" (seed: u64) {
+  var rng = random.new(seed), state = State {}, tx = Tx.for_test(), keys = List<Text>()
+  var clients = List.filled_by(6, _ => state.connect(edit tx))
+  for _ in 0..300 {
+    at = rng.below(6)
+    if rng.below(25) == 0 {
+      state.disconnect(edit tx, clients[at])
+      clients[at] = state.connect(edit tx)
+    }
+
+    // As in the server, a command runs on a draft, which is dropped if the command is refused.
+    command = protocol.parse(random_line(edit rng, keys))
+    var draft = copy state
+    draft.run(edit tx, clients[at], command) catch _ { continue }
+    state = take draft
+    for town in state.towns_in_play() { state.tick(edit tx, town, 10) }
+
+    var seated = 0
+    for town in state.parties.keys() {
+      party = state.parties.at(town)
+      expect not party.is_finished()
+      for client in party.clients() {
+        expect clients.has(client) and state.town_of.get(client) == town
+        keys.push_unique(party.key_of(client))
+        seated += 1
+      }
+    }
+
+    expect state.town_of.size() == seated
+  }
+
+  for client in clients { state.disconnect(edit tx, client) }
+  for _ in 0..5 * 10 {
+    for town in state.towns_in_play() { state.tick(edit tx, town, 10) }
+  }
+
+  expect state.parties.is_empty()
 }
