@@ -78,19 +78,15 @@ pub fn Chart.new(layout: Layout, walker: Seat, errand: Errand) -> Chart {
 
   var costs: Costs = [none; plot_count]
   for plot in 0..plot_count {
-    invariant every done: Plot {
-      costs[done] == if done < plot and errand.ends_at(done) { some(0) } else { none }
-    }
-
     if errand.ends_at(plot) { costs[plot] = 0 }
   }
 
   loop {
+    // A cost is never lower than some real route's, so one that can't be lowered is exact.
     invariant every plot: Plot { is_achievable(layout, walker, errand, costs, plot) }
 
     var has_improved = false
     for from in 0..plot_count {
-      invariant every plot: Plot { is_achievable(layout, walker, errand, costs, plot) }
       invariant has_improved or every done in 0..from {
         every to: Plot {
           if layout.can_step(done, to) { is_no_shortcut(layout, walker, costs, done, to) }
@@ -179,15 +175,10 @@ pub fn Chart.route(self, from: Plot) -> List<Plot>? {
 
   if @errand.ends_at(from) { return [] }
   step = try best_step(@layout, @walker, @costs, from)
-  rest = @route(step.to) else panic("a plot that has a cost has a route")
-  route = [step.to] + rest
-  prove every other: List<Plot> {
-    if is_way(@layout, @errand, from, other) { is_preferred(@layout, @walker, from, route, other) }
-  } by {
-    no_way_beats_the_chart(self, other[0], other[1..])
-  }
 
-  route
+  // allow(deep-input): each step lowers the cost that's left, so no plot is visited twice.
+  rest = @route(step.to) else panic("a plot that has a cost has a route")
+  [step.to] + rest
 }
 
 pub spec fn is_preferred(

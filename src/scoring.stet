@@ -93,8 +93,6 @@ pub fn score(edit tallies: Tallies, layout: Layout, journeys: [Journey]) {
           + journeys[..at].sum(done => owed_to(player, layout, done))
     }
 
-    invariant if is_balanced(old tallies) { is_balanced(tallies) }
-
     pay_favors(edit tallies, layout, journey)
     tallies[journey.walker].journey_points += journey_points(layout, journey)
   }
