@@ -76,7 +76,7 @@ pub fn Party.leave(edit self, client: Client) -> Text {
   }
 
   @players[seat].presence = :gone
-  if @game?.mover() == seat { @end_turn(seat, news) } else { news }
+  if @game?.mover() == seat { @force_pass(news) } else { news }
 }
 
 pub fn Party.lose_connection(edit self, client: Client) -> Text {
@@ -118,8 +118,9 @@ pub fn Party.play(edit self, client: Client, move: Move) -> Text {
 
 pub fn Party.pass(edit self, client: Client) -> Text {
   seat = @seat_of(client)
-  if @started_game().mover() != seat { fail game.OutOfTurn {} }
-  @end_turn(seat, "{@players[seat].name} passes.")
+  edit playing = @game else fail Refusal.not_started
+  playing.end_turn(seat)
+  @begin_next_turn("{@players[seat].name} passes.")
 }
 
 // Counts a second of the current turn. A player who takes too long is warned, and then passes.
@@ -131,29 +132,36 @@ pub fn Party.tick(edit self, turn_seconds: Int) -> Text? {
   if seconds_left == warning_seconds { return "{name} has {seconds_left} seconds left." }
   if seconds_left > 0 { return none }
   if @players[mover].presence is :away { @players[mover].presence = :gone }
-  @end_turn(mover, "{name} runs out of time, and passes.")
+  @force_pass("{name} runs out of time, and passes.")
 }
 
-fn Party.end_turn(edit self, mover: Seat, news: Str) -> Text {
-  @game_in_play().end_turn(mover) catch _ { panic("it's the mover's turn") }
+fn Party.force_pass(edit self, news: Str) -> Text {
+  @pass_for_mover()
   @begin_next_turn(news)
+}
+
+fn Party.pass_for_mover(edit self) {
+  edit game = @game_in_play()
+  mover = game.mover() else panic("the game isn't over")
+  game.end_turn(mover) catch _ { panic("it's the mover's turn") }
 }
 
 // Follows the news of a turn's end with what comes of it. Players who have gone are passed over.
 fn Party.begin_next_turn(edit self, news: Str) -> Text {
   @seconds_used = 0
-  game = @game_in_play()
-  report = if game.is_between_rounds() {
-    "{news}\n{reports.round_news(game, @names())}"
-  } else {
-    Text(news)
+  names = @names()
+  var lines: List<Text> = [news]
+  loop {
+    game = @game_in_play()
+    if game.is_between_rounds() { lines.push(reports.round_news(game, names)) }
+    next = game.mover() else break
+    if @players[next].presence is not :gone { break }
+    lines.push("{names[next]} has left, and passes.")
+    @pass_for_mover()
   }
 
-  if game.mover() is some(next) and @players[next].presence is :gone {
-    return @end_turn(next, "{report}\n{@players[next].name} has left, and passes.")
-  }
-
-  "{report}\n{@status()}"
+  lines.push(@status())
+  lines.join("\n")
 }
 
 fn Party.status(self) -> Text { reports.status(@game_in_play(), @names()) }
