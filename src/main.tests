@@ -207,15 +207,15 @@ test "a new room changes a neighbor's route" with scenarios {
     start_game(["ann", "bob"])
     _ = send("ann", "room d4 c4\n")
     expect send("ann", "route d4\nroute c4\n") == """
-      To the well: d4 c4 c3 d3 e3 e4, effort 16 for 0 points, and no favors.
-      To the fields: d4 c4 b4 a4, effort 10 for 0 points, and no favors.
+      To the well: d4 c4 c3 d3 e3 e4, effort 16 for 0 points, paying no favors.
+      To the fields: d4 c4 b4 a4, effort 10 for 0 points, paying no favors.
       error: there's no house there
 
       """
 
     _ = send("bob", "room c4 b4\n")
     expect send("bob", "route d4\n")
-      .ends_with("fields: d4 c4 b4 a4, effort 8 for 2 points, and a favor to bob.\n")
+      .ends_with("fields: d4 c4 b4 a4, effort 8 for 2 points, paying 1 favor to bob.\n")
   })
 }
 

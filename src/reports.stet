@@ -96,10 +96,15 @@ pub fn routes_from(layout: Layout, names: [Text], home: Plot) -> Text {
 
 fn describe_journey(layout: Layout, names: [Text], journey: Journey) -> Text {
   route = journey.route else return "no way"
-  owed = route.filter_map(plot => layout.rival_at(plot, journey.walker)).map(owner => names[owner])
-  favors = if owed.is_empty() { "no favors" } else { "a favor to {owed.join(", ")}" }
+  var owed = Map<Text, Int>()
+  for plot in route {
+    if layout.rival_at(plot, journey.walker) is some(owner) { owed.increment(names[owner]) }
+  }
+
+  payments = owed.map((name, count) => "{count.with_noun("favor", "favors")} to {name}")
+  favors = if owed.is_empty() { "no favors" } else { payments.join(" and ") }
   points = scoring.journey_points(layout, journey).with_noun("point", "points")
-  "{plot_names([journey.home] + route)}, effort {journey.effort(layout)} for {points}, and {favors}"
+  "{plot_names([journey.home] + route)}, effort {journey.effort(layout)} for {points}, paying {favors}"
 }
 
 fn plot_names(plots: [Plot]) -> Text { plots.map(plot => grid.name(plot)).join(" ") }
