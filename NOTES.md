@@ -15,3 +15,16 @@ SPEC.md is a short brief, so these were decided here. The owner may want them ot
 4. A household pays one favor for each rival roof that it crosses, and that favor goes to the roof's owner.
 5. Nobody moves out of turn, or takes or raises another player's room, and a refused move changes nothing.
 6. No player can hold up a game by going quiet, leaving or not reading.
+
+## Other rules that a player would notice
+- A name has 1 to 16 letters or digits, and capitals make no difference anywhere. A player's name only has to be unique in their town.
+- Seats go in the order of joining. Any player in a town may start its game, and nobody can join after that.
+- `towns` lists the first 50 waiting towns by name, and counts the rest.
+- The well's plot and the fields are ground, and can be walked across. A household's own roof, where it starts, doesn't count as crossed. A player's own households do count toward a busy roof.
+- `try` works out of turn, and nobody else sees it.
+- A player is warned 20 seconds before their time runs out, and then passes. A ladder doesn't restart the clock.
+- Before the start, a player who leaves or is disconnected gives up their seat. After it, their houses go on walking and scoring, and they can still win.
+- After `leave` or `quit`, a player's turns are passed at once. After a lost connection, that begins once a turn of theirs has run out. Either way, `rejoin` brings them back.
+- Using a key closes any other connection that has that seat.
+- A town closes when its game ends or all of its players' turns are being passed, and its name is then free. Once there are 1,000 towns, founding one also closes a game that nobody is connected to, if there is one.
+- A mistyped line doesn't close the connection. A line of over 256 bytes does, and so does leaving 64 KB of news unread beyond what the network holds, or an hour's silence outside a game.
