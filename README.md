@@ -65,7 +65,7 @@ A refusal is one line that begins with `error: `. The line `Your turn.` says tha
 - When a round is scored, each player pays one favor for every rival roof on their households' routes, and receives one for every rival's crossing of their own roofs. No favor is lost or made up.
 - A move never changes a rival's house. A move or a pass out of turn is refused, and a refused one leaves the game as it was.
 
-Those proofs take as given what a step costs, where the well and the fields are, and whose turn it is. These are only tested, the first two against a separate model of the routes. So are the other building rules, the points for journeys and busy roofs, that the route search ends, what players are shown, which seat a connection has, the turn clock, and slow or dropped connections.
+Those proofs take as given which steps can be taken and what they cost, where the well and the fields are, and whose turn it is. These are only tested, the first two against a separate model of the routes. So are the other building rules, the points for journeys and busy roofs, that the route search ends, what players are shown, which seat a connection has, the turn clock, and slow or dropped connections.
 
 ## The code
 - **The game** uses no ports. In src/, each of grid, layout, routes, town, journeys, scoring and game builds on those before it.
