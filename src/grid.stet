@@ -10,11 +10,25 @@ pub type Plot = Int where 0 <= it < plot_count
 pub const well: Plot = plot_count / 2
 const column_letters = "abcdefghi"
 
-// The fields are the first and last columns.
-pub fn is_field(plot: Plot) -> Bool { plot % columns == 0 or plot % columns == columns - 1 }
+// Claims spell out the numbers in README.md, so that a slip in a constant can't change them too.
+spec fn column_of(plot: Plot) -> Int { plot % 9 + 1 }
+
+spec fn row_of(plot: Plot) -> Int { plot / 9 + 1 }
+
+// The well is at e4.
+pub spec fn has_well(plot: Plot) -> Bool { column_of(plot) == 5 and row_of(plot) == 4 }
+
+// The fields are columns a and i.
+pub spec fn has_field(plot: Plot) -> Bool { column_of(plot) == 1 or column_of(plot) == 9 }
 
 pub spec fn share_a_side(a: Plot, b: Plot) -> Bool {
-  (a % columns - b % columns).abs() + (a / columns - b / columns).abs() == 1
+  (column_of(a) - column_of(b)).abs() + (row_of(a) - row_of(b)).abs() == 1
+}
+
+pub fn is_field(plot: Plot) -> Bool {
+  claim result == has_field(plot)
+
+  plot % columns == 0 or plot % columns == columns - 1
 }
 
 // Returns the plots that share a side with this one, in reading order.
@@ -44,7 +58,7 @@ pub fn parse(word: Str) -> Plot? {
   Plot.of(row * columns + column)
 }
 
-expect name(well) == "e4"
+expect name(well) == "e4" and name(plot_count - 1) == "i7"
 expect neighbors(well).map(plot => name(plot)) == ["e3", "d4", "f4", "e5"]
 expect neighbors(8).map(plot => name(plot)) == ["h1", "i2"]
 

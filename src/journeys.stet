@@ -28,7 +28,7 @@ pub fn plan(layout: Layout) -> List<Journey> {
 
   // Each floor's household sets out once on each errand.
   claim every home: Plot {
-    every errand: Errand { departures(result, home, errand) == layout.level(home) }
+    every errand: Errand { departures(result, home, errand) == layout.floors_at(home) }
   }
 
   var journeys = List<Journey>()
@@ -83,7 +83,7 @@ fn send_out(edit journeys: List<Journey>, chart: Chart) {
 
 spec fn sent(chart: Chart, home: Plot, errand: Errand) -> Int {
   is_on_chart = errand == chart.errand and chart.layout.houses[home]?.owner == chart.walker
-  if is_on_chart { chart.layout.level(home) } else { 0 }
+  if is_on_chart { chart.layout.floors_at(home) } else { 0 }
 }
 
 // The plots that are stepped on. A household's own roof, where it starts, isn't one of them.

@@ -25,6 +25,39 @@ pub fn Ladder.joins(self, a: Plot, b: Plot) -> Bool { @ends == (a, b) or @ends =
 
 pub data Layout { houses: [House?; plot_count] = [none; plot_count], ladders: List<Ladder> = [] }
 
+// ## The rules of walking, for claims. They share no helper or constant with the code below.
+
+pub spec fn Layout.floors_at(self, plot: Plot) -> Int {
+  if @houses[plot] is some(house) { house.floors } else { 0 }
+}
+
+// How many floors a step goes up or down.
+pub spec fn Layout.climb(self, from: Plot, to: Plot) -> Int {
+  (@floors_at(to) - @floors_at(from)).abs()
+}
+
+pub spec fn Layout.is_laddered(self, a: Plot, b: Plot) -> Bool {
+  any ladder in @ladders { ladder.ends == (a, b) or ladder.ends == (b, a) }
+}
+
+// People step straight across to a plot at the same level. A ladder takes them one floor up or
+// down.
+pub spec fn Layout.can_step(self, from: Plot, to: Plot) -> Bool {
+  share_a_side(from, to)
+    and (@climb(from, to) == 0 or (@climb(from, to) == 1 and @is_laddered(from, to)))
+}
+
+// A step takes an effort of 1 onto a roof and 3 onto the ground, and a ladder adds 1.
+pub spec fn Layout.effort_by_rules(self, from: Plot, to: Plot) -> Int {
+  (if @floors_at(to) > 0 { 1 } else { 3 }) + min(@climb(from, to), 1)
+}
+
+pub spec fn Layout.is_rival_roof(self, plot: Plot, walker: Seat) -> Bool {
+  @houses[plot] is some(house) and house.owner != walker
+}
+
+// ## Walking
+
 // The height at which a plot is walked on. The well and the fields are at 0, like all open ground.
 pub fn Layout.level(self, plot: Plot) -> Int { @houses[plot]?.floors else 0 }
 
@@ -34,13 +67,6 @@ pub fn Layout.has_ladder(self, a: Plot, b: Plot) -> Bool {
 
 pub fn Layout.are_one_floor_apart(self, a: Plot, b: Plot) -> Bool {
   (@level(a) - @level(b)).abs() == 1
-}
-
-// People step straight across to a plot at the same level. A ladder takes them one floor up or
-// down.
-pub spec fn Layout.can_step(self, from: Plot, to: Plot) -> Bool {
-  share_a_side(from, to)
-    and (@level(from) == @level(to) or (@are_one_floor_apart(from, to) and @has_ladder(from, to)))
 }
 
 // Returns the plots that are one step away, in reading order.
@@ -56,6 +82,8 @@ pub fn Layout.steps_from(self, from: Plot) -> List<Plot> {
 }
 
 pub fn Layout.step_effort(self, from: Plot, to: Plot) -> Int {
+  claim result == @effort_by_rules(from, to)
+
   footing = if @houses[to] is none { mud_effort } else { roof_effort }
   footing + if @level(from) == @level(to) { 0 } else { ladder_effort }
 }
@@ -68,6 +96,7 @@ pub fn Layout.rival_at(self, plot: Plot, walker: Seat) -> Seat? {
 
 // A step costs its effort, and one more if it takes a favor.
 pub fn Layout.step_cost(self, walker: Seat, from: Plot, to: Plot) -> Int {
+  claim result == @effort_by_rules(from, to) + if @is_rival_roof(to, walker) { 1 } else { 0 }
   claim 1 <= result <= mud_effort + ladder_effort
 
   @step_effort(from, to) + if @rival_at(to, walker) is none { 0 } else { 1 }

@@ -6,6 +6,11 @@ import ./layout { Layout, Seat }
 pub type Errand = well | fields
 
 pub fn Errand.ends_at(self, plot: Plot) -> Bool {
+  claim result == match self {
+    :well => grid.has_well(plot)
+    :fields => grid.has_field(plot)
+  }
+
   match self {
     :well => plot == grid.well
     :fields => grid.is_field(plot)

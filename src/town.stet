@@ -60,7 +60,7 @@ pub fn Town.after(self, player: Seat, move: Move) -> Town fails Forbidden {
   claim if succeeds {
     every plot: Plot {
       result.layout.houses[plot] == @layout.houses[plot]
-        or (result.layout.houses[plot]?.owner == player and @layout.rival_at(plot, player) is none)
+        or (result.layout.houses[plot]?.owner == player and not @layout.is_rival_roof(plot, player))
     }
   }
 
