@@ -31,6 +31,8 @@ pub fn plan(layout: Layout) -> List<Journey> {
     every errand: Errand { departures(result, home, errand) == layout.floors_at(home) }
   }
 
+  claim terminates
+
   var journeys = List<Journey>()
   for walker in 0..max_players {
     invariant every journey in journeys { is_best(layout, journey) }

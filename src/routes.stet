@@ -47,6 +47,7 @@ pub type Chart {
   pub readonly errand: Errand,
   costs: Costs,
 }
+  claim is_small(@costs)
   claim every plot: Plot { is_achievable(@layout, @walker, @errand, @costs, plot) }
   claim every from: Plot {
     every to: Plot {
@@ -77,9 +78,25 @@ spec fn is_no_shortcut(layout: Layout, walker: Seat, costs: Costs, from: Plot, t
   costs[from] is some(cost) and cost <= layout.step_cost(walker, from, to) + rest
 }
 
+spec fn unreached(costs: Costs) -> Int { costs.count(cost => cost is none) }
+
+spec fn total(costs: Costs) -> Int { costs.sum(cost => cost else 0) }
+
+spec fn is_progress(before: Costs, after: Costs) -> Bool {
+  unreached(after) < unreached(before)
+    or (unreached(after) == unreached(before) and total(after) < total(before))
+}
+
+// Each plot that's reached adds one step at most to the dearest route, so no cost overflows.
+spec fn is_small(costs: Costs) -> Bool {
+  every cost in costs { 0 <= (cost else 0) <= 4 * (plot_count - unreached(costs)) }
+}
+
 // This is the Bellman-Ford algorithm: it takes shortcuts until there are none left.
 pub fn Chart.new(layout: Layout, walker: Seat, errand: Errand) -> Chart {
   claim result.layout == layout and result.walker == walker and result.errand == errand
+  claim terminates
+  claim never panics
 
   var costs: Costs = [none; plot_count]
   for plot in 0..plot_count {
@@ -89,9 +106,16 @@ pub fn Chart.new(layout: Layout, walker: Seat, errand: Errand) -> Chart {
   loop {
     // A cost is never lower than some real route's, so one that can't be lowered is exact.
     invariant every plot: Plot { is_achievable(layout, walker, errand, costs, plot) }
+    invariant is_small(costs)
 
+    // Each pass reaches a new plot, or else lowers a cost.
+    decreases (unreached(costs), total(costs))
+
+    spec before = costs
     var has_improved = false
     for from in 0..plot_count {
+      invariant is_small(costs)
+      invariant if has_improved { is_progress(before, costs) } else { costs == before }
       invariant has_improved or every done in 0..from {
         every to: Plot {
           if layout.can_step(done, to) { is_no_shortcut(layout, walker, costs, done, to) }
@@ -158,6 +182,7 @@ spec fn is_no_better(
 // Returns the route that a household takes from a plot, or none if there's no way.
 pub fn Chart.route(self, from: Plot) -> List<Plot>? {
   claim if result is some(route) { is_way(@layout, @errand, from, route) }
+  claim (result is none) == (@costs[from] is none)
   claim if result is some(route) { @costs[from] == cost_of(@layout, @walker, from, route) }
 
   // No way is overlooked, none is cheaper, and any that's as cheap loses the tie.
@@ -167,7 +192,10 @@ pub fn Chart.route(self, from: Plot) -> List<Plot>? {
     }
   }
 
+  // It recurses once for each step, and the limit on those is far from filling a stack.
+  claim if result is some(route) { route.size <= 4 * plot_count }
   claim terminates
+  claim never panics except ["deep recursion"]
   decreases @costs[from] else 0
 
   prove every other: List<Plot> {

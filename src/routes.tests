@@ -79,3 +79,17 @@ test "routes match the model in crowded towns" (seed: u64, walker: Seat, errand:
     expect chart.route(from).map(route => route.map(plot => Int(plot))) == expected?.1
   }
 }
+
+test "a long route can wind through the whole grid" {
+  // Walls of three floors stand in rows 2, 4 and 6, with a gap at alternate ends.
+  var town = Layout {}
+  for plot in 0..plot_count {
+    (column, row) = (plot % 9 + 1, plot / 9 + 1)
+    if column is 1 | 9 { continue }
+    is_gap = column == if row == 4 { 2 } else { 8 }
+    town.houses[plot] = House { owner: 1, floors: if row % 2 == 0 and not is_gap { 3 } else { 1 } }
+  }
+
+  town.ladders.push(Ladder { owner: 0, ends: (at("b7"), at("a7")) })
+  expect Chart(town, 0, :fields).route(at("b1"))?.size == 4 * 7 + 3
+}
