@@ -151,6 +151,37 @@ test "two players build, walk and play to the end" with scenarios {
   })
 }
 
+test "a refused move says which rule it breaks" with scenarios {
+  with_server(() => {
+    start_game(["ann", "bob"])
+    _ = send("ann", "room e3 e4\n")
+    _ = send("bob", "room e2\nraise e2 e3\n")
+    _ = send("ann", "ladder e3 d3\nladder e3 f3\n")
+    moves = [
+      "room e4",
+      "room b7",
+      "raise e2",
+      "ladder e3 e5",
+      "ladder e2 e1",
+      "ladder e4 e3",
+      "room e5 e4",
+      "raise e3",
+    ]
+
+    expect send("ann", "{moves.join("\n")}\n") == """
+      error: a room needs open ground, and not the well, a field or a house
+      error: a room has to share a wall with a house or the well
+      error: you have no house there
+      error: a ladder joins two plots that share a side
+      error: a ladder's ends have to be exactly one floor apart
+      error: there's a ladder there already
+      error: you have no ladder left
+      error: that would leave e2 with no way to the well
+
+      """
+  })
+}
+
 test "a player who leaves is passed over, and their houses go on earning" with scenarios {
   with_server(() => {
     start_game(["ann", "bob", "cy"])

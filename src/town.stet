@@ -1,4 +1,7 @@
 // The building moves and their rules. A Town is a layout in which everyone can reach the well.
+import ./building_rules {
+  everyone_has_water, is_allowed, is_built, is_sound, may_build, may_place_ladder,
+}
 import ./grid { Plot, plot_count }
 import ./layout { House, Ladder, Layout, Seat, max_floors }
 import ./routes { Chart, is_way }
@@ -25,17 +28,13 @@ pub type Forbidden =
 pub type Town { pub readonly layout: Layout }
   // No household is ever without a way to the well.
   claim everyone_has_water(@layout)
-
-pub spec fn everyone_has_water(layout: Layout) -> Bool {
-  every home: Plot {
-    layout.houses[home] is none or any route: List<Plot> { is_way(layout, :well, home, route) }
-  }
-}
+  claim is_sound(@layout)
 
 pub fn Town.new() -> Town { Town { layout: Layout {} } }
 
 // Accepts a layout unless it leaves a household without a way to the well.
-pub fn Town.checked(take layout: Layout) -> Town fails Forbidden {
+fn Town.checked(take layout: Layout) -> Town fails Forbidden {
+  proved require is_sound(layout)
   claim succeeds == everyone_has_water(old layout)
   claim if succeeds { result.layout == old layout }
 
@@ -56,11 +55,25 @@ pub fn Town.checked(take layout: Layout) -> Town fails Forbidden {
 
 // Returns the town as it would be after a player's move.
 pub fn Town.after(self, player: Seat, move: Move) -> Town fails Forbidden {
+  claim succeeds == is_allowed(@layout, player, move)
+  claim if succeeds { is_built(@layout, player, move, result.layout) }
+  claim terminates
+  claim never panics except ["deep recursion"]
+
   // Nobody takes, raises or lowers a rival's house, or builds one in a rival's name.
   claim if succeeds {
     every plot: Plot {
       result.layout.houses[plot] == @layout.houses[plot]
         or (result.layout.houses[plot]?.owner == player and not @layout.is_rival_roof(plot, player))
+    }
+  }
+
+  // Nobody loses a ladder to a move that's made somewhere else.
+  claim if succeeds {
+    every ladder in @layout.ladders {
+      result.layout.ladders.has(ladder)
+        or result.layout.houses[ladder.ends.0] != @layout.houses[ladder.ends.0]
+        or result.layout.houses[ladder.ends.1] != @layout.houses[ladder.ends.1]
     }
   }
 
@@ -85,6 +98,11 @@ pub fn ladders_left(layout: Layout, player: Seat) -> Int {
 }
 
 fn add_room(edit layout: Layout, player: Seat, plot: Plot) {
+  proved require is_sound(layout)
+  claim succeeds == may_build(old layout, player, :room(plot, none))
+  claim if succeeds { is_built(old layout, player, :room(plot, none), layout) }
+  claim is_sound(layout)
+
   if plot == grid.well or grid.is_field(plot) or layout.houses[plot] is not none {
     fail Forbidden.not_open_ground
   }
@@ -97,6 +115,11 @@ fn add_room(edit layout: Layout, player: Seat, plot: Plot) {
 }
 
 fn add_floor(edit layout: Layout, player: Seat, plot: Plot) {
+  proved require is_sound(layout)
+  claim succeeds == may_build(old layout, player, :raise(plot, none))
+  claim if succeeds { is_built(old layout, player, :raise(plot, none), layout) }
+  claim is_sound(layout)
+
   house = layout.houses[plot] else fail Forbidden.not_your_house
   if house.owner != player { fail Forbidden.not_your_house }
   if house.floors == max_floors { fail Forbidden.too_tall }
@@ -110,6 +133,11 @@ fn build(edit layout: Layout, plot: Plot, house: House) {
 }
 
 fn add_ladder(edit layout: Layout, player: Seat, from: Plot, to: Plot) {
+  proved require is_sound(layout)
+  claim succeeds == may_place_ladder(old layout, player, :ladder(from, to))
+  claim if succeeds { is_built(old layout, player, :ladder(from, to), layout) }
+  claim is_sound(layout)
+
   if not grid.neighbors(from).has(to) { fail Forbidden.not_neighbors }
   if not layout.are_one_floor_apart(from, to) { fail Forbidden.not_one_floor_apart }
   if layout.has_ladder(from, to) { fail Forbidden.ladder_is_there }

@@ -1,5 +1,5 @@
 import random
-import ./sketch { at, sketch }
+import ./sketch { at, names, sketch }
 
 fn town(words: Str) -> Town { Town.checked(sketch(words)) }
 
@@ -45,6 +45,19 @@ test "only a house's owner can raise it, and only to three floors" {
   steps = town("e3:0:1 e2:0:2 e1:0:3 e3=e4 e2=e3 e1=e2")
   expect steps.after(1, :raise(at(each("e2", "d2")), none)) fails :not_your_house
   expect steps.after(0, :raise(at("e1"), none)) fails :too_tall
+}
+
+test "a floor sends back just the ladders that touch it, whoever owns them" {
+  start = town("e3:0:1 d3:1:2 e2:1:2 d2:1:2 e3=e4 e2=e3 d3=e3")
+  raised = start.after(1, :raise(at("e2"), at("d2"))).layout
+  expect raised.ladders.map(ladder => (ladder.owner, names([ladder.ends.0, ladder.ends.1])))
+    == [(0, "e3 e4"), (0, "d3 e3"), (1, "e2 d2")]
+}
+
+test "a ladder that a move sends back can go up again with that move" {
+  start = town("e3:0:1 e3=d3 e3=f3 e3=e2")
+  expect start.after(0, :room(at("d3"), at("d4"))).layout
+    == sketch("e3:0:1 d3:0:1 e3=f3 e3=e2 d3=d4")
 }
 
 test "a ladder joins neighbors that are one floor apart, and a player has three" {
