@@ -1,7 +1,8 @@
 // One game, from the first turn to the winner. It knows players only by their seats.
 import ./journeys
 import ./layout { Seat, max_players }
-import ./scoring { Tallies, is_balanced, owed_by, owed_to }
+import ./scoring { Tallies }
+import ./scoring_rules { is_balanced, is_scored }
 import ./town { Move, Town }
 
 pub const min_players = 2
@@ -61,16 +62,17 @@ pub fn Game.end_turn(edit self, player: Seat) {
   claim if fails { self == old self }
   claim if succeeds { @turns_taken == old @turns_taken + 1 and @town == old @town }
 
-  // Favors change hands once a round, for exactly the journeys of that round.
+  // Points are scored and favors change hands once a round, for exactly the journeys of that round.
   claim if not @is_between_rounds() { @tallies == old @tallies }
   claim if succeeds and @is_between_rounds() {
     every seat: Seat {
-      @tallies[seat].favors_paid
-          == (old @tallies)[seat].favors_paid
-            + journeys.plan(@town.layout).sum(journey => owed_by(seat, @town.layout, journey))
-        and @tallies[seat].favors_received
-          == (old @tallies)[seat].favors_received
-            + journeys.plan(@town.layout).sum(journey => owed_to(seat, @town.layout, journey))
+      is_scored(
+        seat,
+        @town.layout,
+        journeys.plan(@town.layout),
+        (old @tallies)[seat],
+        @tallies[seat],
+      )
     }
   }
 

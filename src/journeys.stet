@@ -1,7 +1,7 @@
 // Sends every household to the well and the fields.
 import ./grid { Plot, plot_count }
 import ./layout { Layout, Seat, max_players }
-import ./routes { Chart, Errand, is_preferred, is_way }
+import ./routes { Chart, Errand, effort_of, is_preferred, is_way }
 
 // One household's walk on one errand. It has no route if there's no way to go.
 pub data Journey { walker: Seat, errand: Errand, home: Plot, route: List<Plot>? }
@@ -90,12 +90,18 @@ spec fn sent(chart: Chart, home: Plot, errand: Errand) -> Int {
 
 // The plots that are stepped on. A household's own roof, where it starts, isn't one of them.
 pub fn Journey.steps(self) -> [Plot] {
+  claim if @route is some(route) { result == route } else { result.is_empty() }
+
   if @route is some(route) { route } else { [] }
 }
 
 pub fn Journey.effort(self, layout: Layout) -> Int {
+  claim result == effort_of(layout, @home, @steps())
+
   var effort = 0, from = @home
-  for to in @steps() {
+  for at, to in @steps() {
+    invariant effort + effort_of(layout, from, @steps()[at..]) == effort_of(layout, @home, @steps())
+
     effort += layout.step_effort(from, to)
     from = to
   }

@@ -30,6 +30,13 @@ pub spec fn cost_of(layout: Layout, walker: Seat, from: Plot, route: [Plot]) -> 
   layout.step_cost(walker, from, route[0]) + cost_of(layout, walker, route[0], route[1..])
 }
 
+pub spec fn effort_of(layout: Layout, from: Plot, route: [Plot]) -> Int {
+  claim result >= route.size
+
+  if route.size == 0 { return 0 }
+  layout.effort_by_rules(from, route[0]) + effort_of(layout, route[0], route[1..])
+}
+
 // The tie-break: where two routes first part, this one takes the plot that's earlier in reading
 // order. So north beats west, which beats east, which beats south.
 pub spec fn wins_tie(route: [Plot], other: [Plot]) -> Bool {

@@ -2,6 +2,9 @@
 import ./grid { Plot, plot_count }
 import ./journeys { Journey }
 import ./layout { Floors, Layout, Seat, max_players }
+import ./scoring_rules {
+  busy_roofs_of, earned_by, is_balanced, is_busy, is_scored, owed_by, owed_to,
+}
 
 const busy_crossings = 6  // A roof is busy if this many journeys cross it in a round.
 const busy_roof_points = 3
@@ -27,18 +30,37 @@ pub type Tallies = [Tally; max_players]
 pub const blank: Tallies = [Tally {}; max_players]
 
 pub fn Tally.total(self) -> Int {
+  claim result == scoring_rules.points(self)
+
   @journey_points + @roof_points + @favors_received - @favors_paid
 }
 
 pub fn journey_points(layout: Layout, journey: Journey) -> Int {
+  claim result == earned_by(journey.walker, layout, journey)
+
   if journey.route is none { return 0 }
   house = layout.houses[journey.home] else panic("a journey starts at a house")
   max(allowance(house.floors) - journey.effort(layout), 0)
 }
 
 pub fn busy_roofs(layout: Layout, journeys: [Journey]) -> List<Plot> {
+  claim every plot: Plot { result.has(plot) == is_busy(layout, journeys, plot) }
+  claim every player: Seat {
+    result.count(plot => layout.houses[plot]?.owner == player)
+      == busy_roofs_of(player, layout, journeys, plot_count)
+  }
+
   var busy = List<Plot>()
   for plot in 0..plot_count {
+    invariant every done: Plot {
+      busy.has(done) == (done < plot and is_busy(layout, journeys, done))
+    }
+
+    invariant every player: Seat {
+      busy.count(done => layout.houses[done]?.owner == player)
+        == busy_roofs_of(player, layout, journeys, plot)
+    }
+
     if layout.houses[plot] is none { continue }
     if journeys.count(journey => journey.steps().has(plot)) >= busy_crossings { busy.push(plot) }
   }
@@ -46,35 +68,10 @@ pub fn busy_roofs(layout: Layout, journeys: [Journey]) -> List<Plot> {
   busy
 }
 
-// How many rival roofs the journey crosses, if it's this player's.
-pub spec fn owed_by(player: Seat, layout: Layout, journey: Journey) -> Int {
-  if journey.walker != player { return 0 }
-  journey.steps().count(plot => layout.houses[plot] is some(house) and house.owner != player)
-}
-
-// How many of this player's roofs the journey crosses, if it's a rival's.
-pub spec fn owed_to(player: Seat, layout: Layout, journey: Journey) -> Int {
-  if journey.walker == player { return 0 }
-  journey.steps().count(plot => layout.houses[plot] is some(house) and house.owner == player)
-}
-
-pub spec fn is_balanced(tallies: Tallies) -> Bool {
-  tallies.sum(tally => tally.favors_received - tally.favors_paid) == 0
-}
-
 // Adds a round to the tallies.
 pub fn score(edit tallies: Tallies, layout: Layout, journeys: [Journey]) {
-  // Every rival roof that's crossed takes one favor from the walker, and gives it to the owner.
   claim every player: Seat {
-    tallies[player].favors_paid
-      == (old tallies)[player].favors_paid
-        + journeys.sum(journey => owed_by(player, layout, journey))
-  }
-
-  claim every player: Seat {
-    tallies[player].favors_received
-      == (old tallies)[player].favors_received
-        + journeys.sum(journey => owed_to(player, layout, journey))
+    is_scored(player, layout, journeys, (old tallies)[player], tallies[player])
   }
 
   // No favor is lost, or comes from nowhere.
@@ -93,11 +90,24 @@ pub fn score(edit tallies: Tallies, layout: Layout, journeys: [Journey]) {
           + journeys[..at].sum(done => owed_to(player, layout, done))
     }
 
+    invariant every player: Seat {
+      tallies[player].journey_points
+        == (old tallies)[player].journey_points
+          + journeys[..at].sum(done => earned_by(player, layout, done))
+    }
+
     pay_favors(edit tallies, layout, journey)
     tallies[journey.walker].journey_points += journey_points(layout, journey)
   }
 
-  for plot in busy_roofs(layout, journeys) {
+  busy = busy_roofs(layout, journeys)
+  for at, plot in busy {
+    invariant every player: Seat {
+      tallies[player].roof_points
+        == (old tallies)[player].roof_points
+          + 3 * busy[..at].count(done => layout.houses[done]?.owner == player)
+    }
+
     house = layout.houses[plot] else panic("a busy roof is on a house")
     tallies[house.owner].roof_points += busy_roof_points
   }

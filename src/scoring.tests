@@ -1,4 +1,4 @@
-import ./sketch { sketch }
+import ./sketch { names, sketch }
 
 fn scored(words: Str) -> Tallies { forecast(sketch(words)) }
 
@@ -35,6 +35,14 @@ test "a taller house allows for its climb" {
   // The well takes efforts of 4, 6 and 8, and the fields more than any house allows.
   expect scored("e3:0:1 e2:1:2 e1:2:3 e3=e4 e2=e3 e1=e2")[..3].map(tally => tally.journey_points)
     == [6, 2 * 6, 3 * 6]
+}
+
+test "each busy roof earns its own owner 3, round after round" {
+  layout = sketch("e3:0:1 e2:1:1 d2:0:1 c2:2:3 c1:2:2 d1:2:1 e3=e4 c2=c1 c1=d1")
+  var tallies = blank
+  for _ in 0..2 { score(edit tallies, layout, journeys.plan(layout)) }
+  expect names(busy_roofs(layout, journeys.plan(layout))) == "c1 d1 d2 e2 e3"
+  expect tallies.map(tally => tally.roof_points) == [2 * 6, 2 * 3, 2 * 6, 0, 0]
 }
 
 test "a roof is busy from six crossings, which may be its owner's" {
