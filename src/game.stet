@@ -1,8 +1,10 @@
 // One game, from the first turn to the winner. It knows players only by their seats.
+import ./building_rules { is_allowed, is_built }
+import ./grid { Plot }
 import ./journeys
 import ./layout { Seat, max_players }
-import ./scoring { Tallies }
-import ./scoring_rules { is_balanced, is_scored }
+import ./scoring { Tallies, Tally }
+import ./scoring_rules { is_balanced, is_scored, points }
 import ./town { Move, Town }
 
 pub const min_players = 2
@@ -19,8 +21,32 @@ pub type Game {
 }
   // All the favors that have been paid have been received.
   claim is_balanced(@tallies)
+  claim every method { @players == old @players }
+
+// A game has 10 rounds for two or five players, 9 for three and 8 for four.
+pub spec fn Game.turns_left(self) -> Int {
+  @players * (if @players == 3 { 9 } else if @players == 4 { 8 } else { 10 }) - @turns_taken
+}
+
+// One turn has ended. If it was a round's last, that round's journeys are scored on the town as it
+// now stands, and otherwise nothing is.
+spec fn is_next_turn(before: Game, after: Game) -> Bool {
+  layout = after.town.layout
+  after.turns_taken == before.turns_taken + 1
+    and if after.turns_taken % after.players == 0 {
+      every seat: Seat {
+        is_scored(seat, layout, journeys.plan(layout), before.tallies[seat], after.tallies[seat])
+      }
+    } else {
+      after.tallies == before.tallies
+    }
+}
 
 pub fn Game.new(players: PlayerCount) -> Game {
+  claim result.players == players and result.turns_taken == 0
+  claim every seat: Seat { result.tallies[seat] == Tally {} }
+  claim every plot: Plot { result.town.layout.houses[plot] is none }
+
   Game { players, town: Town(), tallies: scoring.blank, turns_taken: 0 }
 }
 
@@ -37,6 +63,12 @@ pub fn Game.rounds_played(self) -> Int { @turns_taken / @players }
 
 // Returns whose turn it is, or none once the game is over. Each round opens one seat further on.
 pub fn Game.mover(self) -> Seat? {
+  claim (result is none) == (@turns_left() <= 0)
+  claim if result is some(seat) {
+    opener = @turns_taken / @players % @players
+    seat < @players and (seat - opener + @players) % @players == @turns_taken % @players
+  }
+
   if @rounds_played() >= @rounds() { return none }
   Seat((@rounds_played() + @turns_taken % @players) % @players)
 }
@@ -48,8 +80,16 @@ pub fn Game.is_between_rounds(self) -> Bool { @turns_taken % @players == 0 }
 pub fn ends_turn(move: Move) -> Bool { move is not :ladder(_, _) }
 
 pub fn Game.play(edit self, player: Seat, move: Move) {
-  claim if old @mover() != player { fails }
+  claim succeeds == (old @mover() == player and is_allowed(old @town.layout, player, move))
   claim if fails { self == old self }
+  claim if succeeds { is_built(old @town.layout, player, move, @town.layout) }
+  claim if succeeds {
+    if move is :ladder(_, _) {
+      @turns_taken == old @turns_taken and @tallies == old @tallies
+    } else {
+      is_next_turn(old self, self)
+    }
+  }
 
   if @mover() != player { fail OutOfTurn {} }
   @town = @town.after(player, move)
@@ -60,21 +100,7 @@ pub fn Game.play(edit self, player: Seat, move: Move) {
 pub fn Game.end_turn(edit self, player: Seat) {
   claim succeeds == (old @mover() == player)
   claim if fails { self == old self }
-  claim if succeeds { @turns_taken == old @turns_taken + 1 and @town == old @town }
-
-  // Points are scored and favors change hands once a round, for exactly the journeys of that round.
-  claim if not @is_between_rounds() { @tallies == old @tallies }
-  claim if succeeds and @is_between_rounds() {
-    every seat: Seat {
-      is_scored(
-        seat,
-        @town.layout,
-        journeys.plan(@town.layout),
-        (old @tallies)[seat],
-        @tallies[seat],
-      )
-    }
-  }
+  claim if succeeds { is_next_turn(old self, self) and @town == old @town }
 
   if @mover() != player { fail OutOfTurn {} }
   @turns_taken += 1
@@ -85,11 +111,19 @@ pub fn Game.end_turn(edit self, player: Seat) {
 
 // Returns the seats with the highest total. They share the win if there are several.
 pub fn Game.leaders(self) -> List<Seat> {
+  claim every seat: Seat { result.has(seat) == (seat < @players and @is_unbeaten(seat)) }
+
   var leaders = List<Seat>()
   for seat in 0..@players {
+    invariant every done: Seat { leaders.has(done) == (done < seat and @is_unbeaten(done)) }
+
     total = @tallies[seat].total()
     if @tallies[..@players].all(other => other.total() <= total) { leaders.push(seat) }
   }
 
   leaders
+}
+
+spec fn Game.is_unbeaten(self, seat: Seat) -> Bool {
+  every rival in @tallies[..@players] { points(rival) <= points(@tallies[seat]) }
 }

@@ -115,6 +115,10 @@ pub fn score(edit tallies: Tallies, layout: Layout, journeys: [Journey]) {
 
 // What one round would score in this layout.
 pub fn forecast(layout: Layout) -> Tallies {
+  claim every player: Seat {
+    is_scored(player, layout, journeys.plan(layout), Tally {}, result[player])
+  }
+
   var tallies = blank
   score(edit tallies, layout, journeys.plan(layout))
   tallies
