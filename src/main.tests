@@ -264,6 +264,68 @@ test "a quiet player is warned and then passes, and a ladder buys no time" with 
   })
 }
 
+type Stall = takes_over | reconnects | rival_returns | asks | is_refused
+
+test "nothing that a player does short of moving buys time" with scenarios {
+  with_server(() => {
+    (as_ann, as_bob) = start_with_keys()
+    wait(170s)
+    _ = match each(Stall.all) {
+      :takes_over => send("new", as_ann)
+      :reconnects => {
+        close("ann")
+        send("ann", as_ann)
+      }
+      :rival_returns => send("bob", "leave\n{as_bob}")
+      :asks => send("ann", "try room e3 e4\nmap\nscore\nroute e3\nhelp\nrules\ntowns\n")
+      :is_refused => send("ann", "room e3\nstart\njoin tell ann\n{as_ann}hlep\n")
+    }
+
+    expect not receive("bob").contains("runs out of time")
+    wait(10s)
+    expect receive("bob").starts_with("ann runs out of time, and passes.\n")
+  })
+}
+
+test "every town has a clock of its own" with scenarios {
+  with_server(() => {
+    start_game(["ann", "bob"])
+    wait(60s)
+    for player in ["cy", "dee"] { _ = join("mound", player) }
+    _ = send("cy", "start\n")
+
+    wait(120s)
+    expect receive("bob").contains("ann runs out of time")
+    expect not receive("dee").contains("runs out of time")
+    wait(60s)
+    expect receive("dee").contains("cy runs out of time")
+  })
+}
+
+test "a mover who doesn't read runs out of time like any other" with scenarios {
+  with_server(() => {
+    (_, as_bob) = start_with_keys()
+    for _ in 0..20 { _ = send("bob", "leave\n{as_bob}".repeat(100)) }
+    wait(180s)
+    expect receive("bob").contains("ann runs out of time")
+    expect send("bob", "room e3 e4\n").contains("bob adds a room")
+    expect write_bytes("ann", "", 1s).is_closed()
+  })
+}
+
+test "an hour's silence closes a connection, except in a game" with scenarios {
+  scenarios.run(main, settings: ["--listen", "127.0.0.1:8090", "--turn-seconds", "4000"], () => {
+    start_game(["ann", "bob"])
+    _ = join("mound", "cy")
+    wait(59m)
+    expect receive("cy") == ""
+    wait(2m)
+    expect receive("cy") == "error: you were silent for too long\n"
+    expect send("ann", "pass\n").starts_with("ann passes.")
+    expect receive("bob").ends_with("Your turn.\n")
+  })
+}
+
 test "a game ends by itself if nobody moves" with scenarios {
   scenarios.run(main, settings: ["--listen", "127.0.0.1:8090", "--turn-seconds", "5"], () => {
     start_game(["ann", "bob"])

@@ -29,6 +29,34 @@ pub type Party {
   seconds_used: Size = 0,  // of the current turn
 }
   claim @players.size <= max_players
+  claim if @game is some(game) {
+    game.players == @players.size
+  } else {
+    @seconds_used == 0 and every player in @players { player.presence is :here(_) }
+  }
+  claim every pub method { keeps_time(old self, self) }
+  claim every pub method {
+    if not waits_for_leaver(old self) { not waits_for_leaver(self) }
+  }
+
+// A game never goes back, and nothing buys a turn more time. The next turn has all of its own.
+spec fn keeps_time(before: Party, after: Party) -> Bool {
+  was = before.game else return after.seconds_used == 0
+  after.game is some(now)
+    and if now.turns_taken == was.turns_taken {
+      after.seconds_used >= before.seconds_used
+    } else {
+      now.turns_taken > was.turns_taken and after.seconds_used == 0
+    }
+}
+
+spec fn waits_for_leaver(party: Party) -> Bool {
+  party.mover() is some(seat) and party.players.get(seat)?.presence == :gone
+}
+
+spec fn Party.mover(self) -> Seat? { try @game?.mover() }
+
+spec fn Party.turns_taken(self) -> Int { @game?.turns_taken else 0 }
 
 pub fn Party.new(town_name: Name) -> Party { Party { town_name } }
 
@@ -125,6 +153,14 @@ pub fn Party.pass(edit self, client: Client) -> Text {
 
 // Counts a second of the current turn. A player who takes too long is warned, and then passes.
 pub fn Party.tick(edit self, turn_seconds: Int) -> Text? {
+  claim if old @mover() is not none {
+    if old @seconds_used + 1 >= turn_seconds {
+      @turns_taken() > old @turns_taken()
+    } else {
+      @game == old @game and @seconds_used == old @seconds_used + 1
+    }
+  }
+
   mover = try (try @game).mover()
   name = @players[mover].name
   @seconds_used += 1
@@ -148,10 +184,17 @@ fn Party.pass_for_mover(edit self) {
 
 // Follows the news of a turn's end with what comes of it. Players who have gone are passed over.
 fn Party.begin_next_turn(edit self, news: Str) -> Text {
+  claim @seconds_used == 0 and not waits_for_leaver(self)
+  claim @turns_taken() >= old @turns_taken()
+  claim terminates
+
   @seconds_used = 0
   names = @names()
   var lines: List<Text> = [news]
   loop {
+    invariant @turns_taken() >= old @turns_taken()
+    decreases max(@game?.turns_left() else 0, 0)
+
     game = @game_in_play()
     if game.is_between_rounds() { lines.push(reports.round_news(game, names)) }
     next = game.mover() else break
