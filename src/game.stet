@@ -28,6 +28,13 @@ pub spec fn Game.turns_left(self) -> Int {
   @players * (if @players == 3 { 9 } else if @players == 4 { 8 } else { 10 }) - @turns_taken
 }
 
+// Turns go round the table from the round's opener, and each round opens one seat further on.
+pub spec fn seat_for(turn: Int, players: PlayerCount) -> Int {
+  opener = turn / players % players
+  seat = opener + turn % players
+  if seat < players { seat } else { seat - players }
+}
+
 // One turn has ended. If it was a round's last, that round's journeys are scored on the town as it
 // now stands, and otherwise nothing is.
 spec fn is_next_turn(before: Game, after: Game) -> Bool {
@@ -64,10 +71,7 @@ pub fn Game.rounds_played(self) -> Int { @turns_taken / @players }
 // Returns whose turn it is, or none once the game is over. Each round opens one seat further on.
 pub fn Game.mover(self) -> Seat? {
   claim (result is none) == (@turns_left() <= 0)
-  claim if result is some(seat) {
-    opener = @turns_taken / @players % @players
-    seat < @players and (seat - opener + @players) % @players == @turns_taken % @players
-  }
+  claim if result is some(seat) { seat < @players and seat == seat_for(@turns_taken, @players) }
 
   if @rounds_played() >= @rounds() { return none }
   Seat((@rounds_played() + @turns_taken % @players) % @players)

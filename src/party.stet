@@ -1,8 +1,9 @@
 // The players who share a town, and their game once it has started. A method that changes the party
 // returns the news for all of them.
 import sha256
+import ./building_rules { is_allowed, is_built }
 import ./drawing
-import ./game { Game, PlayerCount }
+import ./game { Game, PlayerCount, seat_for }
 import ./layout { Seat, max_players }
 import ./outboxes { Client }
 import ./protocol { Name }
@@ -38,6 +39,14 @@ pub type Party {
   claim every pub method {
     if not waits_for_leaver(old self) { not waits_for_leaver(self) }
   }
+  // Whatever ends a turn, the only further turns that go by are those of players who have left.
+  claim every pub method { @skips_only_leavers(old @turns_taken() + 1) }
+  // Only a move changes the town, and losing a connection or coming back changes nothing in a game.
+  claim every pub method except [play, start] { @game?.town == (old @game)?.town }
+  claim every pub method except [play, start, pass, leave, tick] { @game == old @game }
+  claim every pub method {
+    if fails { self == old self }
+  }
 
 // A game never goes back, and nothing buys a turn more time. The next turn has all of its own.
 spec fn keeps_time(before: Party, after: Party) -> Bool {
@@ -52,6 +61,13 @@ spec fn keeps_time(before: Party, after: Party) -> Bool {
 
 spec fn waits_for_leaver(party: Party) -> Bool {
   party.mover() is some(seat) and party.players.get(seat)?.presence == :gone
+}
+
+spec fn Party.skips_only_leavers(self, first_turn: Int) -> Bool {
+  game = @game else return true
+  every turn in first_turn..game.turns_taken {
+    @players.get(seat_for(turn, game.players))?.presence == :gone
+  }
 }
 
 spec fn Party.mover(self) -> Seat? { try @game?.mover() }
@@ -69,6 +85,8 @@ fn Player.client(self) -> Client? {
 }
 
 pub fn Party.seat_of(self, client: Client) -> Seat {
+  claim @players.get(result)?.presence == :here(client)
+
   @players.find_where(player => player.client() == client) else panic("the client is in this party")
 }
 
@@ -96,6 +114,9 @@ pub fn Party.join(edit self, client: Client, name: Name, key: Str) -> Text {
 }
 
 pub fn Party.leave(edit self, client: Client) -> Text {
+  claim if old @has_started() { @players[old @seat_of(client)].presence is :gone }
+  claim if old @mover() != old @seat_of(client) { @game == old @game }
+
   seat = @seat_of(client)
   news = "{@players[seat].name} leaves."
   if not @has_started() {
@@ -137,6 +158,15 @@ pub fn Party.start(edit self, client: Client) -> Text {
 }
 
 pub fn Party.play(edit self, client: Client, move: Move) -> Text {
+  claim succeeds
+    == (old @game is some(was)
+      and was.mover() == old @seat_of(client)
+      and is_allowed(was.town.layout, old @seat_of(client), move))
+  claim if succeeds and old @game is some(was) and @game is some(now) {
+    is_built(was.town.layout, old @seat_of(client), move, now.town.layout)
+      and (now.turns_taken == was.turns_taken) == (move is :ladder(_, _))
+  }
+
   seat = @seat_of(client)
   edit playing = @game else fail Refusal.not_started
   playing.play(seat, move)
@@ -145,6 +175,9 @@ pub fn Party.play(edit self, client: Client, move: Move) -> Text {
 }
 
 pub fn Party.pass(edit self, client: Client) -> Text {
+  claim succeeds == (old @mover() == old @seat_of(client))
+  claim if succeeds { @turns_taken() > old @turns_taken() }
+
   seat = @seat_of(client)
   edit playing = @game else fail Refusal.not_started
   playing.end_turn(seat)
@@ -185,14 +218,16 @@ fn Party.pass_for_mover(edit self) {
 // Follows the news of a turn's end with what comes of it. Players who have gone are passed over.
 fn Party.begin_next_turn(edit self, news: Str) -> Text {
   claim @seconds_used == 0 and not waits_for_leaver(self)
-  claim @turns_taken() >= old @turns_taken()
+  claim @turns_taken() >= old @turns_taken() and @skips_only_leavers(old @turns_taken())
+  claim @game?.town == (old @game)?.town
   claim terminates
 
   @seconds_used = 0
   names = @names()
   var lines: List<Text> = [news]
   loop {
-    invariant @turns_taken() >= old @turns_taken()
+    invariant @turns_taken() >= old @turns_taken() and @skips_only_leavers(old @turns_taken())
+    invariant @game?.town == (old @game)?.town
     decreases max(@game?.turns_left() else 0, 0)
 
     game = @game_in_play()
