@@ -6,9 +6,19 @@ import cli
 import net
 import tasks
 import server/listener
-import ./state { Shared }
+import ./outboxes { Outboxes }
+import ./party { Party }
+import ./seat_key { SeatKey }
+import ./state { Shared, State }
 import ./talk
 import ./turn_clock
+
+// A key is only read to tell its owner, and only tested to give a seat back.
+claim never uses SeatKey.expose except [state.tell_key]
+claim never uses Outboxes.take_output except [talk.handle_connection]
+claim never uses SeatKey.matches except [Party.seat_with_key]
+claim never uses Party.seat_with_key except [State.rejoin]
+claim never uses Party.rejoin except [State.rejoin]
 
 type Seconds = Int where it >= 1
 

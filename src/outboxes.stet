@@ -14,6 +14,12 @@ pub data Outbox { text: Text = "", is_last: Bool = false }
 
 pub type Outboxes { by_number: Table<Int, Outbox> = Table(), opened: Int = 0 }
 
+pub spec fn Outboxes.differs_only_for(self, client: Client, before: Outboxes) -> Bool {
+  every number: Int {
+    number == client.number or @by_number.get(number) == before.by_number.get(number)
+  }
+}
+
 pub fn Outboxes.new() -> Outboxes { Outboxes {} }
 
 pub fn Outboxes.visit_tables(edit self, edit visitor: Visitor) { @by_number.visit(edit visitor) }

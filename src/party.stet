@@ -1,6 +1,5 @@
 // The players who share a town, and their game once it has started. A method that changes the party
 // returns the news for all of them.
-import sha256
 import ./building_rules { is_allowed, is_built }
 import ./drawing
 import ./game { Game, PlayerCount, seat_for }
@@ -9,6 +8,7 @@ import ./outboxes { Client }
 import ./protocol { Name }
 import ./refusal { Refusal }
 import ./reports
+import ./seat_key { SeatKey }
 import ./town { Move }
 
 const warning_seconds = 20
@@ -19,8 +19,7 @@ type Presence =
   | away  // Their connection dropped, and the others will wait one turn for them.
   | gone  // Their turns are passed over.
 
-// The key is a secret that lets the player come back to their seat.
-data Player { name: Name, key: Text, presence: Presence }
+data Player { name: Name, key: SeatKey, presence: Presence }
 
 // A player's seat is their position in `players`.
 pub type Party {
@@ -45,6 +44,12 @@ pub type Party {
   claim every pub method except [play, start] { @game?.town == (old @game)?.town }
   claim every pub method except [play, start, pass, leave, tick] { @game == old @game }
   claim every pub method {
+    if old @has_started() { keeps_seats(old self, self) }
+  }
+  claim every pub method except [rejoin] {
+    if old @has_started() { seats_nobody(old self, self) }
+  }
+  claim every pub method {
     if fails { self == old self }
   }
 
@@ -57,6 +62,18 @@ spec fn keeps_time(before: Party, after: Party) -> Bool {
     } else {
       now.turns_taken > was.turns_taken and after.seconds_used == 0
     }
+}
+
+spec fn keeps_seats(before: Party, after: Party) -> Bool {
+  every seat, was in before.players {
+    after.players.get(seat) is some(now) and now.name == was.name and now.key == was.key
+  }
+}
+
+spec fn seats_nobody(before: Party, after: Party) -> Bool {
+  every seat, now in after.players {
+    now.presence is not :here(_) or before.players.get(seat)?.presence == now.presence
+  }
 }
 
 spec fn waits_for_leaver(party: Party) -> Bool {
@@ -105,7 +122,7 @@ pub fn Party.summary(self) -> Text { "{@town_name} ({@names().join(", ")})" }
 
 // ## Coming and going
 
-pub fn Party.join(edit self, client: Client, name: Name, key: Str) -> Text {
+pub fn Party.join(edit self, client: Client, name: Name, key: SeatKey) -> Text {
   if @has_started() { fail Refusal.has_started }
   if @players.any(player => player.name == name) { fail Refusal.name_taken }
   if @players.size == max_players { fail Refusal.town_is_full }
@@ -135,15 +152,33 @@ pub fn Party.lose_connection(edit self, client: Client) -> Text {
   "{player.name} has lost the connection."
 }
 
-pub fn Party.key_of(self, client: Client) -> Text { @players[@seat_of(client)].key }
+pub spec fn Party.is_key_to(self, seat: Seat, key: SeatKey) -> Bool {
+  @players.get(seat)?.key == key
+}
 
-pub fn Party.seat_with_key(self, key: Str) -> Seat? {
-  try @players.find_where(player => sha256.constant_time_eq(player.key, key))
+// The key is that of a seat which the client has.
+pub spec fn Party.is_key_of(self, client: Client, key: SeatKey) -> Bool {
+  any player in @players { player.presence == :here(client) and player.key == key }
+}
+
+pub fn Party.key_of(self, client: Client) -> SeatKey { @players[@seat_of(client)].key }
+
+pub fn Party.seat_with_key(self, key: SeatKey) -> Seat? {
+  claim if result is some(seat) {
+    @is_key_to(seat, key)
+  } else {
+    every player in @players { player.key != key }
+  }
+
+  try @players.find_where(player => player.key.matches(key))
 }
 
 pub fn Party.client_at(self, seat: Seat) -> Client? { @players[seat].client() }
 
 pub fn Party.rejoin(edit self, client: Client, seat: Seat) -> Text {
+  claim @players
+    == (old @players).with_item_at(seat, Player { ..(old @players)[seat], presence: :here(client) })
+
   @players[seat].presence = :here(client)
   "{@players[seat].name} is back.\n{@status()}"
 }

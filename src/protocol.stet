@@ -1,6 +1,7 @@
 // Reads a line from a client as a command.
 import ./grid { Plot }
 import ./refusal { Refusal }
+import ./seat_key { SeatKey }
 import ./town { Move }
 
 // The name of a player or a town. Others see it, so it can't hold anything that passes for news.
@@ -13,7 +14,7 @@ pub type Command =
   | quit
   | towns
   | join(town: Name, player: Name)
-  | rejoin(town: Name, key: Text)
+  | rejoin(town: Name, key: SeatKey)
   | leave
   | start
   | play(Move)
@@ -33,7 +34,7 @@ pub fn parse(line: [u8]) -> Command {
     ["quit"] => :quit
     ["towns"] => :towns
     ["join", town, player] => :join(parse_name(town), parse_name(player))
-    ["rejoin", town, key] => :rejoin(parse_name(town), key)
+    ["rejoin", town, key] => :rejoin(parse_name(town), SeatKey.offered(key))
     ["leave"] => :leave
     ["start"] => :start
     ["pass"] => :pass

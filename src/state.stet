@@ -1,6 +1,5 @@
 // The state that all connections share, and what each command does to it. A change runs on a draft,
 // so if it fails or panics, the state stays as it was and the other connections carry on.
-import codec
 import shared_state { SharedState, Table, Tx, Visitor }
 import ./game { Game }
 import ./help
@@ -10,6 +9,7 @@ import ./party { Party }
 import ./protocol { Command, Name }
 import ./refusal { Refusal }
 import ./reports
+import ./seat_key { SeatKey }
 
 const max_towns_listed = 50
 
@@ -104,7 +104,7 @@ fn State.list_towns(self) -> Text {
 fn State.join(edit self, edit tx: Tx, client: Client, town: Name, player: Name) {
   if @town_of.has(client) { fail Refusal.in_a_town }
   if not @parties.has(town) { @make_room() }
-  key = codec.hex(Random.bytes(16))
+  key = SeatKey.random()
   news = @parties.get_or_insert(town, Party(town)).join(client, player, key)
   @town_of.put(client, town)
   @announce(edit tx, town, news)
@@ -120,16 +120,25 @@ fn State.start(edit self, edit tx: Tx, client: Client) {
   town = @town(client)
   edit party = @parties.at_to_edit(town)
   news = party.start(client)
-  for player in party.clients() {
-    advice = "If your connection drops, come back with: rejoin {town} {party.key_of(player)}"
-    @outboxes.tell(edit tx, player, advice)
-  }
-
+  for player in party.clients() { tell_key(edit @outboxes, edit tx, party, player) }
   @announce(edit tx, town, news)
 }
 
+// This is the only function that may read a key. It tells a client their own, and nobody else.
+fn tell_key(edit outboxes: Outboxes, edit tx: Tx, party: Party, client: Client) {
+  claim before SeatKey.expose(key) { party.is_key_of(client, key) }
+  claim outboxes.differs_only_for(client, old outboxes)
+
+  line = "rejoin {party.town_name} {party.key_of(client).expose()}"
+  outboxes.tell(edit tx, client, "If your connection drops, come back with: {line}")
+}
+
 // The seat's last connection may still look open, since a dead one takes a while to be noticed.
-fn State.rejoin(edit self, edit tx: Tx, client: Client, town: Name, key: Str) {
+fn State.rejoin(edit self, edit tx: Tx, client: Client, town: Name, key: SeatKey) {
+  claim before Party.rejoin(party, rejoiner, seat) {
+    rejoiner == client and party.is_key_to(seat, key)
+  }
+
   if @town_of.has(client) { fail Refusal.in_a_town }
   edit party = @parties.get_to_edit(town) else fail Refusal.wrong_key
   seat = party.seat_with_key(key) else fail Refusal.wrong_key

@@ -64,7 +64,7 @@ test "whatever a crowd does, every client has one seat at most, and no game is s
       expect not party.is_finished()
       for client in party.clients() {
         expect clients.has(client) and state.town_of.get(client) == town
-        keys.push_unique(party.key_of(client))
+        keys.push_unique(party.key_of(client).expose())
         seated += 1
       }
     }
