@@ -409,3 +409,63 @@ test "the first move that the rules suggest is allowed" with scenarios {
     expect send("ann", "room d4 e4\n").starts_with("ann adds a room at d4")
   })
 }
+
+// ## Keys stay secret
+
+// Cy has no seat. In a line, ANN and BOB stand for those players' keys.
+type Caller = ann | bob | cy
+
+table Act       | line: Str {
+  rejoin_as_ann | "rejoin tell ANN"
+  rejoin_as_bob | "rejoin tell BOB"
+  wrong_key     | "rejoin tell ANN0"
+  wrong_town    | "rejoin mound ANN"
+  mistype       | "rejion tell BOB"
+  join          | "join tell dee"
+  towns         | "towns"
+  start         | "start"
+  build         | "room e3 e4"
+  pass          | "pass"
+  look          | "try room d4 e4\nroute e3\nmap\nscore"
+  leave         | "leave"
+  quit          | "quit"
+  drop          | ""
+  go_quiet      | ""
+}
+
+type Acts = List<(Caller, Act)> where it.size <= 24
+
+// Plays a new game, and returns all that anyone is sent, apart from each player's own key at the
+// start. It leaves the server empty.
+fn transcript(acts: [(Caller, Act)]) -> List<Text> {
+  wait(Duration.from_ms(1000 - checkpoint().at % 1000))  // The clock ticks at the same points.
+  for player in ["ann", "bob"] { _ = join("tell", player) }
+  (to_ann, to_bob) = (send("ann", "start\n"), receive("bob"))
+  (ann_key, bob_key) = (key_in(to_ann), key_in(to_bob))
+  expect ann_key != bob_key
+
+  var sent: List<Text> = [to_ann.replace(ann_key, ""), to_bob.replace(bob_key, ""), receive("cy")]
+  for (caller, act) in acts {
+    if act is :drop { close(caller.name) }
+    if act is :go_quiet { wait(3m) }
+    line = act.line.replace("ANN", ann_key).replace("BOB", bob_key)
+    sent.push(send(caller.name, "{line}\n"))
+    for other in Caller.all { sent.push(receive(other.name)) }
+  }
+
+  for caller in Caller.all { close(caller.name) }
+  wait(7m)
+  sent
+}
+
+fn key_in(received: Str) -> Text { rejoin_line(received).trim().trim_prefix("rejoin tell ") }
+
+// Two games differ only in their keys, so any difference in what's sent would be a leak.
+test "whatever is done, nothing that's sent depends on a key" (acts: Acts) with scenarios {
+  with_server(() => { expect transcript(acts) == transcript(acts) })
+}
+
+test "no command, by a player or an outsider, gives a key away" with scenarios {
+  acts = [(each(Caller.ann, :cy), each(Act.all)), (:cy, :rejoin_as_ann), (:bob, :look)]
+  with_server(() => { expect transcript(acts) == transcript(acts) })
+}
