@@ -233,6 +233,24 @@ test "a player can try a move out of turn, which nobody else sees and changes no
   })
 }
 
+test "a move is tried as the player who asks" with scenarios {
+  with_server(() => {
+    start_game(["ann", "bob"])
+    _ = send("ann", "room e3 e4\n")
+    _ = receive("bob")
+    expect send("bob", "try raise e3\n") == "error: you have no house there\n"
+    expect send("bob", "try room e2\n").contains("[$  ]")
+  })
+}
+
+test "those who stay in a town keep their order" with scenarios {
+  with_server(() => {
+    for player in ["ann", "bob", "cy"] { _ = join("tell", player) }
+    close("ann")
+    expect join("tell", "dee") == "dee joins tell (bob, cy, dee).\n"
+  })
+}
+
 test "a new room changes a neighbor's route" with scenarios {
   with_server(() => {
     start_game(["ann", "bob"])
@@ -361,6 +379,20 @@ test "only a player's own key brings them back to their seat" with scenarios {
     expect send("new", guess) == "error: no game in that town has a seat with that key\n"
     expect send("new", as_ann).ends_with("@ ann to move, with 3 ladders in hand.\nYour turn.\n")
     expect send("new", "room e3 e4\n").starts_with("ann adds a room")
+  })
+}
+
+test "a key shows its user the town, and closes the seat's last connection" with scenarios {
+  with_server(() => {
+    (_, as_bob) = start_with_keys()
+    _ = send("ann", "room e3 e4\n")
+    _ = (receive("bob"), receive("new"))
+
+    reply = send("new", as_bob)
+    expect reply.contains("[@  ]") and reply.contains("\n@ ann   $ bob\n")
+    expect write_bytes("bob", "", 1s).is_closed()
+    expect receive("ann").starts_with("bob is back.\n")
+    expect send("new", "room e2\n").starts_with("bob adds a room at e2.\n")
   })
 }
 

@@ -35,6 +35,8 @@ pub fn Outboxes.open(edit self) -> Client {
 
 pub fn Outboxes.remove(edit self, client: Client) { @by_number.remove(client.number) }
 
+pub fn Outboxes.is_empty(self) -> Bool { @by_number.is_empty() }
+
 // Adds one or more lines. `text` has no final newline.
 pub fn Outboxes.tell(edit self, edit tx: Tx, client: Client, text: Str) {
   if @by_number.at(client.number).text.size + text.size >= max_outbox_size {

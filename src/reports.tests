@@ -14,3 +14,47 @@ test "a route's favors are added up for each rival" {
   expect routes_from(layout, ["ann", "bob", "cy"], at("d1")).lines()[0]
     == "To the well: d1 e1 e2 e3 e4, effort 7 for 3 points, paying 2 favors to ann and 1 favor to cy."
 }
+
+test "a move's news says what was built, and where" {
+  expect move_news("ann", :room(at("e3"), none)) == "ann adds a room at e3."
+  expect move_news("ann", :raise(at("e3"), at("e2")))
+    == "ann raises a floor at e3, with a ladder to e2."
+  expect move_news("ann", :ladder(at("e3"), at("d3"))) == "ann places a ladder from e3 to d3."
+}
+
+// Bob has the only ladder, and cy builds behind him.
+fn first_round() -> Game {
+  var game = Game(3)
+  game.end_turn(0)
+  game.play(1, :room(at("e3"), at("e4")))
+  game.play(2, :room(at("e2"), none))
+  game
+}
+
+test "each kind of points has its own column, and the winner is named" {
+  names: List<Text> = ["ann", "bob", "cy"]
+  var game = first_round()
+  game.play(1, :room(at("d3"), none))
+  game.end_turn(2)
+  game.play(0, :room(at("f3"), none))
+  expect standings(game, names) == """
+           journeys  busy roofs  favors in  favors out  points  ladders
+    @ ann         5           0          0           2       3        3
+    $ bob        17           3          6           0      26        2
+    % cy         10           0          0           4       6        3
+    """
+
+  while game.mover() is some(mover) { game.end_turn(mover) }
+  expect status(game, names) == "The game is over: bob wins."
+}
+
+test "a preview shows losses as well as gains" {
+  shown = preview(first_round(), ["ann", "bob", "cy"], 2, :ladder(at("e2"), at("d2")))
+  expect shown.ends_with("""
+           journeys  busy roofs  favors in  favors out  points  change
+    @ ann         0           0          0           0       0       0
+    $ bob         6           0          1           1       6      -2
+    % cy          5           0          1           1       5      +2
+    No roof is busy.
+    """)
+}

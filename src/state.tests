@@ -77,5 +77,5 @@ test "whatever a crowd does, every client has one seat at most, and no game is s
     for town in state.towns_in_play() { state.tick(edit tx, town, 10) }
   }
 
-  expect state.parties.is_empty()
+  expect state.parties.is_empty() and state.town_of.is_empty() and state.outboxes.is_empty()
 }
