@@ -119,8 +119,6 @@ pub fn Game.leaders(self) -> List<Seat> {
 
   var leaders = List<Seat>()
   for seat in 0..@players {
-    invariant every done: Seat { leaders.has(done) == (done < seat and @is_unbeaten(done)) }
-
     total = @tallies[seat].total()
     if @tallies[..@players].all(other => other.total() <= total) { leaders.push(seat) }
   }

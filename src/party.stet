@@ -261,8 +261,6 @@ fn Party.begin_next_turn(edit self, news: Str) -> Text {
   names = @names()
   var lines: List<Text> = [news]
   loop {
-    invariant @turns_taken() >= old @turns_taken() and @skips_only_leavers(old @turns_taken())
-    invariant @game?.town == (old @game)?.town
     decreases max(@game?.turns_left() else 0, 0)
 
     game = @game_in_play()

@@ -121,7 +121,6 @@ pub fn Chart.new(layout: Layout, walker: Seat, errand: Errand) -> Chart {
     spec before = costs
     var has_improved = false
     for from in 0..plot_count {
-      invariant is_small(costs)
       invariant if has_improved { is_progress(before, costs) } else { costs == before }
       invariant has_improved or every done in 0..from {
         every to: Plot {

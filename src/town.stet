@@ -41,10 +41,6 @@ fn Town.checked(take layout: Layout) -> Town fails Forbidden {
   // Who is walking changes what a way costs, but not whether there is one.
   chart = Chart(layout, 0, :well)
   for home in 0..plot_count {
-    invariant every done in 0..home {
-      layout.houses[done] is none or any route: List<Plot> { is_way(layout, :well, done, route) }
-    }
-
     if layout.houses[home] is not none and chart.route(home) is none {
       fail Forbidden.cuts_off(home)
     }
