@@ -13,9 +13,11 @@ import ./state { Shared, State }
 import ./talk
 import ./turn_clock
 
-// A key is only read to tell its owner, and only tested to give a seat back.
+// A key is only read to put it in its owner's outbox, and only a connection empties an outbox.
 claim never uses SeatKey.expose except [state.tell_key]
 claim never uses Outboxes.take_output except [talk.handle_connection]
+
+// Only the command `rejoin` tries a key, or gives a seat back.
 claim never uses SeatKey.matches except [Party.seat_with_key]
 claim never uses Party.seat_with_key except [State.rejoin]
 claim never uses Party.rejoin except [State.rejoin]

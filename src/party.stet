@@ -43,11 +43,9 @@ pub type Party {
   // Only a move changes the town, and losing a connection or coming back changes nothing in a game.
   claim every pub method except [play, start] { @game?.town == (old @game)?.town }
   claim every pub method except [play, start, pass, leave, tick] { @game == old @game }
-  claim every pub method {
-    if old @has_started() { keeps_seats(old self, self) }
-  }
-  claim every pub method except [rejoin] {
-    if old @has_started() { seats_nobody(old self, self) }
+  // In a game, only these four change who has a seat, and each of them claims just how.
+  claim every pub method except [leave, lose_connection, rejoin, tick] {
+    if old @has_started() { @players == old @players }
   }
   claim every pub method {
     if fails { self == old self }
@@ -64,16 +62,10 @@ spec fn keeps_time(before: Party, after: Party) -> Bool {
     }
 }
 
-spec fn keeps_seats(before: Party, after: Party) -> Bool {
-  every seat, was in before.players {
-    after.players.get(seat) is some(now) and now.name == was.name and now.key == was.key
-  }
-}
-
-spec fn seats_nobody(before: Party, after: Party) -> Bool {
-  every seat, now in after.players {
-    now.presence is not :here(_) or before.players.get(seat)?.presence == now.presence
-  }
+// The players as they would be if one seat's presence changed, and nothing else did.
+spec fn Party.players_with(self, seat: Seat, presence: Presence) -> [Player] {
+  player = @players.get(seat) else return @players
+  @players.with_item_at(seat, Player { ..player, presence })
 }
 
 spec fn waits_for_leaver(party: Party) -> Bool {
@@ -131,7 +123,10 @@ pub fn Party.join(edit self, client: Client, name: Name, key: SeatKey) -> Text {
 }
 
 pub fn Party.leave(edit self, client: Client) -> Text {
-  claim if old @has_started() { @players[old @seat_of(client)].presence is :gone }
+  claim if old @has_started() {
+    @players == (old self).players_with(old @seat_of(client), :gone)
+  }
+
   claim if old @mover() != old @seat_of(client) { @game == old @game }
 
   seat = @seat_of(client)
@@ -146,6 +141,10 @@ pub fn Party.leave(edit self, client: Client) -> Text {
 }
 
 pub fn Party.lose_connection(edit self, client: Client) -> Text {
+  claim if old @has_started() {
+    @players == (old self).players_with(old @seat_of(client), :away)
+  }
+
   if not @has_started() { return @leave(client) }
   edit player = @players[@seat_of(client)]
   player.presence = :away
@@ -176,8 +175,7 @@ pub fn Party.seat_with_key(self, key: SeatKey) -> Seat? {
 pub fn Party.client_at(self, seat: Seat) -> Client? { @players[seat].client() }
 
 pub fn Party.rejoin(edit self, client: Client, seat: Seat) -> Text {
-  claim @players
-    == (old @players).with_item_at(seat, Player { ..(old @players)[seat], presence: :here(client) })
+  claim @players == (old self).players_with(seat, :here(client))
 
   @players[seat].presence = :here(client)
   "{@players[seat].name} is back.\n{@status()}"
@@ -227,6 +225,15 @@ pub fn Party.tick(edit self, turn_seconds: Int) -> Text? {
     } else {
       @game == old @game and @seconds_used == old @seconds_used + 1
     }
+  }
+
+  // Running out of time only counts as leaving for a player who isn't connected.
+  claim if old @mover() is some(seat)
+      and (old @players)[seat].presence is :away
+      and @game != old @game {
+    @players == (old self).players_with(seat, :gone)
+  } else {
+    @players == old @players
   }
 
   mover = try (try @game).mover()

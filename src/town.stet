@@ -4,7 +4,7 @@ import ./building_rules {
 }
 import ./grid { Plot, plot_count }
 import ./layout { House, Ladder, Layout, Seat, max_floors }
-import ./routes { Chart, is_way }
+import ./routes { Chart }
 
 pub const ladders_per_player = 3
 
