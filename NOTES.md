@@ -14,15 +14,19 @@ SPEC.md is a short brief, so these were decided here. The owner may want them ot
 3. Ties between routes are settled the same way each time.
 4. A household pays one favor for each rival roof that it crosses, and that favor goes to the roof's owner.
 5. Nobody moves out of turn, or takes or raises another player's room, and a refused move changes nothing.
-6. No player can hold up a game by going quiet, leaving or not reading.
+6. No player can hold up a game by going quiet, leaving, coming back or not reading.
+7. A seat's key is told only to its own player, and only that key gives the seat back.
+8. A move that keeps the building rules is accepted in its player's turn, and builds just what was asked.
+9. Each round is scored once, and adds to the points of the rounds before.
 
 ## Other rules that a player would notice
 - A name has 1 to 16 letters or digits, and capitals make no difference anywhere. A player's name only has to be unique in their town.
 - Seats go in the order of joining. Any player in a town may start its game, and nobody can join after that.
 - `towns` lists the first 50 waiting towns by name, and counts the rest.
 - The well's plot and the fields are ground, and can be walked across. A household's own roof, where it starts, doesn't count as crossed. A player's own households do count toward a busy roof.
+- A move's own ladder goes up after its room or floor, so it may be one that the move has just sent back.
 - `try` works out of turn, and nobody else sees it.
-- A player is warned 20 seconds before their time runs out, and then passes. A ladder doesn't restart the clock.
+- A player is warned 20 seconds before their time runs out, and then passes. Neither a ladder nor `rejoin` restarts the clock.
 - Before the start, a player who leaves or is disconnected gives up their seat. After it, their houses go on walking and scoring, and they can still win.
 - After `leave` or `quit`, a player's turns are passed at once. After a lost connection, that begins once a turn of theirs has run out. Either way, `rejoin` brings them back.
 - Using a key closes any other connection that has that seat.

@@ -60,15 +60,41 @@ The grid runs from a1 to i7. The well is at e4, the fields are columns a and i, 
 A refusal is one line that begins with `error: `. The line `Your turn.` says that it's your move, and may be repeated.
 
 ## What's proved
+**Building**
 - Every household always has a way to the well. That's checked on every move, and the check is proved to refuse just the layouts in which someone has none.
-- Each household sets out once a round on each errand. Its route can be walked, no other is cheaper, and any that's as cheap loses the tie-break. It only stays at home if there's no route.
-- When a round is scored, each player pays one favor for every rival roof on their households' routes, and receives one for every rival's crossing of their own roofs. No favor is lost or made up.
-- A move never changes a rival's house. A move or a pass out of turn is refused, and a refused one leaves the game as it was.
+- A move is accepted if it's the player's turn and it keeps the building rules above, and otherwise it's refused and leaves the game as it was.
+- An accepted move builds just what was asked, and sends back just the ladders that touch its plot. It never changes a rival's house. No house covers the well or a field, every ladder fits, and nobody has more than three standing.
 
-Those proofs take as given which steps can be taken and what they cost, where the well and the fields are, and whose turn it is. These are only tested, the first two against a separate model of the routes. So are the other building rules, the points for journeys and busy roofs, that the route search ends, what players are shown, which seat a connection has, the turn clock, and slow or dropped connections.
+**Walking**
+- Each household sets out once a round on each errand. Its route can be walked, no other is cheaper, and any that's as cheap loses the tie-break. It only stays at home if there's no route.
+- The steps, their costs and the places of the well and the fields are those in the rules above. The search for a route always ends.
+
+**Scoring**
+- A round is scored once, when its last turn ends, on the town as it then stands. That adds to each player's tally just the points for their journeys and for each of their busy roofs.
+- Each player then pays one favor for every rival roof on their households' routes, and receives one for every rival's crossing of their own roofs. No favor is lost or made up.
+- A game has the rounds and the order of turns above, and its winners are the players with the most points.
+
+**Turns**
+- Only the connection that has the mover's seat can move or pass. A turn is only passed for a player who has run out of time or left.
+- Nothing sets a turn's clock back, be it a ladder, a lost connection or `rejoin`. Each tick counts, and the turn ends at its last one. A game never waits for a player who has left.
+
+**Keys**
+- The only code that can read a seat's key puts it in the outbox of the connection that has that seat. Other code can only compare keys, so no news, refusal or log can quote a stored one.
+- Once a game has started, a connection only gets a seat by `rejoin` with that seat's key.
+
+### Where the proofs stop
+They're about calls that return. The search for a route and the check of a move are also proved not to panic, given stack for a route of 252 steps. Scoring and the server aren't, and a panic in a command would undo it and close its connection.
+
+These are only tested:
+- Reading a line as a command, including the names of plots, and handing it to the right town.
+- What players are shown, and that each outbox goes to its own connection.
+- That keys are random, and that nothing else gives one away, such as an echo of the line that held it. Two games that differ only in their keys are tested to send the same bytes. Nothing checks how long a reply takes.
+- That the clock ticks once a second in every town, and warns the mover.
+- Gathering players, closing towns, and slow, silent or dropped connections.
 
 ## The code
 - **The game** uses no ports. In src/, each of grid, layout, routes, town, journeys, scoring and game builds on those before it.
+- **The rules that the claims use** are in building_rules and scoring_rules, and in the spec functions of grid, layout and routes. They repeat the game's numbers on purpose, so change a rule in both places.
 - **What players read** is in drawing, reports, refusal and help.
-- **The server** is main, talk (one connection), protocol, state (all the towns), party (one town's players), outboxes and turn_clock.
+- **The server** is main, talk (one connection), protocol, state (all the towns), party (one town's players), seat_key, outboxes and turn_clock.
 - src/main.tests plays against the server on a simulated network, and test/run.stet plays fifty full games on the built one.
