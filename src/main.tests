@@ -365,6 +365,26 @@ test "a client that doesn't read holds up nobody, and is dropped" with scenarios
   })
 }
 
+// Ann is only a few seconds behind with her reading.
+test "a rival can't flood a player off the server" with scenarios {
+  with_server(() => {
+    (_, as_bob) = start_with_keys()
+    for _ in 0..20 { _ = send("bob", "leave\n{as_bob}".repeat(100)) }
+    _ = receive("ann")
+    expect send("ann", "room e3 e4\n").starts_with("ann adds a room")
+  })
+}
+
+test "a stranger can't flood a player out of a waiting town" with scenarios {
+  with_server(() => {
+    (town, guest) = ("t".repeat(16), "g".repeat(16))
+    _ = join(town, "ann")
+    _ = send(guest, "join {town} {guest}\nleave\n".repeat(1500))
+    _ = receive("ann")
+    expect send("ann", "towns\n") == "{town} (ann)\n"
+  })
+}
+
 test "only a player's own key brings them back to their seat" with scenarios {
   with_server(() => {
     (as_ann, as_bob) = start_with_keys()
