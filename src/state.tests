@@ -79,3 +79,42 @@ test "whatever a crowd does, every client has one seat at most, and no game is s
 
   expect state.parties.is_empty() and state.town_of.is_empty() and state.outboxes.is_empty()
 }
+
+// ## Floods
+
+// In a line, KEY stands for bob's key.
+table Pester  | line: Str? {
+  join        | "join tell bob"
+  rejoin      | "rejoin tell KEY"
+  leave       | "leave"
+  start       | "start"
+  build       | "room e3 e4"
+  ladder      | "ladder e3 e2"
+  pass        | "pass"
+  look        | "map"
+  drop        | none
+  call_afresh | none  // He opens another connection, and leaves the last one open.
+}
+
+test "whatever a rival repeats, in any moment a player is only sent a little" {
+  var state = State {}, tx = Tx.for_test()
+  ann = state.client_in(edit tx, "tell", "ann")
+  var bob = state.client_in(edit tx, "tell", "bob")
+  key = state.parties.at("tell").key_of(bob).expose()
+  if each(false, true) { state.run(edit tx, ann, :start) }
+
+  cycle = [each(Pester.all), each(Pester.all)]
+  for _ in 0..200 {
+    for pester in cycle {
+      if pester is :drop { state.disconnect(edit tx, bob) }
+      if pester is :drop | :call_afresh { bob = state.connect(edit tx) }
+      _ = state.outboxes.take_output(bob)
+      command = protocol.parse((pester.line else continue).replace("KEY", key))
+      var draft = copy state
+      draft.run(edit tx, bob, command) catch _ { continue }
+      state = take draft
+    }
+  }
+
+  expect state.outboxes.take_output(ann).text.size < 4 << 10
+}
