@@ -18,6 +18,7 @@ SPEC.md is a short brief, so these were decided here. The owner may want them ot
 7. A seat's key is told only to its own player, and only that key gives the seat back.
 8. A move that keeps the building rules is accepted in its player's turn, and builds just what was asked.
 9. Each round is scored once, and adds to the points of the rounds before.
+10. Nobody can get another player disconnected by flooding them with news.
 
 ## Other rules that a player would notice
 - A name has 1 to 16 letters or digits, and capitals make no difference anywhere. A player's name only has to be unique in their town.
@@ -29,6 +30,7 @@ SPEC.md is a short brief, so these were decided here. The owner may want them ot
 - A player is warned 20 seconds before their time runs out, and then passes. Neither a ladder nor `rejoin` restarts the clock.
 - Before the start, a player who leaves or is disconnected gives up their seat. After it, their houses go on walking and scoring, and they can still win.
 - After `leave` or `quit`, a player's turns are passed at once. After a lost connection, that begins once a turn of theirs has run out. Either way, `rejoin` brings them back.
+- Each seat can be taken, by `join` or `rejoin`, ten times at once and then once a second. Beyond that the command is refused.
 - Using a key closes any other connection that has that seat.
 - A town closes when its game ends or all of its players' turns are being passed, and its name is then free. Once there are 1,000 towns, founding one also closes a game that nobody is connected to, if there is one.
 - A mistyped line doesn't close the connection. A line of over 256 bytes does, and so does leaving 64 KB of news unread beyond what the network holds, or an hour's silence outside a game.

@@ -90,11 +90,11 @@ These are only tested:
 - What players are shown, and that each outbox goes to its own connection.
 - That keys are random, and that nothing else gives one away, such as an echo of the line that held it. Two games that differ only in their keys are tested to send the same bytes. Nothing checks how long a reply takes.
 - That the clock ticks once a second in every town, and warns the mover.
-- Gathering players, closing towns, and slow, silent or dropped connections.
+- Gathering players, the limit on coming and going, closing towns, and slow, silent or dropped connections.
 
 ## The code
 - **The game** uses no ports. In src/, each of grid, layout, routes, town, journeys, scoring and game builds on those before it.
 - **The rules that the claims use** are in building_rules and scoring_rules, and in the spec functions of grid, layout and routes. They repeat the game's numbers on purpose, so change a rule in both places.
 - **What players read** is in drawing, reports, refusal and help.
-- **The server** is main, talk (one connection), protocol, state (all the towns), party (one town's players), seat_key, outboxes and turn_clock.
+- **The server** is main, talk (one connection), protocol, state (all the towns), party (one town's players), doors, seat_key, outboxes and turn_clock.
 - src/main.tests plays against the server on a simulated network, and test/run.stet plays fifty full games on the built one.

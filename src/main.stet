@@ -4,8 +4,10 @@
 
 import cli
 import net
+import rate_limit { BucketLimit }
 import tasks
 import server/listener
+import ./doors
 import ./outboxes { Outboxes }
 import ./party { Party }
 import ./seat_key { SeatKey }
@@ -30,9 +32,11 @@ data Options is cli.Cli {
 }
 
 // The exit code is 2 for a bad option, and 1 for any other failure.
-fn main() {
+fn main() { serve(doors.usual_pace) }
+
+fn serve(arrival_pace: BucketLimit) {
   Options { listen: address, turn_seconds } = cli.read<Options>("town")
-  with Shared = state.new() {
+  with Shared = state.new(arrival_pace) {
     has_listened = listener.serve(
       address.host,
       address.port,

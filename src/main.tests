@@ -7,6 +7,16 @@ fn with_server(scenario: fn()) {
   scenarios.run(main, settings: ["--listen", "127.0.0.1:8090"], scenario)
 }
 
+// This lets a seat be taken as often as anyone likes, which is the quick way to fill an outbox.
+fn with_unpaced_server(scenario: fn()) {
+  scenarios.run(unpaced_main, settings: ["--listen", "127.0.0.1:8090"], scenario)
+}
+
+fn unpaced_main() -> u8 {
+  serve(BucketLimit { ..doors.usual_pace, burst: 1_000_000 }) catch _ { return 2 }
+  0
+}
+
 // Sends text on the named connection, which stays open, and returns what arrives within a second.
 fn send(connection: Str, text: Str) -> Text {
   write_bytes(connection, text, 1s).bytes().utf8_lossy()
@@ -321,7 +331,7 @@ test "every town has a clock of its own" with scenarios {
 }
 
 test "a mover who doesn't read runs out of time like any other" with scenarios {
-  with_server(() => {
+  with_unpaced_server(() => {
     (_, as_bob) = start_with_keys()
     for _ in 0..20 { _ = send("bob", "leave\n{as_bob}".repeat(100)) }
     wait(180s)
@@ -353,7 +363,7 @@ test "a game ends by itself if nobody moves" with scenarios {
 }
 
 test "a client that doesn't read holds up nobody, and is dropped" with scenarios {
-  with_server(() => {
+  with_unpaced_server(() => {
     (town, guest) = ("t".repeat(16), "g".repeat(16))
     _ = join(town, "ann")
     _ = receive(guest)
@@ -382,6 +392,32 @@ test "a stranger can't flood a player out of a waiting town" with scenarios {
     _ = send(guest, "join {town} {guest}\nleave\n".repeat(1500))
     _ = receive("ann")
     expect send("ann", "towns\n") == "{town} (ann)\n"
+  })
+}
+
+test "a seat can be taken ten times at once, and then once a second" with scenarios {
+  with_server(() => {
+    (as_ann, as_bob) = start_with_keys()
+    wait(1s)
+    replies = send("bob", "leave\n{as_bob}".repeat(11))
+    expect replies.count("bob is back.") == 10
+    expect replies.ends_with("error: that seat has been taken too often. Try again in a second\n")
+    expect send("new", as_ann).contains("ann is back.")
+
+    wait(1s)
+    expect send("bob", "{as_bob}leave\n".repeat(2)).count("bob is back.") == 1
+  })
+}
+
+test "a key that's refused for haste leaves the seat with its connection" with scenarios {
+  with_server(() => {
+    (_, as_bob) = start_with_keys()
+    _ = receive("new")
+    wait(1s)
+    _ = send("bob", "leave\n{as_bob}".repeat(10))
+    expect send("new", as_bob).starts_with("error: that seat has been taken too often.")
+    _ = (send("ann", "pass\n"), receive("bob"))
+    expect send("bob", "pass\n").starts_with("bob passes.")
   })
 }
 

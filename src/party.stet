@@ -1,6 +1,7 @@
 // The players who share a town, and their game once it has started. A method that changes the party
 // returns the news for all of them.
 import ./building_rules { is_allowed, is_built }
+import ./doors { Doors }
 import ./drawing
 import ./game { Game, PlayerCount, seat_for }
 import ./layout { Seat, max_players }
@@ -24,6 +25,7 @@ data Player { name: Name, key: SeatKey, presence: Presence }
 // A player's seat is their position in `players`.
 pub type Party {
   pub readonly town_name: Name,
+  doors: Doors,
   players: List<Player> = [],
   game: Game? = none,
   seconds_used: Size = 0,  // of the current turn
@@ -83,7 +85,7 @@ spec fn Party.mover(self) -> Seat? { try @game?.mover() }
 
 spec fn Party.turns_taken(self) -> Int { @game?.turns_taken else 0 }
 
-pub fn Party.new(town_name: Name) -> Party { Party { town_name } }
+pub fn Party.new(town_name: Name, doors: Doors) -> Party { Party { town_name, doors } }
 
 pub fn Party.names(self) -> List<Text> { @players.map(player => Text(player.name)) }
 
@@ -118,6 +120,7 @@ pub fn Party.join(edit self, client: Client, name: Name, key: SeatKey) -> Text {
   if @has_started() { fail Refusal.has_started }
   if @players.any(player => player.name == name) { fail Refusal.name_taken }
   if @players.size == max_players { fail Refusal.town_is_full }
+  @doors.admit(@players.size)
   @players.push(Player { name, key, presence: :here(client) })
   "{name} joins {@summary()}."
 }
@@ -175,8 +178,9 @@ pub fn Party.seat_with_key(self, key: SeatKey) -> Seat? {
 pub fn Party.client_at(self, seat: Seat) -> Client? { @players[seat].client() }
 
 pub fn Party.rejoin(edit self, client: Client, seat: Seat) -> Text {
-  claim @players == (old self).players_with(seat, :here(client))
+  claim if succeeds { @players == (old self).players_with(seat, :here(client)) }
 
+  @doors.admit(seat)
   @players[seat].presence = :here(client)
   "{@players[seat].name} is back.\n{@status()}"
 }

@@ -11,6 +11,7 @@ pub table Refusal | message: Str {
   name_taken      | "someone in that town has that name"
   town_is_full    | "that town has five players already"
   wrong_key       | "no game in that town has a seat with that key"
+  too_hasty       | "that seat has been taken too often. Try again in a second"
   has_started     | "that town's game has started already"
   not_started     | "the game hasn't started. Try 'start'"
   no_house        | "there's no house there"

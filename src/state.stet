@@ -1,6 +1,8 @@
 // The state that all connections share, and what each command does to it. A change runs on a draft,
 // so if it fails or panics, the state stays as it was and the other connections carry on.
+import rate_limit { BucketLimit }
 import shared_state { SharedState, Table, Tx, Visitor }
+import ./doors { Doors }
 import ./game { Game }
 import ./help
 import ./layout { Seat }
@@ -23,6 +25,7 @@ pub type State {
   pub outboxes: Outboxes = Outboxes(),
   parties: Table<Name, Party> = Table(),   // by the name of their town
   town_of: Table<Client, Name> = Table(),  // for exactly the clients that some party has
+  arrival_pace: BucketLimit = doors.usual_pace,
 }
 
 fn State.visit_tables(edit self, edit visitor: Visitor) {
@@ -31,7 +34,9 @@ fn State.visit_tables(edit self, edit visitor: Visitor) {
   @town_of.visit(edit visitor)
 }
 
-pub fn new() -> SharedState<State> { shared_state.new(State {}, State.visit_tables) }
+pub fn new(arrival_pace: BucketLimit) -> SharedState<State> {
+  shared_state.new(State { arrival_pace }, State.visit_tables)
+}
 
 pub fn State.connect(edit self, edit tx: Tx) -> Client {
   client = @outboxes.open()
@@ -105,7 +110,7 @@ fn State.join(edit self, edit tx: Tx, client: Client, town: Name, player: Name) 
   if @town_of.has(client) { fail Refusal.in_a_town }
   if not @parties.has(town) { @make_room() }
   key = SeatKey.random()
-  news = @parties.get_or_insert(town, Party(town)).join(client, player, key)
+  news = @parties.get_or_insert(town, Party(town, Doors(@arrival_pace))).join(client, player, key)
   @town_of.put(client, town)
   @announce(edit tx, town, news)
 }
