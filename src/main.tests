@@ -462,6 +462,15 @@ test "of several connections that use one key at once, one ends up with the seat
   })
 }
 
+test "two connections that each send one key twice don't close each other" with scenarios {
+  with_server(() => {
+    (as_ann, _) = start_with_keys()
+    replies = simulate(only: [], () => tasks.map_index(2, i => send("new-{i}", as_ann.repeat(2))))
+    expect replies.count(reply => reply.ends_with("used on another connection\n")) == 1
+    expect not receive("bob").contains("lost the connection")
+  })
+}
+
 test "the others wait one turn for a lost connection, and not at all after a quit" with scenarios {
   with_server(() => {
     (as_ann, _) = start_with_keys()
