@@ -59,6 +59,11 @@ fn Outboxes.add(edit self, edit tx: Tx, client: Client, text: Str, is_last: Bool
   tx.wake_all(client.doorbell())
 }
 
+// Whether the client has been told the last thing that it will be.
+pub fn Outboxes.is_ending(self, client: Client) -> Bool {
+  @by_number.get(client.number)?.is_last == true
+}
+
 pub fn Outboxes.has_output(self, client: Client) -> Bool {
   not @by_number.at(client.number).text.is_empty()
 }

@@ -50,6 +50,9 @@ pub fn State.disconnect(edit self, edit tx: Tx, client: Client) {
 }
 
 pub fn State.run(edit self, edit tx: Tx, client: Client, command: Command) {
+  // A connection that is being closed may still have a line on its way, which changes nothing.
+  claim if old @outboxes.is_ending(client) { self == old self }
+
   match command {
     :help => @outboxes.tell(edit tx, client, help.commands)
     :rules => @outboxes.tell(edit tx, client, help.rules)
