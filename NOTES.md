@@ -31,6 +31,6 @@ SPEC.md is a short brief, so these were decided here. The owner may want them ot
 - Before the start, a player who leaves or is disconnected gives up their seat. After it, their houses go on walking and scoring, and they can still win.
 - After `leave` or `quit`, a player's turns are passed at once. After a lost connection, that begins once a turn of theirs has run out. Either way, `rejoin` brings them back.
 - Each seat can be taken, by `join` or `rejoin`, ten times at once and then once a second. Beyond that the command is refused.
-- Using a key closes any other connection that has that seat.
+- Using a key closes any other connection that has that seat. A connection that is being closed runs no more commands.
 - A town closes when its game ends or all of its players' turns are being passed, and its name is then free. Once there are 1,000 towns, founding one also closes a game that nobody is connected to, if there is one.
 - A mistyped line doesn't close the connection. A line of over 256 bytes does, and so does leaving 64 KB of news unread beyond what the network holds, or an hour's silence outside a game.

@@ -53,6 +53,7 @@ pub fn State.run(edit self, edit tx: Tx, client: Client, command: Command) {
   // A connection that is being closed may still have a line on its way, which changes nothing.
   claim if old @outboxes.is_ending(client) { self == old self }
 
+  if @outboxes.is_ending(client) { return }
   match command {
     :help => @outboxes.tell(edit tx, client, help.commands)
     :rules => @outboxes.tell(edit tx, client, help.rules)
