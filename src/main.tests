@@ -354,6 +354,32 @@ test "an hour's silence closes a connection, except in a game" with scenarios {
   })
 }
 
+// Plays a slow game up to its last turn, which is ann's.
+fn with_last_turn(scenario: fn()) {
+  scenarios.run(main, settings: ["--listen", "127.0.0.1:8090", "--turn-seconds", "4000"], () => {
+    start_game(["ann", "bob"])
+    for turn in 0..19 { _ = send(["ann", "bob", "bob", "ann"][turn % 4], "pass\n") }
+    for player in ["ann", "bob"] { _ = receive(player) }
+    scenario()
+  })
+}
+
+test "a player who waited over an hour for the last move isn't dropped by it" with scenarios {
+  with_last_turn(() => {
+    wait(61m)
+    _ = send("ann", "pass\n")
+    expect receive("bob").ends_with("share the win.\n")
+  })
+}
+
+test "half a line can wait over an hour in a game" with scenarios {
+  with_last_turn(() => {
+    _ = send("ann", "pa")
+    wait(61m)
+    expect send("ann", "ss\n").starts_with("ann passes.")
+  })
+}
+
 test "a game ends by itself if nobody moves" with scenarios {
   scenarios.run(main, settings: ["--listen", "127.0.0.1:8090", "--turn-seconds", "5"], () => {
     start_game(["ann", "bob"])
