@@ -380,6 +380,32 @@ test "half a line can wait over an hour in a game" with scenarios {
   })
 }
 
+type Ending = by_a_move | by_leaving | by_the_clock
+
+test "however a game ends, it then takes just an hour's silence to be dropped" with scenarios {
+  with_last_turn(() => {
+    _ = send("bob", each("", "ma"))
+    silence = each(0s, 30m, 61m)
+    wait(silence, jumps: 8000)  // With fewer jumps, the turn clock would miss ticks.
+    match each(Ending.all) {
+      :by_a_move => _ = send("ann", "pass\n")
+      :by_leaving => _ = send("ann", "leave\n")
+      :by_the_clock => wait(4000s - silence, jumps: 8000)
+    }
+
+    expect receive("bob").ends_with("share the win.\n")
+    if each(false, true) {
+      wait(30m)
+      expect send("bob", "p\n").starts_with("error: ")
+    }
+
+    wait(59m)
+    expect receive("bob") == ""
+    wait(2m)
+    expect receive("bob") == "error: you were silent for too long\n"
+  })
+}
+
 test "a game ends by itself if nobody moves" with scenarios {
   scenarios.run(main, settings: ["--listen", "127.0.0.1:8090", "--turn-seconds", "5"], () => {
     start_game(["ann", "bob"])
