@@ -13,8 +13,7 @@ import ./town { Forbidden }
 const max_line_size = 256
 
 pub const options: listener.Options = listener.Options {
-  idle_timeout: 1h,  // A player may wait a long time for friends.
-  read_timeout: 1h,
+  idle_timeout: 1h,  // A player may wait a long time for friends. Half a line gets the same.
   shutdown_timeout: 4s,
   files_per_connection: 0,
   memory_per_connection: 128 << 10,
@@ -30,15 +29,22 @@ fn disconnect(client: Client) {
 
 pub fn handle_connection(edit connection: listener.Connection) {
   visit = Visit { client: shared_state.change(Shared, (state, tx) => state.connect(edit tx)) }
+  var is_playing = false, heard_at = Clock.monotonic(), silence_in_game = 0s
   loop {
     outbox = shared_state.change(Shared, (state, _) => state.outboxes.take_output(visit.client))
     connection.send(outbox.text)
     if outbox.is_last { return }
 
     // In a game, a player may only be waiting for their turn, and the turn clock deals with the
-    // rest.
+    // rest. The listener counts from their last input, so afterward we allow for that wait.
+    if is_playing { silence_in_game = Clock.monotonic() - heard_at }
     is_playing = shared_state.read(Shared, state => state.is_playing(visit.client))
-    connection.idle_timeout = if is_playing { forever } else { options.idle_timeout }
+    connection.idle_timeout = if is_playing {
+      forever
+    } else {
+      options.idle_timeout + silence_in_game
+    }
+
     connection.mark_idle()  // A shutdown doesn't wait for a connection that is between commands.
     line = connection.read_line_or(
       max_line_size,
@@ -46,6 +52,8 @@ pub fn handle_connection(edit connection: listener.Connection) {
       () => shared_state.read(Shared, state => state.outboxes.has_output(visit.client)),
     ) else continue
 
+    heard_at = Clock.monotonic()
+    silence_in_game = 0s
     if not line.trim().is_empty() { handle_line(visit.client, line) }
   }
 }
