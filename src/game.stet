@@ -49,10 +49,15 @@ spec fn is_next_turn(before: Game, after: Game) -> Bool {
     }
 }
 
+// No turn has been taken, nothing is built and nobody has a point.
+pub spec fn Game.is_new(self) -> Bool {
+  @turns_taken == 0
+    and (every seat: Seat { @tallies[seat] == Tally {} })
+    and every plot: Plot { @town.layout.houses[plot] is none }
+}
+
 pub fn Game.new(players: PlayerCount) -> Game {
-  claim result.players == players and result.turns_taken == 0
-  claim every seat: Seat { result.tallies[seat] == Tally {} }
-  claim every plot: Plot { result.town.layout.houses[plot] is none }
+  claim result.players == players and result.is_new()
 
   Game { players, town: Town(), tallies: scoring.blank, turns_taken: 0 }
 }

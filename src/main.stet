@@ -23,6 +23,7 @@ claim never uses Outboxes.take_output except [talk.handle_connection]
 claim never uses SeatKey.matches except [Party.seat_with_key]
 claim never uses Party.seat_with_key except [State.rejoin]
 claim never uses Party.rejoin except [State.rejoin]
+claim never uses State.rejoin except [State.run]
 
 type Seconds = Int where it >= 1
 

@@ -188,6 +188,8 @@ pub fn Party.rejoin(edit self, client: Client, seat: Seat) -> Text {
 // ## Playing
 
 pub fn Party.start(edit self, client: Client) -> Text {
+  claim if succeeds { @game is some(begun) and begun.is_new() }
+
   if @has_started() { fail Refusal.has_started }
   game = Game(PlayerCount.of(@players.size) else fail Refusal.too_few_players)
   @game = game

@@ -53,6 +53,14 @@ pub fn State.run(edit self, edit tx: Tx, client: Client, command: Command) {
   // A connection that is being closed may still have a line on its way, which changes nothing.
   claim if old @outboxes.is_ending(client) { self == old self }
 
+  // A command only acts for the connection that sent it, and with the key that it offered.
+  claim before Party.play(_, mover, _) { mover == client }
+  claim before Party.pass(_, mover) { mover == client }
+  claim before Party.leave(_, leaver) { leaver == client }
+  claim before State.rejoin(client: rejoiner, town: town, key: key) {
+    rejoiner == client and command == :rejoin(town, key)
+  }
+
   if @outboxes.is_ending(client) { return }
   match command {
     :help => @outboxes.tell(edit tx, client, help.commands)
@@ -134,7 +142,8 @@ fn State.start(edit self, edit tx: Tx, client: Client) {
 }
 
 // This is the only function that may read a key. It tells a client their own, and nobody else.
-fn tell_key(edit outboxes: Outboxes, edit tx: Tx, party: Party, client: Client) {
+// It uses no port, so it can't log one.
+fn tell_key(edit outboxes: Outboxes, edit tx: Tx, party: Party, client: Client) uses nothing {
   claim before SeatKey.expose(key) { party.is_key_of(client, key) }
   claim outboxes.differs_only_for(client, old outboxes)
 
