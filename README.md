@@ -72,15 +72,16 @@ A refusal is one line that begins with `error: `. The line `Your turn.` says tha
 **Scoring**
 - A round is scored once, when its last turn ends, on the town as it then stands. That adds to each player's tally just the points for their journeys and for each of their busy roofs.
 - Each player then pays one favor for every rival roof on their households' routes, and receives one for every rival's crossing of their own roofs. No favor is lost or made up.
-- A game has the rounds and the order of turns above, and its winners are the players with the most points.
+- A game starts with no houses or points. It has the rounds and the order of turns above, and its winners are the players with the most points.
 
 **Turns**
 - Only the connection that has the mover's seat can move or pass. A turn is only passed for a player who has run out of time or left.
 - Nothing sets a turn's clock back, be it a ladder, a lost connection or `rejoin`. Each tick counts, and the turn ends at its last one. A game never waits for a player who has left.
 
 **Keys**
-- The only code that can read a seat's key puts it in the outbox of the connection that has that seat. Other code can only compare keys, so no news, refusal or log can quote a stored one.
+- Outside src/seat_key.stet, one function can read a seat's key. It writes only to the outbox of the connection that has that seat, and can't write to the log. Other code can only compare keys, so no news, refusal or log can quote a stored one.
 - Once a game has started, a connection only gets a seat by `rejoin` with that seat's key.
+- A connection that is being closed, as when its key has been used on another, can't change anything by a command.
 
 ### Where the proofs stop
 They're about calls that return. The search for a route and the check of a move are also proved not to panic, given stack for a route of 252 steps. Scoring and the server aren't, and a panic in a command would undo it and close its connection.
@@ -88,8 +89,8 @@ They're about calls that return. The search for a route and the check of a move 
 These are only tested:
 - Reading a line as a command, including the names of plots, and handing it to the right town.
 - What players are shown, and that each outbox goes to its own connection.
-- That keys are random, and that nothing else gives one away, such as an echo of the line that held it. Two games that differ only in their keys are tested to send the same bytes. Nothing checks how long a reply takes.
-- That the clock ticks once a second in every town, and warns the mover.
+- That keys are random, and that nothing else gives one away, such as src/seat_key.stet itself or an echo of the line that held the key. Two games that differ only in their keys are tested to send the same bytes. Nothing checks how long a reply takes.
+- That the clock ticks once a second in every town, allows the time that was set, and warns the mover.
 - Gathering players, the limit on coming and going, closing towns, and slow, silent or dropped connections.
 
 ## The code
