@@ -21,7 +21,7 @@ SPEC.md is a short brief, so these were decided here. The owner may want them ot
 7. A seat's key is told only to its own player, and only that key gives the seat back.
 8. A move that keeps the building rules is accepted in its player's turn, and builds just what was asked.
 9. Each round is scored once, and adds to the points of the rounds before.
-10. Nobody can get another player disconnected by flooding them with news.
+10. A player who is reading their news can't be disconnected by a flood of it from someone else.
 
 ## Other rules that a player would notice
 - A name has 1 to 16 letters or digits, and capitals make no difference anywhere. A player's name only has to be unique in their town.
