@@ -1,15 +1,7 @@
 # Notes
 
 ## Open questions
-SPEC.md is a short brief, so these were decided here. The owner may want them otherwise.
-- **What is "cheapest"?** Taken as the effort of the walk plus the favors paid on it, since those are the two things that a journey costs its player.
-- **May a household be cut off from the fields?** Yes. The brief only protects the way to the well.
-- **Is the way home paid for too?** No. A journey there and back is counted once, by its way out.
-- **What if a player has no favors left?** Favors are a balance that may go below zero, so a household never stays at home for want of one.
-- **Should games outlast the server?** They don't. A game is one sitting, and is kept in memory.
 - **How long do the others wait for a lost connection?** Only until the player's next turn runs out, which may be a moment if it drops late in their own. In a game for two, the other can then play every turn that's left at once. A fixed time to come back would be kinder, but would hold the game up for longer.
-- **May a stranger spoil a waiting town?** Yes, since there are no accounts or hosts. Anyone can fill its seats, start it early, or keep its next seat at the limit on arrivals, and nobody can be put out.
-- **Should one address be limited?** It isn't. One caller can hold every connection, which also keeps dropped players from coming back, or found 1,000 towns and so close a game whose players have all just lost their connections.
 
 ## Rules that must always hold
 1. No building move leaves any household without a way to the well.
@@ -22,11 +14,18 @@ SPEC.md is a short brief, so these were decided here. The owner may want them ot
 8. A move that keeps the building rules is accepted in its player's turn, and builds just what was asked.
 9. Each round is scored once, and adds to the points of the rounds before.
 10. A player who is reading their news can't be disconnected by a flood of it from someone else.
+11. Nobody without a private town's word or one of its keys gets a seat there, or changes anything for the people in it.
+12. The server never shows or logs a town's word.
 
 ## Other rules that a player would notice
 - A name has 1 to 16 letters or digits, and capitals make no difference anywhere. A player's name only has to be unique in their town.
 - Seats go in the order of joining. Any player in a town may start its game, and nobody can join after that.
-- `towns` lists the first 50 waiting towns by name, and counts the rest.
+- A town that's founded with a word is private until it closes, even if its founder leaves. A word has the form of a name, and one that doesn't is refused as a bad name is.
+- Joining a private town without its word is refused before anything is said of its names, seats or game. Nobody inside hears of that, and it doesn't count toward the limit on taking a seat. `rejoin` needs only the key.
+- A word is refused for an open town that exists already, whether or not its game has started.
+- `towns` lists the first 50 open towns that are waiting, by name, and counts the rest of those.
+- A journey there and back is counted once, by its way out.
+- Favors are a balance that may go below zero, so a household never stays at home for want of one.
 - The well's plot and the fields are ground, and can be walked across. A household's own roof, where it starts, doesn't count as crossed. A player's own households do count toward a busy roof.
 - A move's own ladder goes up after its room or floor, so it may be one that the move has just sent back.
 - `try` works out of turn, and nobody else sees it.
