@@ -1,7 +1,7 @@
 // These tests run the real main on a simulated network and clock, so a wait takes no time and a
 // race can be repeated.
 import tasks
-import server/scenarios { checkpoint, close, send_sigterm, wait, write_bytes }
+import server/scenarios { Checkpoint, checkpoint, close, send_sigterm, wait, write_bytes }
 
 fn with_server(scenario: fn()) {
   scenarios.run(main, settings: ["--listen", "127.0.0.1:8090"], scenario)
@@ -556,6 +556,93 @@ test "the first move that the rules suggest is allowed" with scenarios {
     start_game(["ann", "bob"])
     expect send("ann", "rules\n").contains("A good first move is 'room d4 e4'.")
     expect send("ann", "room d4 e4\n").starts_with("ann adds a room at d4")
+  })
+}
+
+// ## Lost connections
+
+// The turns go ann, bob, then bob, ann, then ann, bob, and each may take ten seconds. The scenario
+// starts early in the first, and is given the lines that ann and bob may come back with.
+fn with_quick_game(scenario: fn(Text, Text)) {
+  scenarios.run(main, settings: ["--listen", "127.0.0.1:8090", "--turn-seconds", "10"], () => {
+    (as_ann, as_bob) = start_with_keys()
+    scenario(as_ann, as_bob)
+  })
+}
+
+// Waits for the connection to be told that the mover has run out of time, and returns all its news.
+// That has to be about ten seconds after `began`, since the clock counts whole seconds.
+fn receive_timeout(connection: Str, began: Checkpoint) -> Text {
+  wait(Duration.from_ms(began.at + 8500 - checkpoint().at))
+  expect not write_bytes(connection, "", 100ms).bytes().contains("runs out of time")
+  wait(Duration.from_ms(began.at + 10_000 - checkpoint().at))
+  write_bytes(connection, "", 100ms).bytes().utf8_lossy()
+}
+
+// Ann drops late in her first turn, and bob plays on as far as he can. Returns when her second
+// began.
+fn drop_late_in_turn() -> Checkpoint {
+  began = checkpoint()
+  wait(8s)
+  close("ann")
+  expect receive_timeout("bob", began).starts_with("ann runs out of time, and passes.\n")
+
+  _ = send("bob", "pass\n")
+  second_began = checkpoint()
+  expect send("bob", "pass\npass\n")
+    .ends_with("Round 2 of 10: @ ann to move, with 3 ladders in hand.\nerror: it isn't your turn\n")
+  second_began
+}
+
+test "a player who drops late in their turn can come back for the next one" with scenarios {
+  with_quick_game((as_ann, _) => {
+    _ = drop_late_in_turn()
+    wait(5s)
+    expect send("ann", as_ann).ends_with("Your turn.\n")
+    expect send("ann", "room d4 e4\n").starts_with("ann adds a room at d4")
+  })
+}
+
+test "a player who drops in their turn has left once they miss all of the next" with scenarios {
+  with_quick_game((_, _) => {
+    news = receive_timeout("bob", drop_late_in_turn())
+    expect news.starts_with("ann runs out of time, and passes.\nRound 2 ends")
+    expect news.ends_with(
+      "ann has left, and passes.\nRound 3 of 10: $ bob to move, with 3 ladders in hand.\nYour turn.\n"
+    )
+  })
+}
+
+// Bob drops in ann's first turn, and she passes. Returns when his turn began.
+fn drop_out_of_turn() -> Checkpoint {
+  close("bob")
+  _ = receive("ann")
+  began = checkpoint()
+  _ = send("ann", "pass\n")
+  began
+}
+
+test "a player who drops in a rival's turn has left once they miss all of theirs" with scenarios {
+  with_quick_game((_, _) => {
+    news = receive_timeout("ann", drop_out_of_turn())
+    expect news.starts_with("bob runs out of time, and passes.\nRound 1 ends")
+    expect news.ends_with(
+      "bob has left, and passes.\nRound 2 of 10: @ ann to move, with 3 ladders in hand.\nYour turn.\n"
+    )
+  })
+}
+
+test "a second drop is judged afresh, and buys that turn no time" with scenarios {
+  with_quick_game((_, as_bob) => {
+    began = drop_out_of_turn()
+    wait(3s)
+    expect send("bob", as_bob).ends_with("Your turn.\n")
+    close("bob")
+
+    news = receive_timeout("ann", began)
+    expect news.starts_with("bob runs out of time, and passes.\nRound 1 ends")
+    expect news.ends_with("Round 2 of 10: $ bob to move, with 3 ladders in hand.\n")
+    expect receive_timeout("ann", checkpoint()).starts_with("bob runs out of time, and passes.\n")
   })
 }
 
