@@ -1,0 +1,87 @@
+import random
+import rate_limit { BucketLimit }
+
+const turn_seconds = 3
+
+// A plain account of whose turn it is, from what each player has done.
+type Turns {
+  is_connected: List<Bool>,
+  has_left: List<Bool>,
+  taken: Int = 0,
+  seconds: Int = 0,
+  was_mover_there: Bool = true,  // at any moment of this turn
+}
+
+fn Turns.mover(self) -> Int? {
+  players = @has_left.size
+  if @taken == players * [10, 9, 8, 10][players - 2] { return none }
+  (@taken / players + @taken % players) % players
+}
+
+fn Turns.next(edit self) {
+  @taken += 1
+  @seconds = 0
+  mover = @mover() else return
+  @was_mover_there = @is_connected[mover]
+  if @has_left[mover] { @next() }
+}
+
+fn Turns.tick(edit self) {
+  mover = @mover() else return
+  @seconds += 1
+  if @seconds < turn_seconds { return }
+  if not @was_mover_there { @has_left[mover] = true }
+  @next()
+}
+
+test "whoever comes and goes, a player is waited for until they leave or miss a whole turn" (
+  players: PlayerCount,
+  seed: u64,
+) {
+  var party = Party("tell", Doors(BucketLimit { ..doors.usual_pace, burst: 1_000_000 }))
+  for number in 0..players {
+    _ = party.join(Client { number }, "p{number}", SeatKey.random())
+  }
+
+  _ = party.start(Client { number: 0 })
+
+  var rng = random.new(seed)
+  var turns = Turns {
+    is_connected: List.filled(players, true),
+    has_left: List.filled(players, false),
+  }
+
+  while turns.mover() is some(mover) {
+    seat = rng.below(players)
+    client = Client { number: seat }
+    match rng.below(12) {
+      0 | 1 => {
+        _ = party.rejoin(client, Seat(seat))
+        turns.is_connected[seat] = true
+        turns.has_left[seat] = false
+        if seat == mover { turns.was_mover_there = true }
+      }
+      2..=4 if turns.is_connected[seat] => {
+        _ = party.lose_connection(client)
+        turns.is_connected[seat] = false
+      }
+      5 if turns.is_connected[seat] => {
+        _ = party.leave(client)
+        turns.is_connected[seat] = false
+        turns.has_left[seat] = true
+        if seat == mover { turns.next() }
+      }
+      6 if turns.is_connected[mover] => {
+        _ = party.pass(Client { number: mover })
+        turns.next()
+      }
+      else => {
+        _ = party.tick(turn_seconds)
+        turns.tick()
+      }
+    }
+
+    expect party.started_game().turns_taken == turns.taken
+    expect party.is_finished() == (turns.mover() is none)
+  }
+}
