@@ -1,7 +1,7 @@
 # Notes
 
 ## Open questions
-- **How long do the others wait for a lost connection?** Only until the player's next turn runs out, which may be a moment if it drops late in their own. In a game for two, the other can then play every turn that's left at once. A fixed time to come back would be kinder, but would hold the game up for longer.
+None.
 
 ## Rules that must always hold
 1. No building move leaves any household without a way to the well.
@@ -16,6 +16,7 @@
 10. A player who is reading their news can't be disconnected by a flood of it from someone else.
 11. Nobody without a private town's word or one of its keys gets a seat there, or changes anything for the people in it.
 12. The server never shows or logs a town's word.
+13. A player who loses their connection has at least one whole turn of their own to come back in, if the game has one left for them, whatever anyone else does.
 
 ## Other rules that a player would notice
 - A name has 1 to 16 letters or digits, and capitals make no difference anywhere. A player's name only has to be unique in their town.
@@ -31,7 +32,7 @@
 - `try` works out of turn, and nobody else sees it.
 - A player is warned 20 seconds before their time runs out, and then passes. Neither a ladder nor `rejoin` restarts the clock. It counts whole seconds, so a turn may be up to a second short.
 - Before the start, a player who leaves or is disconnected gives up their seat. After it, their houses go on walking and scoring, and they can still win.
-- After `leave` or `quit`, a player's turns are passed at once. After a lost connection, that begins once a turn of theirs has run out. Either way, `rejoin` brings them back.
+- After `leave` or `quit`, a player's turns are passed at once. After a lost connection, that begins once a turn of theirs runs out that they were disconnected for from start to end. Either way, `rejoin` brings them back, and a later drop is judged afresh.
 - Each seat can be taken, by `join` or `rejoin`, ten times at once and then once a second. Beyond that the command is refused.
 - Using a key closes any other connection that has that seat. A connection that is being closed runs no more commands.
 - A town closes when its game ends or all of its players' turns are being passed, and its name is then free. Once there are 1,000 towns, founding one also closes a game that nobody is connected to, if there is one.

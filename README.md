@@ -76,6 +76,7 @@ A refusal is one line that begins with `error: `. The line `Your turn.` says tha
 
 **Turns**
 - Only the connection that has the mover's seat can move or pass. A turn is only passed for a player who has run out of time or left.
+- A player who loses their connection only counts as having left when a turn of theirs runs out that began after they lost it, and that they didn't come back in.
 - Nothing sets a turn's clock back, be it a ladder, a lost connection or `rejoin`. Each tick counts, and the turn ends at its last one. A game never waits for a player who has left.
 
 **Keys**

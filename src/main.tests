@@ -526,10 +526,13 @@ test "two connections that each send one key twice don't close each other" with 
 test "the others wait one turn for a lost connection, and not at all after a quit" with scenarios {
   with_server(() => {
     (as_ann, _) = start_with_keys()
+    _ = send("ann", "pass\n")
     close("ann")
+    _ = send("bob", "pass\npass\n")
     wait(181s)
-    expect receive("bob").contains("ann runs out of time")
-    expect send("bob", "pass\npass\n").contains("ann has left, and passes.\nRound 2 ends")
+    news = receive("bob")
+    expect news.starts_with("ann has 20 seconds left.\nann runs out of time")
+    expect news.contains("ann has left, and passes.\nRound 3 of 10")
 
     _ = send("ann", as_ann)
     expect send("bob", "pass\n")
@@ -544,7 +547,7 @@ test "a game outlasts everyone's connection for a while, and then frees its name
   with_server(() => {
     _ = start_with_keys()
     for player in ["ann", "bob"] { close(player) }
-    wait(350s)
+    wait(530s)
     expect join("tell", "cy") == "error: that town's game has started already\n"
     wait(15s)
     expect join("tell", "cy") == "cy joins tell (cy).\n"
@@ -690,7 +693,7 @@ fn transcript(acts: [(Caller, Act)]) -> List<Text> {
   }
 
   for caller in Caller.all { close(caller.name) }
-  wait(7m)
+  wait(10m)
   sent
 }
 

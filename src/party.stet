@@ -17,8 +17,8 @@ const warning_seconds = 20
 // Whoever leaves a game that has started keeps their seat, their houses and their score.
 type Presence =
   | here(Client)
-  | away  // Their connection dropped, and the others will wait one turn for them.
-  | gone  // Their turns are passed over.
+  | away(lost_in_turn: Size)  // The others will wait for one whole turn of theirs after that one.
+  | gone                      // Their turns are passed over.
 
 data Player { name: Name, key: SeatKey, presence: Presence }
 
@@ -42,6 +42,14 @@ pub type Party {
   }
   // Whatever ends a turn, the only further turns that go by are those of players who have left.
   claim every pub method { @skips_only_leavers(old @turns_taken() + 1) }
+  // Unless they choose to leave, a player is waited for until they've missed all of their own turn.
+  claim every pub method except [leave] {
+    every seat: Seat {
+      if @has_left(seat) and not old @has_left(seat) {
+        old @has_missed_turn_so_far(seat) and @turns_taken() > old @turns_taken()
+      }
+    }
+  }
   // Only a move changes the town, and losing a connection or coming back changes nothing in a game.
   claim every pub method except [play, start] { @game?.town == (old @game)?.town }
   claim every pub method except [play, start, pass, leave, tick] { @game == old @game }
@@ -70,8 +78,17 @@ spec fn Party.players_with(self, seat: Seat, presence: Presence) -> [Player] {
   @players.with_item_at(seat, Player { ..player, presence })
 }
 
+spec fn Party.has_left(self, seat: Seat) -> Bool { @players.get(seat)?.presence == :gone }
+
+// It's this seat's turn, and its player has been disconnected since before that began.
+spec fn Party.has_missed_turn_so_far(self, seat: Seat) -> Bool {
+  @mover() == seat
+    and @players.get(seat)?.presence is some(:away(lost_in_turn))
+    and lost_in_turn < @turns_taken()
+}
+
 spec fn waits_for_leaver(party: Party) -> Bool {
-  party.mover() is some(seat) and party.players.get(seat)?.presence == :gone
+  party.mover() is some(seat) and party.has_left(seat)
 }
 
 spec fn Party.skips_only_leavers(self, first_turn: Int) -> Bool {
@@ -145,12 +162,12 @@ pub fn Party.leave(edit self, client: Client) -> Text {
 
 pub fn Party.lose_connection(edit self, client: Client) -> Text {
   claim if old @has_started() {
-    @players == (old self).players_with(old @seat_of(client), :away)
+    @players == (old self).players_with(old @seat_of(client), :away(Size(old @turns_taken())))
   }
 
-  if not @has_started() { return @leave(client) }
+  turn = @game?.turns_taken else return @leave(client)
   edit player = @players[@seat_of(client)]
-  player.presence = :away
+  player.presence = :away(turn)
   "{player.name} has lost the connection."
 }
 
@@ -233,10 +250,8 @@ pub fn Party.tick(edit self, turn_seconds: Int) -> Text? {
     }
   }
 
-  // Running out of time only counts as leaving for a player who isn't connected.
-  claim if old @mover() is some(seat)
-      and (old @players)[seat].presence is :away
-      and @game != old @game {
+  // Running out of time only counts as leaving for a player who was away for the whole turn.
+  claim if old @mover() is some(seat) and old @has_missed_turn_so_far(seat) and @game != old @game {
     @players == (old self).players_with(seat, :gone)
   } else {
     @players == old @players
@@ -248,7 +263,11 @@ pub fn Party.tick(edit self, turn_seconds: Int) -> Text? {
   seconds_left = turn_seconds - @seconds_used
   if seconds_left == warning_seconds { return "{name} has {seconds_left} seconds left." }
   if seconds_left > 0 { return none }
-  if @players[mover].presence is :away { @players[mover].presence = :gone }
+  if @players[mover].presence is :away(lost_in_turn)
+      and lost_in_turn < @game_in_play().turns_taken {
+    @players[mover].presence = :gone
+  }
+
   @force_pass("{name} runs out of time, and passes.")
 }
 
