@@ -1,5 +1,6 @@
 // These tests run the real main on a simulated network and clock, so a wait takes no time and a
 // race can be repeated.
+import sim
 import tasks
 import server/scenarios { Checkpoint, checkpoint, close, send_sigterm, wait, write_bytes }
 
@@ -312,6 +313,19 @@ test "nothing that a player does short of moving buys time" with scenarios {
     expect not receive("bob").contains("runs out of time")
     wait(10s)
     expect receive("bob").starts_with("ann runs out of time, and passes.\n")
+  })
+}
+
+// On a busy server, the clock's task is always resumed a little late.
+test "a turn lasts no longer when the server is busy" with scenarios {
+  with_server(() => {
+    start_game(["ann", "bob"])
+    simulate(only: [], () => {
+      sim.set_max_delay(50ms)
+      wait(180s)
+    })
+
+    expect write_bytes("bob", "", 100ms).bytes().contains("ann runs out of time")
   })
 }
 
