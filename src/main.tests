@@ -329,6 +329,24 @@ test "a turn lasts no longer when the server is busy" with scenarios {
   })
 }
 
+test "whenever a turn begins and however late the clock has run, it ends on time" with scenarios {
+  scenarios.run(main, settings: ["--listen", "127.0.0.1:8090", "--turn-seconds", "60"], () => {
+    start_game(["ann", "bob"])
+    wait(each(0ms, 350ms, 700ms))
+    began = checkpoint()
+    _ = send("ann", "pass\n")
+    wait(1s)
+    lateness = each(5ms, 300ms, 4s)
+    simulate(only: [], () => {
+      sim.set_max_delay(lateness)
+      wait(45s)
+    })
+
+    expect receive("ann").count("seconds left") == 1
+    expect receive_timeout("ann", began, 60s).starts_with("bob runs out of time")
+  })
+}
+
 test "every town has a clock of its own" with scenarios {
   with_server(() => {
     start_game(["ann", "bob"])
@@ -588,11 +606,11 @@ fn with_quick_game(scenario: fn(Text, Text)) {
 }
 
 // Waits for the connection to be told that the mover has run out of time, and returns all its news.
-// That has to be about ten seconds after `began`, since the clock counts whole seconds.
-fn receive_timeout(connection: Str, began: Checkpoint) -> Text {
-  wait(Duration.from_ms(began.at + 8500 - checkpoint().at))
+// That may be a little less than `limit` after `began`, since the clock counts whole seconds.
+fn receive_timeout(connection: Str, began: Checkpoint, limit: Duration = 10s) -> Text {
+  wait(Duration.from_ms(began.at - checkpoint().at) + limit - 1.5s)
   expect not write_bytes(connection, "", 100ms).bytes().contains("runs out of time")
-  wait(Duration.from_ms(began.at + 10_000 - checkpoint().at))
+  wait(Duration.from_ms(began.at - checkpoint().at) + limit)
   write_bytes(connection, "", 100ms).bytes().utf8_lossy()
 }
 
