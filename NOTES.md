@@ -17,6 +17,7 @@ None.
 11. Nobody without a private town's word or one of its keys gets a seat there, or changes anything for the people in it.
 12. The server never shows or logs a town's word.
 13. A player who loses their connection has at least one whole turn of their own to come back in, if the game has one left for them, whatever anyone else does.
+14. No turn lasts longer than the time that was set.
 
 ## Other rules that a player would notice
 - A name has 1 to 16 letters or digits, and capitals make no difference anywhere. A player's name only has to be unique in their town.
@@ -30,7 +31,7 @@ None.
 - The well's plot and the fields are ground, and can be walked across. A household's own roof, where it starts, doesn't count as crossed. A player's own households do count toward a busy roof.
 - A move's own ladder goes up after its room or floor, so it may be one that the move has just sent back.
 - `try` works out of turn, and nobody else sees it.
-- A player is warned 20 seconds before their time runs out, and then passes. Neither a ladder nor `rejoin` restarts the clock. It counts whole seconds, so a turn may be up to a second short.
+- A player is warned 20 seconds before their time runs out, and then passes. Neither a ladder nor `rejoin` restarts the clock. It counts whole seconds, so a turn may be up to a second short. A server that's behind with its work ends a turn as soon as it gets to it.
 - Before the start, a player who leaves or is disconnected gives up their seat. After it, their houses go on walking and scoring, and they can still win.
 - After `leave` or `quit`, a player's turns are passed at once. After a lost connection, that begins once a turn of theirs runs out that they were disconnected for from start to end. Either way, `rejoin` brings them back, and a later drop is judged afresh.
 - Each seat can be taken, by `join` or `rejoin`, ten times at once and then once a second. Beyond that the command is refused.

@@ -77,7 +77,7 @@ A refusal is one line that begins with `error: `. The line `Your turn.` says tha
 **Turns**
 - Only the connection that has the mover's seat can move or pass. A turn is only passed for a player who has run out of time or left.
 - A player who loses their connection only counts as having left when a turn of theirs runs out that began after they lost it, and that they didn't come back in.
-- Nothing sets a turn's clock back, be it a ladder, a lost connection or `rejoin`. Each tick counts, and the turn ends at its last one. A game never waits for a player who has left.
+- Nothing sets a turn's clock back, be it a ladder, a lost connection or `rejoin`. Each tick counts its seconds, though a turn's first counts one at most, and the turn ends once they reach the limit. A game never waits for a player who has left.
 
 **Keys**
 - Outside src/seat_key.stet, one function can read a seat's key. It writes only to the outbox of the connection that has that seat, and can't write to the log. Other code can only compare keys, so no news, refusal or log can quote a stored one.
@@ -91,7 +91,7 @@ These are only tested:
 - Reading a line as a command, including the names of plots, and handing it to the right town.
 - What players are shown, and that each outbox goes to its own connection.
 - That keys are random, and that nothing else gives one away, such as src/seat_key.stet itself or an echo of the line that held the key. Two games that differ only in their keys are tested to send the same bytes. Nothing checks how long a reply takes.
-- That the clock ticks once a second in every town, allows the time that was set, and warns the mover.
+- That the clock ticks once a second in every town, allows the time that was set and no more on a busy server, and warns the mover.
 - Gathering players, the limit on coming and going, closing towns, and slow, silent or dropped connections.
 
 ## The code

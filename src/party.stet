@@ -240,13 +240,16 @@ pub fn Party.pass(edit self, client: Client) -> Text {
   @begin_next_turn("{@players[seat].name} passes.")
 }
 
-// Counts a second of the current turn. A player who takes too long is warned, and then passes.
-pub fn Party.tick(edit self, turn_seconds: Int) -> Text? {
+// Counts the seconds since the last tick toward the current turn. A turn's first tick counts as one
+// at most, since it may only just have begun. A player who takes too long is warned, and then
+// passes.
+pub fn Party.tick(edit self, turn_seconds: Int, seconds: Size) -> Text? {
   claim if old @mover() is not none {
-    if old @seconds_used + 1 >= turn_seconds {
+    used = if old @seconds_used == 0 { min(seconds, 1) } else { old @seconds_used + seconds }
+    if used >= turn_seconds {
       @turns_taken() > old @turns_taken()
     } else {
-      @game == old @game and @seconds_used == old @seconds_used + 1
+      @game == old @game and @seconds_used == used
     }
   }
 
@@ -259,9 +262,13 @@ pub fn Party.tick(edit self, turn_seconds: Int) -> Text? {
 
   mover = try (try @game).mover()
   name = @players[mover].name
-  @seconds_used += 1
+  was_left = turn_seconds - @seconds_used
+  @seconds_used += if @seconds_used == 0 { min(seconds, 1) } else { seconds }
   seconds_left = turn_seconds - @seconds_used
-  if seconds_left == warning_seconds { return "{name} has {seconds_left} seconds left." }
+  if 0 < seconds_left <= warning_seconds < was_left {
+    return "{name} has {seconds_left.with_noun("second", "seconds")} left."
+  }
+
   if seconds_left > 0 { return none }
   if @players[mover].presence is :away(lost_in_turn)
       and lost_in_turn < @game_in_play().turns_taken {

@@ -76,7 +76,7 @@ test "whoever comes and goes, a player is waited for until they leave or miss a 
         turns.next()
       }
       else => {
-        _ = party.tick(turn_seconds)
+        _ = party.tick(turn_seconds, 1)
         turns.tick()
       }
     }
@@ -84,4 +84,18 @@ test "whoever comes and goes, a player is waited for until they leave or miss a 
     expect party.started_game().turns_taken == turns.taken
     expect party.is_finished() == (turns.mover() is none)
   }
+}
+
+test "a late tick doesn't charge a turn for the time before it began" {
+  var party = Party("tell", Doors(doors.usual_pace))
+  for number in 0..2 {
+    _ = party.join(Client { number }, "p{number}", SeatKey.random())
+  }
+
+  _ = party.start(Client { number: 0 })
+
+  expect party.tick(30, 100) is none
+  expect party.tick(30, 28) == "p0 has 1 second left."
+  expect party.tick(30, 100) is not none and party.started_game().turns_taken == 1
+  expect party.tick(30, 100) is none
 }

@@ -100,9 +100,9 @@ pub fn State.towns_in_play(self) -> List<Name> {
   @parties.keys_where((_, party) => party.has_started())
 }
 
-pub fn State.tick(edit self, edit tx: Tx, town: Name, turn_seconds: Int) {
+pub fn State.tick(edit self, edit tx: Tx, town: Name, turn_seconds: Int, seconds: Size) {
   edit party = @parties.get_to_edit(town) else return  // It may have closed since it was listed.
-  if party.tick(turn_seconds) is some(news) { @announce(edit tx, town, news) }
+  if party.tick(turn_seconds, seconds) is some(news) { @announce(edit tx, town, news) }
 }
 
 fn State.town(self, client: Client) -> Name { @town_of.get(client) else fail Refusal.not_in_a_town }

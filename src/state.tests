@@ -56,7 +56,7 @@ test "whatever a crowd does, every client has one seat at most, and no game is s
     var draft = copy state
     draft.run(edit tx, clients[at], command) catch _ { continue }
     state = take draft
-    for town in state.towns_in_play() { state.tick(edit tx, town, 10) }
+    for town in state.towns_in_play() { state.tick(edit tx, town, 10, 1) }
 
     var seated = 0
     for town in state.parties.keys() {
@@ -74,7 +74,7 @@ test "whatever a crowd does, every client has one seat at most, and no game is s
 
   for client in clients { state.disconnect(edit tx, client) }
   for _ in 0..5 * 10 {
-    for town in state.towns_in_play() { state.tick(edit tx, town, 10) }
+    for town in state.towns_in_play() { state.tick(edit tx, town, 10, 1) }
   }
 
   expect state.parties.is_empty() and state.town_of.is_empty() and state.outboxes.is_empty()
