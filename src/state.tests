@@ -7,6 +7,20 @@ fn State.client_in(edit self, edit tx: Tx, town: Name, player: Name) -> Client {
   client
 }
 
+test "a thousand new towns don't close a game whose players have both dropped" {
+  var state = State {}, tx = Tx.for_test()
+  ann = state.client_in(edit tx, "tell", "ann")
+  bob = state.client_in(edit tx, "tell", "bob")
+  key = state.parties.at("tell").key_of(ann)
+  for line in ["start", "room d4 e4"] { state.run(edit tx, ann, protocol.parse(line)) }
+  for client in [ann, bob] { state.disconnect(edit tx, client) }
+  for i in 0..1000 { _ = state.client_in(edit tx, "t{i}", "eve") }
+
+  returned = state.connect(edit tx)
+  state.run(edit tx, returned, :rejoin("tell", key))
+  expect state.outboxes.take_output(returned).text.contains("[@  ]=( W )")
+}
+
 test "deserted games don't pile up, and never push out one that's being played" {
   var state = State {}, tx = Tx.for_test()
   for i in 0..crowded_town_count + 20 {
