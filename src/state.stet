@@ -61,6 +61,13 @@ pub fn State.run(edit self, edit tx: Tx, client: Client, command: Command) {
     rejoiner == client and command == :rejoin(town, key)
   }
 
+  // A command leaves every town as it was, but for its sender's own or the one that it asks into.
+  claim every town: Name {
+    if old @town_of.get(client) != town and not asks_into(command, town) {
+      @parties.get(town) == old @parties.get(town)
+    }
+  }
+
   if @outboxes.is_ending(client) { return }
   match command {
     :help => @outboxes.tell(edit tx, client, help.commands)
@@ -89,6 +96,13 @@ pub fn State.run(edit self, edit tx: Tx, client: Client, command: Command) {
     )
     :map => @answer(edit tx, client, (game, names, _) => reports.overview(game, names))
     :score => @answer(edit tx, client, (game, names, _) => reports.standings(game, names))
+  }
+}
+
+spec fn asks_into(command: Command, town: Name) -> Bool {
+  match command {
+    :join(named, _) | :rejoin(named, _) => named == town
+    else => false
   }
 }
 
@@ -219,6 +233,8 @@ fn State.announce(edit self, edit tx: Tx, town: Name, news: Str) {
 }
 
 fn State.close(edit self, town: Name) {
+  proved require @parties.get(town) is some(party) and party.is_finished()
+
   for client in @parties.at(town).clients() { @town_of.remove(client) }
   @parties.remove(town)
 }
