@@ -18,6 +18,7 @@ None.
 12. The server never shows or logs a town's word.
 13. A player who loses their connection has at least one whole turn of their own to come back in, if the game has one left for them, whatever anyone else does.
 14. No turn lasts longer than the time that was set.
+15. Founding a town never closes a game.
 
 ## Other rules that a player would notice
 - A name has 1 to 16 letters or digits, and capitals make no difference anywhere. A player's name only has to be unique in their town.
@@ -36,5 +37,6 @@ None.
 - After `leave` or `quit`, a player's turns are passed at once. After a lost connection, that begins once a turn of theirs runs out that they were disconnected for from start to end. Either way, `rejoin` brings them back, and a later drop is judged afresh.
 - Each seat can be taken, by `join` or `rejoin`, ten times at once and then once a second. Beyond that the command is refused.
 - Using a key closes any other connection that has that seat. A connection that is being closed runs no more commands.
-- A town closes when its game ends or all of its players' turns are being passed, and its name is then free. Once there are 1,000 towns, founding one also closes a game that nobody is connected to, if there is one.
+- A town closes when its game ends or all of its players' turns are being passed, and its name is then free.
+- While 1,000 or more games have nobody connected, founding a town is refused. Joining one that exists, `start` and `rejoin` still work.
 - A mistyped line doesn't close the connection. A line of over 256 bytes does, and so does leaving 64 KB of news unread beyond what the network holds, reading nothing for a minute once the network is full, or an hour's silence outside a game.

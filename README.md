@@ -84,6 +84,9 @@ A refusal is one line that begins with `error: `. The line `Your turn.` says tha
 - Once a game has started, a connection only gets a seat by `rejoin` with that seat's key.
 - A connection that is being closed, as when its key has been used on another, can't change anything by a command.
 
+**Towns**
+- A command only changes its sender's own town, or the one that it asks to join or rejoin. So founding a town never closes a game.
+
 ### Where the proofs stop
 They're about calls that return. The search for a route and the check of a move are also proved not to panic, given stack for a route of 252 steps. Scoring and the server aren't, and a panic in a command would undo it and close its connection.
 
@@ -92,7 +95,7 @@ These are only tested:
 - What players are shown, and that each outbox goes to its own connection.
 - That keys are random, and that nothing else gives one away, such as src/seat_key.stet itself or an echo of the line that held the key. Two games that differ only in their keys are tested to send the same bytes. Nothing checks how long a reply takes.
 - That the clock ticks once a second in every town, allows the time that was set and no more on a busy server, and warns the mover.
-- Gathering players, the limit on coming and going, closing towns, and slow, silent or dropped connections.
+- Gathering players, the limit on coming and going, closing towns, the limit on founding them, and slow, silent or dropped connections.
 
 ## The code
 - **The game** uses no ports. In src/, each of grid, layout, routes, town, journeys, scoring and game builds on those before it.

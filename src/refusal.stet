@@ -10,6 +10,7 @@ pub table Refusal | message: Str {
   in_a_town       | "you're in a town already. Try 'leave' first"
   name_taken      | "someone in that town has that name"
   town_is_full    | "that town has five players already"
+  too_many_towns  | "the server has too many towns. Try again later"
   wrong_key       | "no game in that town has a seat with that key"
   too_hasty       | "that seat has been taken too often. Try again in a second"
   has_started     | "that town's game has started already"

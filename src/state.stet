@@ -15,9 +15,9 @@ import ./seat_key { SeatKey }
 
 const max_towns_listed = 50
 
-// From this many towns on, founding one closes a game that nobody is connected to. The rest are
-// limited by the number of connections.
-const crowded_town_count = 1000
+// No town can be founded while this many games have nobody connected. The other towns are limited
+// by the number of connections.
+const deserted_game_limit = 1000
 
 pub shared port Shared = SharedState<State>
 
@@ -134,17 +134,16 @@ fn State.list_towns(self) -> Text {
 
 fn State.join(edit self, edit tx: Tx, client: Client, town: Name, player: Name) {
   if @town_of.has(client) { fail Refusal.in_a_town }
-  if not @parties.has(town) { @make_room() }
+  if not @parties.has(town) and @is_crowded() { fail Refusal.too_many_towns }
   key = SeatKey.random()
   news = @parties.get_or_insert(town, Party(town, Doors(@arrival_pace))).join(client, player, key)
   @town_of.put(client, town)
   @announce(edit tx, town, news)
 }
 
-fn State.make_room(edit self) {
-  if @parties.size() < crowded_town_count { return }
-  deserted = @parties.keys_where((_, party) => party.clients().is_empty())
-  if deserted.first() is some(town) { @close(town) }
+fn State.is_crowded(self) -> Bool {
+  @parties.size() >= deserted_game_limit
+    and @parties.count((_, party) => party.clients().is_empty()) >= deserted_game_limit
 }
 
 fn State.start(edit self, edit tx: Tx, client: Client) {

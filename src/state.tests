@@ -21,18 +21,27 @@ test "a thousand new towns don't close a game whose players have both dropped" {
   expect state.outboxes.take_output(returned).text.contains("[@  ]=( W )")
 }
 
-test "deserted games don't pile up, and never push out one that's being played" {
-  var state = State {}, tx = Tx.for_test()
-  for i in 0..crowded_town_count + 20 {
+test "while a thousand games are deserted, founding a town is refused, and nothing else is" {
+  var state = State {}, tx = Tx.for_test(), keys = List<SeatKey>()
+  cat = state.client_in(edit tx, "kish", "cat")
+  for i in 0..1005 {
     ann = state.client_in(edit tx, "t{i}", "ann")
     bob = state.client_in(edit tx, "t{i}", "bob")
     state.run(edit tx, ann, :start)
+    keys.push(state.parties.at("t{i}").key_of(ann))
     state.disconnect(edit tx, ann)
     if i >= 5 { state.disconnect(edit tx, bob) }
   }
 
-  expect state.parties.size() == crowded_town_count and state.town_of.size() == 5
-  for i in 0..5 { expect state.parties.has("t{i}") }
+  (dan, eve, ann) = (state.connect(edit tx), state.connect(edit tx), state.connect(edit tx))
+  expect state.run(edit tx, dan, protocol.parse("join lagash dan")) fails Refusal.too_many_towns
+  expect state.parties.size() == 1006 and state.town_of.size() == 6
+  for i in 0..1005 { expect state.parties.has("t{i}") }
+
+  state.run(edit tx, dan, protocol.parse("join kish dan"))
+  state.run(edit tx, cat, :start)
+  state.run(edit tx, ann, :rejoin("t500", keys[500]))
+  state.run(edit tx, eve, protocol.parse("join lagash eve"))
 }
 
 // These are chosen so that games start and get somewhere, while people come and go.
