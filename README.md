@@ -25,7 +25,11 @@ $ bob         8           0          1           1       8      8
 ```
 Ann has the ladder (`=`) to the well and bob the one toward the fields, so each pays the other a favor.
 
-One server holds many towns, in memory. A turn may take three minutes, unless you set `--turn-seconds`. There are no accounts and no encryption, so anyone who can connect may join a town that hasn't started.
+One server holds many towns, in memory. A turn may take three minutes, unless you set `--turn-seconds`. There are no accounts and no encryption, so anyone who can connect may join an open town that hasn't started.
+
+To play with friends alone, found a private town with a word, as in `join ur ann barley`, and tell them the word. `towns` doesn't show it. Guesses at a word aren't limited, so choose one that's hard to guess. It can have up to 16 letters or digits.
+
+The server doesn't limit one address, since a club may share one. A public server needs such a limit in front of it, or one caller can hold every connection and keep dropped players from coming back.
 
 ## The game
 The grid runs from a1 to i7. The well is at e4, the fields are columns a and i, and the rest is mud. Each floor of a house holds one household. A game has 10 rounds for two or five players, 9 for three and 8 for four, and each round opens one seat further on.
@@ -49,7 +53,8 @@ The grid runs from a1 to i7. The well is at e4, the fields are columns a and i, 
 ## Commands
 | Command | What it does |
 |-|-|
-| `towns`, `join TOWN NAME`, `start` | Lists the waiting towns, joins or founds one, and starts its game |
+| `towns`, `join TOWN NAME`, `start` | Lists the open towns that are waiting, joins or founds one, and starts its game |
+| `join TOWN NAME WORD` | Joins or founds a private town |
 | `room PLOT [TO]`, `raise PLOT [TO]` | Builds, with a ladder to TO if that's given, and ends your turn |
 | `ladder PLOT TO`, `pass` | Places a ladder without ending your turn, or ends it |
 | `try MOVE` | Shows what a move would do to everyone's points, as in `try room e3 e4` |
@@ -101,5 +106,5 @@ These are only tested:
 - **The game** uses no ports. In src/, each of grid, layout, routes, town, journeys, scoring and game builds on those before it.
 - **The rules that the claims use** are in building_rules and scoring_rules, and in the spec functions of grid, layout and routes. They repeat the game's numbers on purpose, so change a rule in both places.
 - **What players read** is in drawing, reports, refusal and help.
-- **The server** is main, talk (one connection), protocol, state (all the towns), party (one town's players), doors, seat_key, outboxes and turn_clock.
+- **The server** is main, talk (one connection), protocol, state (all the towns), party (one town's players), doors, seat_key, town_word, outboxes and turn_clock.
 - src/main.tests plays against the server on a simulated network, and test/run.stet plays fifty full games on the built one.

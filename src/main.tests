@@ -681,6 +681,96 @@ test "a second drop is judged afresh, and buys that turn no time" with scenarios
   })
 }
 
+// ## Private towns
+
+const wrong_word = "error: that town is private, and that isn't its word\n"
+
+// Ann founds ur with a word, and bob and eve connect.
+fn with_private_town(scenario: fn()) {
+  with_server(() => {
+    for player in ["ann", "bob", "eve"] { _ = receive(player) }
+    expect send("ann", "join ur ann Barley\n") == "ann joins ur (ann).\n"
+    scenario()
+  })
+}
+
+test "only its word opens a private town, and nobody inside hears of a guess" with scenarios {
+  with_private_town(() => {
+    expect send("eve", "towns\n").starts_with("No town is waiting")
+    expect send("eve", "join ur eve\njoin ur eve wheat\njoin ur ann wheat\n")
+      == wrong_word.repeat(3)
+    expect receive("ann") == ""
+
+    expect send("eve", "join ur eve barle\n".repeat(50)) == wrong_word.repeat(50)
+    expect send("bob", "join ur bob BARLEY\n") == "bob joins ur (ann, bob).\n"
+    expect receive("ann") == "bob joins ur (ann, bob).\n"
+  })
+}
+
+test "a town is private until it closes, and an open one takes no word" with scenarios {
+  with_private_town(() => {
+    _ = send("bob", "join ur bob barley\n")
+    _ = send("ann", "leave\n")
+    expect send("eve", "join ur eve\n") == wrong_word
+
+    _ = send("bob", "leave\n")
+    expect send("eve", "join ur eve\ntowns\n") == "eve joins ur (eve).\nur (eve)\n"
+    needless_word = "error: that town is open, so it takes no word\n"
+    expect send("ann", "join ur ann barley\n") == needless_word
+    expect send("ann", "join ur ann\n") == "ann joins ur (eve, ann).\n"
+
+    _ = send("ann", "start\n")
+    expect send("bob", "join ur bob barley\n") == needless_word
+  })
+}
+
+test "a stranger isn't told that a private town is full or has started" with scenarios {
+  with_private_town(() => {
+    for i in 0..4 { _ = send("p{i}", "join ur p{i} barley\n") }
+    expect send("eve", "join ur eve\njoin ur eve wheat\n") == wrong_word.repeat(2)
+    expect send("bob", "join ur bob barley\n") == "error: that town has five players already\n"
+
+    expect send("p3", "start\n").contains("p3 starts the game.")
+    expect send("eve", "join ur eve\njoin ur eve wheat\n") == wrong_word.repeat(2)
+    expect send("bob", "join ur bob barley\n") == "error: that town's game has started already\n"
+  })
+}
+
+test "a private town's seat is given back for its key alone" with scenarios {
+  with_private_town(() => {
+    _ = send("bob", "join ur bob barley\n")
+    as_ann = rejoin_line(send("ann", "start\n"))
+    close("ann")
+    expect send("eve", "rejoin ur barley\n")
+      == "error: no game in that town has a seat with that key\n"
+    expect send("ann", as_ann).ends_with("Your turn.\n")
+  })
+}
+
+test "a long list of towns doesn't count a private one" with scenarios {
+  with_private_town(() => {
+    for i in 0..51 { _ = join("t{i}", "p{i}") }
+    expect send("eve", "towns\n").ends_with("\nand 1 more\n")
+  })
+}
+
+test "of several who found a town at once, only those with the first one's word get in"
+    with scenarios {
+  with_server(() => {
+    words = ["", "", "barley", "barley", "wheat", "wheat"]
+    replies =
+      simulate(only: [], () => tasks.map_index(6, i => send("p{i}", "join ur p{i} {words[i]}\n")))
+    seated = [0, 1, 2, 3, 4, 5].filter(i => not replies[i].contains("error: "))
+    expect seated.size == 2 and words[seated[0]] == words[seated[1]]
+  })
+}
+
+test "help gives the form for a private town" with scenarios {
+  with_server(() => {
+    expect send("ann", "help\n").contains("\njoin TOWN NAME WORD  ")
+  })
+}
+
 // ## Keys stay secret
 
 // Cy has no seat. In a line, ANN and BOB stand for those players' keys.

@@ -11,6 +11,7 @@ import ./refusal { Refusal }
 import ./reports
 import ./seat_key { SeatKey }
 import ./town { Move }
+import ./town_word { TownWord }
 
 const warning_seconds = 20
 
@@ -25,6 +26,7 @@ data Player { name: Name, key: SeatKey, presence: Presence }
 // A player's seat is their position in `players`.
 pub type Party {
   pub readonly town_name: Name,
+  word: TownWord?,  // Only a private town has one.
   doors: Doors,
   players: List<Player> = [],
   game: Game? = none,
@@ -102,7 +104,9 @@ spec fn Party.mover(self) -> Seat? { try @game?.mover() }
 
 spec fn Party.turns_taken(self) -> Int { @game?.turns_taken else 0 }
 
-pub fn Party.new(town_name: Name, doors: Doors) -> Party { Party { town_name, doors } }
+pub fn Party.new(town_name: Name, word: TownWord?, doors: Doors) -> Party {
+  Party { town_name, word, doors }
+}
 
 pub fn Party.names(self) -> List<Text> { @players.map(player => Text(player.name)) }
 
@@ -120,6 +124,8 @@ pub fn Party.seat_of(self, client: Client) -> Seat {
 
 pub fn Party.has_started(self) -> Bool { @game is not none }
 
+pub fn Party.is_listed(self) -> Bool { @word is none and not @has_started() }
+
 pub fn Party.started_game(self) -> read Game { @game else fail Refusal.not_started }
 
 pub fn Party.client_to_move(self) -> Client? { @client_at(try (try @game).mover()) }
@@ -133,13 +139,22 @@ pub fn Party.summary(self) -> Text { "{@town_name} ({@names().join(", ")})" }
 
 // ## Coming and going
 
-pub fn Party.join(edit self, client: Client, name: Name, key: SeatKey) -> Text {
+pub fn Party.join(edit self, client: Client, name: Name, key: SeatKey, word: TownWord?) -> Text {
+  @check_word(word)
   if @has_started() { fail Refusal.has_started }
   if @players.any(player => player.name == name) { fail Refusal.name_taken }
   if @players.size == max_players { fail Refusal.town_is_full }
   @doors.admit(@players.size)
   @players.push(Player { name, key, presence: :here(client) })
   "{name} joins {@summary()}."
+}
+
+fn Party.check_word(self, offered: TownWord?) {
+  if @word is some(word) {
+    if not (offered is some(guess) and guess.matches(word)) { fail Refusal.wrong_word }
+  } else if offered is not none {
+    fail Refusal.needless_word
+  }
 }
 
 pub fn Party.leave(edit self, client: Client) -> Text {

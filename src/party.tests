@@ -38,9 +38,9 @@ test "whoever comes and goes, a player is waited for until they leave or miss a 
   players: PlayerCount,
   seed: u64,
 ) {
-  var party = Party("tell", Doors(BucketLimit { ..doors.usual_pace, burst: 1_000_000 }))
+  var party = Party("tell", none, Doors(BucketLimit { ..doors.usual_pace, burst: 1_000_000 }))
   for number in 0..players {
-    _ = party.join(Client { number }, "p{number}", SeatKey.random())
+    _ = party.join(Client { number }, "p{number}", SeatKey.random(), none)
   }
 
   _ = party.start(Client { number: 0 })
@@ -87,9 +87,9 @@ test "whoever comes and goes, a player is waited for until they leave or miss a 
 }
 
 test "a late tick doesn't charge a turn for the time before it began" {
-  var party = Party("tell", Doors(doors.usual_pace))
+  var party = Party("tell", none, Doors(doors.usual_pace))
   for number in 0..2 {
-    _ = party.join(Client { number }, "p{number}", SeatKey.random())
+    _ = party.join(Client { number }, "p{number}", SeatKey.random(), none)
   }
 
   _ = party.start(Client { number: 0 })

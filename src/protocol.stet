@@ -3,6 +3,7 @@ import ./grid { Plot }
 import ./refusal { Refusal }
 import ./seat_key { SeatKey }
 import ./town { Move }
+import ./town_word { TownWord }
 
 // The name of a player or a town. Others see it, so it can't hold anything that passes for news.
 pub type Name = Text
@@ -13,7 +14,7 @@ pub type Command =
   | rules
   | quit
   | towns
-  | join(town: Name, player: Name)
+  | join(town: Name, player: Name, word: TownWord?)
   | rejoin(town: Name, key: SeatKey)
   | leave
   | start
@@ -33,7 +34,9 @@ pub fn parse(line: [u8]) -> Command {
     ["rules"] => :rules
     ["quit"] => :quit
     ["towns"] => :towns
-    ["join", town, player] => :join(parse_name(town), parse_name(player))
+    ["join", town, player] => :join(parse_name(town), parse_name(player), none)
+    ["join", town, player, word] =>
+      :join(parse_name(town), parse_name(player), TownWord(parse_name(word)))
     ["rejoin", town, key] => :rejoin(parse_name(town), SeatKey.offered(key))
     ["leave"] => :leave
     ["start"] => :start
@@ -61,7 +64,9 @@ fn parse_plot(word: Str) -> Plot { grid.parse(word) else fail Refusal.bad_plot }
 
 fn parse_name(word: Str) -> Name { Name.of(word) else fail Refusal.bad_name }
 
-expect parse(" JOIN  Tell2\tAnn") == :join("tell2", "ann")
+expect parse(" JOIN  Tell2\tAnn") == :join("tell2", "ann", none)
+expect parse("join ur ann Barley") == :join("ur", "ann", TownWord("barley"))
+expect parse("join ur ann barley wheat") fails :not_a_command
 expect parse("join tell") fails :not_a_command
 expect parse("raise A1 b1") == :play(:raise(0, 1))
 expect parse("try ladder a1 b1") == :preview(:ladder(0, 1))
@@ -69,7 +74,8 @@ expect parse("try") fails :not_a_command
 expect parse("room j9") fails :bad_plot
 expect parse([0xff]) fails :not_a_command
 
-test "a name is short and plain" {
+test "a name or a word is short and plain" {
   name = each("a".repeat(17), "a\u{1b}b", "ann:", "zoë")
   expect parse("join tell {name}") fails :bad_name
+  expect parse("join tell ann {name}") fails :bad_name
 }

@@ -8,6 +8,8 @@ pub table Refusal | message: Str {
   bad_plot        | "a plot is a column and a row, from a1 to i7"
   not_in_a_town   | "you aren't in a town. Try 'join TOWN NAME'"
   in_a_town       | "you're in a town already. Try 'leave' first"
+  wrong_word      | "that town is private, and that isn't its word"
+  needless_word   | "that town is open, so it takes no word"
   name_taken      | "someone in that town has that name"
   town_is_full    | "that town has five players already"
   too_many_towns  | "the server has too many towns. Try again later"

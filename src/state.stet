@@ -12,6 +12,7 @@ import ./protocol { Command, Name }
 import ./refusal { Refusal }
 import ./reports
 import ./seat_key { SeatKey }
+import ./town_word { TownWord }
 
 const max_towns_listed = 50
 
@@ -77,7 +78,7 @@ pub fn State.run(edit self, edit tx: Tx, client: Client, command: Command) {
       @outboxes.tell_last(edit tx, client, "Goodbye.")
     }
     :towns => @outboxes.tell(edit tx, client, @list_towns())
-    :join(town, player) => @join(edit tx, client, town, player)
+    :join(town, player, word) => @join(edit tx, client, town, player, word)
     :rejoin(town, key) => @rejoin(edit tx, client, town, key)
     :leave => {
       town = @town(client)
@@ -101,7 +102,7 @@ pub fn State.run(edit self, edit tx: Tx, client: Client, command: Command) {
 
 spec fn asks_into(command: Command, town: Name) -> Bool {
   match command {
-    :join(named, _) | :rejoin(named, _) => named == town
+    :join(named, _, _) | :rejoin(named, _) => named == town
     else => false
   }
 }
@@ -122,7 +123,7 @@ pub fn State.tick(edit self, edit tx: Tx, town: Name, turn_seconds: Int, seconds
 fn State.town(self, client: Client) -> Name { @town_of.get(client) else fail Refusal.not_in_a_town }
 
 fn State.list_towns(self) -> Text {
-  towns = @parties.keys_where((_, party) => not party.has_started()).sorted()
+  towns = @parties.keys_where((_, party) => party.is_listed()).sorted()
   if towns.is_empty() {
     return "No town is waiting for players. Found one with 'join TOWN NAME'."
   }
@@ -132,11 +133,12 @@ fn State.list_towns(self) -> Text {
   lines.join("\n")
 }
 
-fn State.join(edit self, edit tx: Tx, client: Client, town: Name, player: Name) {
+fn State.join(edit self, edit tx: Tx, client: Client, town: Name, player: Name, word: TownWord?) {
   if @town_of.has(client) { fail Refusal.in_a_town }
   if not @parties.has(town) and @is_crowded() { fail Refusal.too_many_towns }
   key = SeatKey.random()
-  news = @parties.get_or_insert(town, Party(town, Doors(@arrival_pace))).join(client, player, key)
+  edit party = @parties.get_or_insert(town, Party(town, word, Doors(@arrival_pace)))
+  news = party.join(client, player, key, word)
   @town_of.put(client, town)
   @announce(edit tx, town, news)
 }

@@ -3,7 +3,7 @@ import ./grid
 
 fn State.client_in(edit self, edit tx: Tx, town: Name, player: Name) -> Client {
   client = @connect(edit tx)
-  @run(edit tx, client, :join(town, player))
+  @run(edit tx, client, :join(town, player, none))
   client
 }
 
