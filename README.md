@@ -90,7 +90,9 @@ A refusal is one line that begins with `error: `. The line `Your turn.` says tha
 - A connection that is being closed, as when its key has been used on another, can't change anything by a command.
 
 **Towns**
-- A command only changes its sender's own town, or the one that it asks to join or rejoin. So founding a town never closes a game.
+- A command only changes its sender's own town, or one that it names in `join` or `rejoin`. So founding a town never closes a game.
+- A town that's founded with a word has that word, and nothing that's done in it changes the word. A command from outside only gets a seat there, or changes the town, if it has the word or one of the town's keys.
+- Joining with a wrong word, or with none, is refused as such before the town's names, seats or game are looked at. It sends nobody any news, and doesn't count toward the limit on taking a seat. A word for an open town is refused too.
 
 ### Where the proofs stop
 They're about calls that return. The search for a route and the check of a move are also proved not to panic, given stack for a route of 252 steps. Scoring and the server aren't, and a panic in a command would undo it and close its connection.
@@ -99,6 +101,7 @@ These are only tested:
 - Reading a line as a command, including the names of plots, and handing it to the right town.
 - What players are shown, and that each outbox goes to its own connection.
 - That keys are random, and that nothing else gives one away, such as src/seat_key.stet itself or an echo of the line that held the key. Two games that differ only in their keys are tested to send the same bytes. Nothing checks how long a reply takes.
+- That the right word lets a friend in, that `towns` leaves out private towns, and that no word is shown or logged.
 - That the clock ticks once a second in every town, allows the time that was set and no more on a busy server, and warns the mover.
 - Gathering players, the limit on coming and going, closing towns, the limit on founding them, and slow, silent or dropped connections.
 

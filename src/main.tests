@@ -765,6 +765,24 @@ test "of several who found a town at once, only those with the first one's word 
   })
 }
 
+test "no word is shown or logged, be it right, wrong or mistyped" with scenarios {
+  with_server(() => {
+    since = checkpoint()
+    var sent = send("ann", "join ur ann barley\ntowns\njoin ur ann barley\n")
+    sent += send("eve", "join ur eve wheat\njoin ur eve barley!\njion ur eve barley\ntowns\n")
+    sent += send("bob", "join ur bob barley\nstart\nmap\nscore\nhelp\n")
+    sent += send("eve", "join kish eve\n") + send("cy", "join kish cy wheat\nrejoin ur barley\n")
+    close("bob")
+    wait(5m)
+    sent += send("ann", "quit\n")
+
+    expect sent.contains("bob starts the game.")
+    for word in ["barley", "wheat"] {
+      expect not sent.contains(word) and since.places_reached(word).is_empty()
+    }
+  })
+}
+
 test "help gives the form for a private town" with scenarios {
   with_server(() => {
     expect send("ann", "help\n").contains("\njoin TOWN NAME WORD  ")

@@ -38,6 +38,7 @@ pub type Party {
   } else {
     @seconds_used == 0 and every player in @players { player.presence is :here(_) }
   }
+  claim every pub method { @word == old @word }
   claim every pub method { keeps_time(old self, self) }
   claim every pub method {
     if not waits_for_leaver(old self) { not waits_for_leaver(self) }
@@ -124,6 +125,8 @@ pub fn Party.seat_of(self, client: Client) -> Seat {
 
 pub fn Party.has_started(self) -> Bool { @game is not none }
 
+pub spec fn Party.has_word(self, word: TownWord?) -> Bool { @word == word }
+
 pub fn Party.is_listed(self) -> Bool { @word is none and not @has_started() }
 
 pub fn Party.started_game(self) -> read Game { @game else fail Refusal.not_started }
@@ -140,6 +143,10 @@ pub fn Party.summary(self) -> Text { "{@town_name} ({@names().join(", ")})" }
 // ## Coming and going
 
 pub fn Party.join(edit self, client: Client, name: Name, key: SeatKey, word: TownWord?) -> Text {
+  // Any other word is refused as such, so a stranger learns nothing of names, seats or the game.
+  claim (fails Refusal.wrong_word) == (@word is not none and word != @word)
+  claim (fails Refusal.needless_word) == (@word is none and word is not none)
+
   @check_word(word)
   if @has_started() { fail Refusal.has_started }
   if @players.any(player => player.name == name) { fail Refusal.name_taken }

@@ -62,11 +62,30 @@ pub fn State.run(edit self, edit tx: Tx, client: Client, command: Command) {
     rejoiner == client and command == :rejoin(town, key)
   }
 
-  // A command leaves every town as it was, but for its sender's own or the one that it asks into.
+  // A command leaves every town as it was, but for its sender's own or one that it opens.
   claim every town: Name {
-    if old @town_of.get(client) != town and not asks_into(command, town) {
+    if old @town_of.get(client) != town and not (old self).is_opened_by(command, town) {
       @parties.get(town) == old @parties.get(town)
     }
+  }
+
+  // Nobody comes to be in a town, except by a command of their own that opens it.
+  claim every other: Client {
+    if @town_of.get(other) is some(town) and old @town_of.get(other) != town {
+      other == client and (old self).is_opened_by(command, town)
+    }
+  }
+
+  // A town is founded with the word that was given, or with none. A party never changes its word.
+  claim if command is :join(town, _, word)
+      and not old @parties.has(town)
+      and @parties.get(town) is some(founded) {
+    founded.has_word(word)
+  }
+
+  // Nobody hears of a wrong word. The refusal is sent afterward, to its sender alone.
+  claim if command is :join(town, _, _) and not (old self).is_opened_by(command, town) {
+    @outboxes == old @outboxes
   }
 
   if @outboxes.is_ending(client) { return }
@@ -100,9 +119,12 @@ pub fn State.run(edit self, edit tx: Tx, client: Client, command: Command) {
   }
 }
 
-spec fn asks_into(command: Command, town: Name) -> Bool {
+// The command founds the town, or has its word (which is none for an open one) or one of its keys.
+spec fn State.is_opened_by(self, command: Command, town: Name) -> Bool {
+  party = @parties.get(town) else return command is :join(named, _, _) and named == town
   match command {
-    :join(named, _, _) | :rejoin(named, _) => named == town
+    :join(named, _, word) => named == town and party.has_word(word)
+    :rejoin(named, key) => named == town and any seat: Seat { party.is_key_to(seat, key) }
     else => false
   }
 }

@@ -35,6 +35,7 @@ test "while a thousand games are deserted, founding a town is refused, and nothi
 
   (dan, eve, ann) = (state.connect(edit tx), state.connect(edit tx), state.connect(edit tx))
   expect state.run(edit tx, dan, protocol.parse("join lagash dan")) fails Refusal.too_many_towns
+  expect Refusal.too_many_towns.message == "the server has too many towns. Try again later"
   expect state.parties.size() == 1006 and state.town_of.size() == 6
   for i in 0..1005 { expect state.parties.has("t{i}") }
 
@@ -53,7 +54,7 @@ fn random_line(edit rng: random.Rng, keys: [Text]) -> Text {
     0 => "leave"
     1 => "start"
     2 => "rejoin {town} {rng.choice(keys) else "none"}"
-    3..=5 => "join {town} p{rng.below(6)}"
+    3..=5 => "join {town} p{rng.below(6)}{if town == "mound" and rng.below(4) > 0 { " barley" } else { "" }}"
     6..=9 => "pass"
     10 => "try raise {here} {next}"
     11 => "route {here}"
