@@ -90,7 +90,7 @@ A refusal is one line that begins with `error: `. The line `Your turn.` says tha
 - A connection that is being closed, as when its key has been used on another, can't change anything by a command.
 
 **Towns**
-- A command only changes its sender's own town, or one that it names in `join` or `rejoin`. So founding a town never closes a game.
+- A command only changes its sender's own town, or one that it names in `join` or `rejoin`. So founding a town never closes someone else's game.
 - A town that's founded with a word has that word, and nothing that's done in it changes the word. A command from outside only gets a seat there, or changes the town, if it has the word or one of the town's keys.
 - Joining with a wrong word, or with none, is refused as such before the town's names, seats or game are looked at. It sends nobody any news, and doesn't count toward the limit on taking a seat. A word for an open town is refused too.
 
