@@ -19,6 +19,9 @@ None.
 13. A player who loses their connection has at least one whole turn of their own to come back in, if the game has one left for them, whatever anyone else does.
 14. No turn lasts longer than the time that was set.
 15. Founding a town never closes a game.
+16. A computer moves only in its own turn, by the same rules as a person, and never for someone who is connected or still being waited for.
+17. Every move that a computer makes is the one that its level gives for the town as it then stands.
+18. Computers and hints never hold up play in another town.
 
 ## Other rules that a player would notice
 - A name has 1 to 16 letters or digits, and capitals make no difference anywhere. A player's name only has to be unique in their town.
@@ -35,8 +38,13 @@ None.
 - A player is warned 20 seconds before their time runs out, and then passes. Neither a ladder nor `rejoin` restarts the clock. It counts whole seconds, so a turn may be up to a second short. A server that's behind with its work ends a turn as soon as it gets to it.
 - Before the start, a player who leaves or is disconnected gives up their seat. After it, their houses go on walking and scoring, and they can still win.
 - After `leave` or `quit`, a player's turns are passed at once. After a lost connection, that begins once a turn of theirs runs out that they were disconnected for from start to end. Either way, `rejoin` brings them back, and a later drop is judged afresh.
-- Each seat can be taken, by `join` or `rejoin`, ten times at once and then once a second. Beyond that the command is refused.
+- Each seat can be taken, by `join`, `computer` or `rejoin`, ten times at once and then once a second. Beyond that the command is refused.
 - Using a key closes any other connection that has that seat. A connection that is being closed runs no more commands.
-- A town closes when its game ends or all of its players' turns are being passed, and its name is then free.
-- While 1,000 or more games have nobody connected, founding a town is refused. Joining one that exists, `start` and `rejoin` still work.
+- A town closes when its game ends or every person in it has left, whatever computers and stand-ins it has. Its name is then free.
+- While 1,000 or more games have no person connected, founding a town is refused. Joining one that exists, `start` and `rejoin` still work.
+- Any player in a town may seat or dismiss a computer, until the start. It needs no word and has no key. Its level is only shown by news of joining and by `towns`.
+- `computer`, `dismiss` and `standin` are checked for their form first, as other commands are. So a bad level, and then a malformed name, is refused as such at any time.
+- A computer has the usual clock. One that runs out of time passes, and plays its next turn as usual. So does a stand-in.
+- `standin` is for a person who counts as having left, and lasts until they rejoin. That takes the seat back at once, along with any ladders that the stand-in has placed in that turn.
+- `hint` is for a game that began with just one person. That connection's later commands wait for the answer, and if the turn runs out meanwhile, the hint is for the town as it then stands or is refused as out of turn.
 - A mistyped line doesn't close the connection. A line of over 256 bytes does, and so does leaving 64 KB of news unread beyond what the network holds, reading nothing for a minute once the network is full, or an hour's silence outside a game.
