@@ -789,6 +789,90 @@ test "help gives the form for a private town" with scenarios {
   })
 }
 
+// ## Seats for computers
+
+const has_started = "error: that town's game has started already\n"
+
+// Ann has founded tell.
+fn with_ann(scenario: fn()) {
+  with_server(() => {
+    _ = join("tell", "ann")
+    scenario()
+  })
+}
+
+test "a computer takes a seat as a person would, and can be dismissed" with scenarios {
+  with_ann(() => {
+    expect send("ann", "computer enki hard\n") == "enki joins tell (ann, enki [hard]).\n"
+    expect send("ann", "towns\n") == "tell (ann, enki [hard])\n"
+    name_taken = "error: someone in that town has that name\n"
+    expect send("ann", "computer enki easy\ncomputer ann easy\n") == name_taken.repeat(2)
+    _ = receive("bob")
+    expect send("bob", "join tell enki\n") == name_taken
+    expect send("ann", "computer utu clever\n") == "error: a computer is easy or hard\n"
+    expect send("ann", "dismiss ann\ndismiss utu\n")
+      == "error: no computer here has that name\n".repeat(2)
+
+    expect send("ann", "dismiss enki\n") == "enki leaves.\n"
+    expect send("ann", "start\n") == "error: a game needs at least two players\n"
+    for i in 0..4 {
+      expect send("ann", "computer c{i} easy\n").starts_with("c{i} joins")
+    }
+
+    expect send("ann", "computer c4 easy\n") == "error: that town has five players already\n"
+
+    _ = send("ann", "leave\n")
+    expect send("ann", "towns\n").starts_with("No town is waiting")
+  })
+}
+
+test "anyone in a town may seat or dismiss a computer, without its word, until the start"
+    with scenarios {
+  with_private_town(() => {
+    expect send("eve", "computer enki easy\ndismiss enki\n")
+      == "error: you aren't in a town. Try 'join TOWN NAME'\n".repeat(2)
+    _ = send("ann", "computer enki easy\ncomputer utu hard\n")
+    expect send("bob", "join ur bob barley\n")
+      == "bob joins ur (ann, enki [easy], utu [hard], bob).\n"
+    expect send("bob", "dismiss enki\ncomputer anu easy\n")
+      == "enki leaves.\nanu joins ur (ann, utu [hard], bob, anu [easy]).\n"
+
+    expect send("bob", "start\n").count("rejoin ur") == 1
+    expect send("bob", "computer enki easy\ndismiss utu\ndismiss ann\n") == has_started.repeat(3)
+  })
+}
+
+test "computers count toward the limit on taking a seat" with scenarios {
+  with_ann(() => {
+    too_hasty = "error: that seat has been taken too often. Try again in a second\n"
+    _ = receive("bob")
+    replies = send("ann", "computer enki easy\ndismiss enki\n".repeat(10) + "computer enki easy\n")
+    expect replies.count("enki joins") == 10 and replies.ends_with(too_hasty)
+    expect send("bob", "join tell bob\n") == too_hasty
+  })
+}
+
+test "of people and computers who come at once, five get a seat" with scenarios {
+  with_ann(() => {
+    _ = join("tell", "bob")
+    _ = simulate(only: [], () => tasks.map(["ann", "bob", "cy", "dee"], name => {
+      line = if name is "ann" | "bob" { "computer {name}2 easy" } else { "join tell {name}" }
+      send(name, "{line}\n")
+    }))
+
+    _ = receive("eve")
+    expect send("eve", "towns\n").count(",") == 4
+  })
+}
+
+test "a game closes once its last person leaves, whatever computers it has" with scenarios {
+  with_ann(() => {
+    _ = send("ann", "computer enki easy\nstart\n")
+    _ = send("ann", each("leave\n", "pass\nleave\n", "quit\n"))
+    expect join("tell", "bob") == "bob joins tell (bob).\n"
+  })
+}
+
 // ## Keys stay secret
 
 // Cy has no seat. In a line, ANN and BOB stand for those players' keys.

@@ -10,6 +10,7 @@ import ./protocol { Name }
 import ./refusal { Refusal }
 import ./reports
 import ./seat_key { SeatKey }
+import ./strategy { Level }
 import ./town { Move }
 import ./town_word { TownWord }
 
@@ -20,8 +21,9 @@ type Presence =
   | here(Client)
   | away(lost_in_turn: Size)  // The others will wait for one whole turn of theirs after that one.
   | gone                      // Their turns are passed over.
+  | computer(Level)           // No person has ever had this seat.
 
-data Player { name: Name, key: SeatKey, presence: Presence }
+data Player { name: Name, key: SeatKey?, presence: Presence }
 
 // A player's seat is their position in `players`.
 pub type Party {
@@ -33,10 +35,12 @@ pub type Party {
   seconds_used: Size = 0,  // of the current turn
 }
   claim @players.size <= max_players
+  // Every person has a key, and no computer has.
+  claim every player in @players { (player.key is none) == (player.presence is :computer(_)) }
   claim if @game is some(game) {
     game.players == @players.size
   } else {
-    @seconds_used == 0 and every player in @players { player.presence is :here(_) }
+    @seconds_used == 0 and every player in @players { player.presence is :here(_) | :computer(_) }
   }
   claim every pub method { @word == old @word }
   claim every pub method { keeps_time(old self, self) }
@@ -133,12 +137,19 @@ pub fn Party.started_game(self) -> read Game { @game else fail Refusal.not_start
 
 pub fn Party.client_to_move(self) -> Client? { @client_at(try (try @game).mover()) }
 
-// Whether there's no more reason to keep the party.
+// Whether there's no more reason to keep the party. Computers are no reason.
 pub fn Party.is_finished(self) -> Bool {
-  @players.all(player => player.presence is :gone) or (@game is some(game) and game.mover() is none)
+  @players.all(player => player.presence is :gone | :computer(_))
+    or (@game is some(game) and game.mover() is none)
 }
 
-pub fn Party.summary(self) -> Text { "{@town_name} ({@names().join(", ")})" }
+pub fn Party.summary(self) -> Text {
+  "{@town_name} ({@players.map(player => player.name_with_level()).join(", ")})"
+}
+
+fn Player.name_with_level(self) -> Text {
+  if @presence is :computer(level) { "{@name} [{level.name}]" } else { @name }
+}
 
 // ## Coming and going
 
@@ -148,12 +159,28 @@ pub fn Party.join(edit self, client: Client, name: Name, key: SeatKey, word: Tow
   claim (fails Refusal.needless_word) == (@word is none and word is not none)
 
   @check_word(word)
+  @take_next_seat(Player { name, key, presence: :here(client) })
+}
+
+pub fn Party.seat_computer(edit self, name: Name, level: Level) -> Text {
+  @take_next_seat(Player { name, key: none, presence: :computer(level) })
+}
+
+fn Party.take_next_seat(edit self, newcomer: Player) -> Text {
   if @has_started() { fail Refusal.has_started }
-  if @players.any(player => player.name == name) { fail Refusal.name_taken }
+  if @players.any(player => player.name == newcomer.name) { fail Refusal.name_taken }
   if @players.size == max_players { fail Refusal.town_is_full }
   @doors.admit(@players.size)
-  @players.push(Player { name, key, presence: :here(client) })
-  "{name} joins {@summary()}."
+  @players.push(newcomer)
+  "{newcomer.name} joins {@summary()}."
+}
+
+pub fn Party.dismiss(edit self, name: Name) -> Text {
+  if @has_started() { fail Refusal.has_started }
+  seat = @players.find_where(player => player.name == name and player.presence is :computer(_))
+    else fail Refusal.not_a_computer
+  _ = @players.remove(seat)
+  "{name} leaves."
 }
 
 fn Party.check_word(self, offered: TownWord?) {
@@ -197,12 +224,16 @@ pub spec fn Party.is_key_to(self, seat: Seat, key: SeatKey) -> Bool {
   @players.get(seat)?.key == key
 }
 
+pub spec fn Party.is_persons(self, seat: Seat) -> Bool { @players.get(seat)?.key is not none }
+
 // The key is that of a seat which the client has.
 pub spec fn Party.is_key_of(self, client: Client, key: SeatKey) -> Bool {
   any player in @players { player.presence == :here(client) and player.key == key }
 }
 
-pub fn Party.key_of(self, client: Client) -> SeatKey { @players[@seat_of(client)].key }
+pub fn Party.key_of(self, client: Client) -> SeatKey {
+  @players[@seat_of(client)].key else panic("a person has a key")
+}
 
 pub fn Party.seat_with_key(self, key: SeatKey) -> Seat? {
   claim if result is some(seat) {
@@ -211,12 +242,13 @@ pub fn Party.seat_with_key(self, key: SeatKey) -> Seat? {
     every player in @players { player.key != key }
   }
 
-  try @players.find_where(player => player.key.matches(key))
+  try @players.find_where(player => player.key is some(own) and own.matches(key))
 }
 
 pub fn Party.client_at(self, seat: Seat) -> Client? { @players[seat].client() }
 
 pub fn Party.rejoin(edit self, client: Client, seat: Seat) -> Text {
+  proved require @is_persons(seat)
   claim if succeeds { @players == (old self).players_with(seat, :here(client)) }
 
   @doors.admit(seat)

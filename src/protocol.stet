@@ -2,6 +2,7 @@
 import ./grid { Plot }
 import ./refusal { Refusal }
 import ./seat_key { SeatKey }
+import ./strategy { Level }
 import ./town { Move }
 import ./town_word { TownWord }
 
@@ -16,6 +17,8 @@ pub type Command =
   | towns
   | join(town: Name, player: Name, word: TownWord?)
   | rejoin(town: Name, key: SeatKey)
+  | computer(name: Name, level: Level)
+  | dismiss(name: Name)
   | leave
   | start
   | play(Move)
@@ -38,6 +41,11 @@ pub fn parse(line: [u8]) -> Command {
     ["join", town, player, word] =>
       :join(parse_name(town), parse_name(player), TownWord(parse_name(word)))
     ["rejoin", town, key] => :rejoin(parse_name(town), SeatKey.offered(key))
+    ["computer", name, word] => {
+      level = Level.from_name(word) else fail Refusal.bad_level
+      :computer(parse_name(name), level)
+    }
+    ["dismiss", name] => :dismiss(parse_name(name))
     ["leave"] => :leave
     ["start"] => :start
     ["pass"] => :pass
@@ -68,6 +76,9 @@ expect parse(" JOIN  Tell2\tAnn") == :join("tell2", "ann", none)
 expect parse("join ur ann Barley") == :join("ur", "ann", TownWord("barley"))
 expect parse("join ur ann barley wheat") fails :not_a_command
 expect parse("join tell") fails :not_a_command
+expect parse("Computer Enki HARD") == :computer("enki", :hard)
+expect parse("computer enki!! clever") fails :bad_level
+expect parse("computer enki") fails :not_a_command
 expect parse("raise A1 b1") == :play(:raise(0, 1))
 expect parse("try ladder a1 b1") == :preview(:ladder(0, 1))
 expect parse("try") fails :not_a_command
@@ -78,4 +89,5 @@ test "a name or a word is short and plain" {
   name = each("a".repeat(17), "a\u{1b}b", "ann:", "zoë")
   expect parse("join tell {name}") fails :bad_name
   expect parse("join tell ann {name}") fails :bad_name
+  expect parse("computer {name} easy") fails :bad_name
 }

@@ -6,12 +6,14 @@ pub table Refusal | message: Str {
   not_a_command   | "that isn't a command. Try 'help'"
   bad_name        | "a name has 1 to 16 letters or digits"
   bad_plot        | "a plot is a column and a row, from a1 to i7"
+  bad_level       | "a computer is easy or hard"
   not_in_a_town   | "you aren't in a town. Try 'join TOWN NAME'"
   in_a_town       | "you're in a town already. Try 'leave' first"
   wrong_word      | "that town is private, and that isn't its word"
   needless_word   | "that town is open, so it takes no word"
   name_taken      | "someone in that town has that name"
   town_is_full    | "that town has five players already"
+  not_a_computer  | "no computer here has that name"
   too_many_towns  | "the server has too many towns. Try again later"
   wrong_key       | "no game in that town has a seat with that key"
   too_hasty       | "that seat has been taken too often. Try again in a second"

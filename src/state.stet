@@ -16,8 +16,8 @@ import ./town_word { TownWord }
 
 const max_towns_listed = 50
 
-// No town can be founded while this many games have nobody connected. The other towns are limited
-// by the number of connections.
+// No town can be founded while this many games have no person connected. The other towns are
+// limited by the number of connections.
 const deserted_game_limit = 1000
 
 pub shared port Shared = SharedState<State>
@@ -99,6 +99,9 @@ pub fn State.run(edit self, edit tx: Tx, client: Client, command: Command) {
     :towns => @outboxes.tell(edit tx, client, @list_towns())
     :join(town, player, word) => @join(edit tx, client, town, player, word)
     :rejoin(town, key) => @rejoin(edit tx, client, town, key)
+    :computer(name, level) =>
+      @change_party(edit tx, client, party => party.seat_computer(name, level))
+    :dismiss(name) => @change_party(edit tx, client, party => party.dismiss(name))
     :leave => {
       town = @town(client)
       @depart(edit tx, client, party => party.leave(client))

@@ -45,6 +45,18 @@ test "while a thousand games are deserted, founding a town is refused, and nothi
   state.run(edit tx, eve, protocol.parse("join lagash eve"))
 }
 
+test "computers don't count as connected, for the limit on founding towns" {
+  var state = State {}, tx = Tx.for_test()
+  for i in 0..1000 {
+    ann = state.client_in(edit tx, "t{i}", "ann")
+    for line in ["computer enki easy", "start"] { state.run(edit tx, ann, protocol.parse(line)) }
+    state.disconnect(edit tx, ann)
+  }
+
+  dan = state.connect(edit tx)
+  expect state.run(edit tx, dan, protocol.parse("join lagash dan")) fails Refusal.too_many_towns
+}
+
 // These are chosen so that games start and get somewhere, while people come and go.
 fn random_line(edit rng: random.Rng, keys: [Text]) -> Text {
   town = ["tell", "mound"][rng.below(2)]
@@ -110,6 +122,8 @@ test "whatever a crowd does, every client has one seat at most, and no game is s
 table Pester  | line: Str? {
   join        | "join tell bob"
   rejoin      | "rejoin tell KEY"
+  computer    | "computer enki easy"
+  dismiss     | "dismiss enki"
   leave       | "leave"
   start       | "start"
   build       | "room e3 e4"
