@@ -13,6 +13,7 @@ import ./party { Party }
 import ./seat_key { SeatKey }
 import ./state { Shared, State }
 import ./talk
+import ./thinking
 import ./turn_clock
 
 // A key is only read to put it in its owner's outbox, and only a connection empties an outbox.
@@ -45,7 +46,9 @@ fn serve(arrival_pace: BucketLimit) {
       port => Console.line("listening on {address.line_with_port(port)}"),
       connection => talk.handle_connection(edit connection),
       talk.send_goodbye,
-      background: () => turn_clock.run(turn_seconds),
+      background: () => {
+        _ = tasks.all(() => turn_clock.run(turn_seconds), thinking.run_computers)
+      },
     )
     if not has_listened { tasks.quit(1) }
   }

@@ -873,6 +873,115 @@ test "a game closes once its last person leaves, whatever computers it has" with
   })
 }
 
+// ## Playing against computers
+
+// The lines that tell of moves, without the maps and tables between them.
+fn moves_in(news: Str) -> List<Text> {
+  verbs = [" adds a room ", " raises a floor ", " places a ladder ", " passes."]
+  news.lines().filter(line => verbs.any(verb => line.contains(verb))).map(line => Text(line))
+}
+
+// The totals in the last table of a round's points, by seat.
+fn totals_in(news: Str) -> Text {
+  table = news.split_text("points  total\n").list().last() else panic("there's no table")
+  rows = table.lines().map(line => line.words().list().map(word => Text(word)))
+  rows
+    .filter(row => row.size == 8 and row[7].to_int() is not none and row[0].size == 1)
+    .map(row => row[7])
+    .join(" ")
+}
+
+// Sends a line, and returns the news up to the player's next turn or the end of the game.
+fn play(player: Str, line: Str) -> Text {
+  reply = scenarios.write_bytes_until(
+    player,
+    "{line}\n",
+    1s,
+    arrived => arrived.bytes().ends_with("Your turn.\n")
+      or arrived.bytes().contains("game is over"),
+  )
+
+  reply.bytes().utf8_lossy()
+}
+
+// Returns the news that follows the last pass.
+fn pass_to_the_end(player: Str) -> Text {
+  loop {
+    news = play(player, "pass")
+    if not news.ends_with("Your turn.\n") { return news }
+  }
+}
+
+test "a hard computer plays its turns, and they're announced as a person's are" with scenarios {
+  with_ann(() => {
+    _ = send("ann", "computer enki hard\nstart\n")
+    news = play("ann", "room d4 e4")
+    expect moves_in(news) == [
+      "ann adds a room at d4, with a ladder to e4.",
+      "enki adds a room at e3, with a ladder to e4.",
+      "enki adds a room at d3, with a ladder to d2.",
+    ]
+    expect news.contains("[$  ]") and news.count("Your turn.") == 1
+    expect totals_in(news) == "6 6"
+
+    ending = pass_to_the_end("ann")
+    expect totals_in(ending) == "58 524" and ending.ends_with("The game is over: enki wins.\n")
+  })
+}
+
+test "an easy computer plays the middle of its list" with scenarios {
+  with_ann(() => {
+    _ = send("ann", "computer enki easy\nstart\n")
+    expect moves_in(play("ann", "room d4 e4"))[1..] == [
+      "enki adds a room at c4, with a ladder to c5.",
+      "enki adds a room at d3, with a ladder to c3.",
+    ]
+    expect totals_in(pass_to_the_end("ann")) == "119 209"
+  })
+}
+
+test "four computers play a whole game, each at its own level" with scenarios {
+  with_ann(() => {
+    _ = send("ann", "computer a easy\ncomputer b hard\ncomputer c easy\ncomputer d hard\nstart\n")
+    expect moves_in(play("ann", "pass"))[1..5] == [
+      "a adds a room at d4, with a ladder to e4.",
+      "b adds a room at c4, with a ladder to b4.",
+      "c adds a room at c3, with a ladder to c2.",
+      "d adds a room at b4, with a ladder to a4.",
+    ]
+    expect totals_in(pass_to_the_end("ann")) == "0 443 703 256 481"
+  })
+}
+
+test "a computer in the first seat opens the game" with scenarios {
+  with_ann(() => {
+    _ = send("ann", "computer enki hard\n")
+    _ = join("tell", "bob")
+    _ = send("ann", "leave\n")
+    expect moves_in(play("bob", "start")) == ["enki adds a room at e3, with a ladder to e4."]
+  })
+}
+
+test "a dropped person is waited for among computers, until they miss a whole turn" with scenarios {
+  scenarios.run(main, settings: ["--listen", "127.0.0.1:8090", "--turn-seconds", "5"], () => {
+    _ = send("ann", "join tell ann\ncomputer enki hard\n")
+    began = checkpoint()
+    as_ann = rejoin_line(send("ann", "start\n"))
+    close("ann")
+    _ = receive("ann")
+    seconds = each(7s, 13s)
+    wait(Duration.from_ms(began.at - checkpoint().at) + seconds)
+
+    reply = send("ann", as_ann)
+    if seconds == 7s {
+      expect reply.count("[$  ]") == 2
+      expect reply.ends_with("Round 2 of 10: @ ann to move, with 3 ladders in hand.\nYour turn.\n")
+    } else {
+      expect reply == "error: no game in that town has a seat with that key\n"
+    }
+  })
+}
+
 // ## Keys stay secret
 
 // Cy has no seat. In a line, ANN and BOB stand for those players' keys.

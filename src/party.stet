@@ -10,7 +10,7 @@ import ./protocol { Name }
 import ./refusal { Refusal }
 import ./reports
 import ./seat_key { SeatKey }
-import ./strategy { Level }
+import ./strategy { Decision, Level, Position }
 import ./town { Move }
 import ./town_word { TownWord }
 
@@ -58,8 +58,12 @@ pub type Party {
     }
   }
   // Only a move changes the town, and losing a connection or coming back changes nothing in a game.
-  claim every pub method except [play, start] { @game?.town == (old @game)?.town }
-  claim every pub method except [play, start, pass, leave, tick] { @game == old @game }
+  claim every pub method except [play, play_for_computer, start] {
+    @game?.town == (old @game)?.town
+  }
+  claim every pub method except [play, play_for_computer, start, pass, leave, tick] {
+    @game == old @game
+  }
   // In a game, only these four change who has a seat, and each of them claims just how.
   claim every pub method except [leave, lose_connection, rejoin, tick] {
     if old @has_started() { @players == old @players }
@@ -277,7 +281,10 @@ pub fn Party.play(edit self, client: Client, move: Move) -> Text {
       and (now.turns_taken == was.turns_taken) == (move is :ladder(_, _))
   }
 
-  seat = @seat_of(client)
+  @play_as(@seat_of(client), move)
+}
+
+fn Party.play_as(edit self, seat: Seat, move: Move) -> Text {
   edit playing = @game else fail Refusal.not_started
   playing.play(seat, move)
   news = "{reports.move_news(@players[seat].name, move)}\n{drawing.map(playing.town.layout)}"
@@ -288,10 +295,30 @@ pub fn Party.pass(edit self, client: Client) -> Text {
   claim succeeds == (old @mover() == old @seat_of(client))
   claim if succeeds { @turns_taken() > old @turns_taken() }
 
-  seat = @seat_of(client)
+  @pass_as(@seat_of(client))
+}
+
+fn Party.pass_as(edit self, seat: Seat) -> Text {
   edit playing = @game else fail Refusal.not_started
   playing.end_turn(seat)
   @begin_next_turn("{@players[seat].name} passes.")
+}
+
+// Returns what a computer has to think about, if it's the turn of one.
+pub fn Party.computers_position(self) -> Position? {
+  game = try @game
+  seat = try game.mover()
+  :computer(level) = @players[seat].presence else return none
+  Position { town: game.town, players: game.players, seat, level }
+}
+
+// Makes a computer's move, unless the decision was for some other position than this one.
+pub fn Party.play_for_computer(edit self, decision: Decision) -> Text? {
+  if @computers_position() != decision.position { return none }
+  seat = decision.position.seat
+  (if decision.move is some(move) { @play_as(seat, move) } else { @pass_as(seat) }) catch _ {
+    panic("a computer chooses a move that's allowed")
+  }
 }
 
 // Counts the seconds since the last tick toward the current turn. A turn's first tick counts as one

@@ -1,7 +1,8 @@
 // The state that all connections share, and what each command does to it. A change runs on a draft,
 // so if it fails or panics, the state stays as it was and the other connections carry on.
 import rate_limit { BucketLimit }
-import shared_state { SharedState, Table, Tx, Visitor }
+import shared_state { KeyQueue, SharedState, Table, Tx, Visitor }
+import tasks
 import ./doors { Doors }
 import ./game { Game }
 import ./help
@@ -12,6 +13,7 @@ import ./protocol { Command, Name }
 import ./refusal { Refusal }
 import ./reports
 import ./seat_key { SeatKey }
+import ./strategy { Decision, Position }
 import ./town_word { TownWord }
 
 const max_towns_listed = 50
@@ -20,12 +22,15 @@ const max_towns_listed = 50
 // limited by the number of connections.
 const deserted_game_limit = 1000
 
+pub const computer_to_move: tasks.Notify = tasks.Notify.new()
+
 pub shared port Shared = SharedState<State>
 
 pub type State {
   pub outboxes: Outboxes = Outboxes(),
   parties: Table<Name, Party> = Table(),   // by the name of their town
   town_of: Table<Client, Name> = Table(),  // for exactly the clients that some party has
+  waiting_for_computers: KeyQueue<Name> = KeyQueue(),
   arrival_pace: BucketLimit = doors.usual_pace,
 }
 
@@ -33,6 +38,7 @@ fn State.visit_tables(edit self, edit visitor: Visitor) {
   @outboxes.visit_tables(edit visitor)
   @parties.visit(edit visitor)
   @town_of.visit(edit visitor)
+  @waiting_for_computers.visit(edit visitor)
 }
 
 pub fn new(arrival_pace: BucketLimit) -> SharedState<State> {
@@ -145,6 +151,19 @@ pub fn State.tick(edit self, edit tx: Tx, town: Name, turn_seconds: Int, seconds
   if party.tick(turn_seconds, seconds) is some(news) { @announce(edit tx, town, news) }
 }
 
+pub fn State.next_town_to_think_for(edit self) -> Name? { @waiting_for_computers.pop_front() }
+
+pub fn State.computers_position(self, town: Name) -> Position? {
+  (try @parties.get(town)).computers_position()
+}
+
+// A decision that comes too late is dropped. Whatever changed has put the town in line again, if a
+// computer is still to move there.
+pub fn State.play_for_computer(edit self, edit tx: Tx, town: Name, decision: Decision) {
+  edit party = @parties.get_to_edit(town) else return
+  if party.play_for_computer(decision) is some(news) { @announce(edit tx, town, news) }
+}
+
 fn State.town(self, client: Client) -> Name { @town_of.get(client) else fail Refusal.not_in_a_town }
 
 fn State.list_towns(self) -> Text {
@@ -255,7 +274,11 @@ fn State.announce(edit self, edit tx: Tx, town: Name, news: Str) {
   party = @parties.at(town)
   for client in party.clients() { @outboxes.tell(edit tx, client, news) }
   if party.client_to_move() is some(client) { @outboxes.tell(edit tx, client, "Your turn.") }
-  if party.is_finished() { @close(town) }
+  if party.is_finished() { return @close(town) }
+  if party.computers_position() is not none {
+    @waiting_for_computers.push_back(town)
+    tx.wake_all(computer_to_move)
+  }
 }
 
 fn State.close(edit self, town: Name) {
@@ -263,4 +286,5 @@ fn State.close(edit self, town: Name) {
 
   for client in @parties.at(town).clients() { @town_of.remove(client) }
   @parties.remove(town)
+  @waiting_for_computers.remove(town)
 }

@@ -116,6 +116,64 @@ test "whatever a crowd does, every client has one seat at most, and no game is s
   expect state.parties.is_empty() and state.town_of.is_empty() and state.outboxes.is_empty()
 }
 
+// ## Late decisions
+
+fn State.run_lines(edit self, edit tx: Tx, client: Client, lines: [Str]) {
+  for line in lines { @run(edit tx, client, protocol.parse(line)) }
+}
+
+fn State.think(edit self) -> Decision {
+  town = @next_town_to_think_for() else panic("no town is in line")
+  Decision(@computers_position(town) else panic("no computer is to move"))
+}
+
+test "a computer that runs out of time passes, and plays its next turn" {
+  var state = State {}, tx = Tx.for_test()
+  ann = state.client_in(edit tx, "tell", "ann")
+  state.run_lines(edit tx, ann, ["computer enki hard", "computer utu hard", "start", "pass"])
+  late = state.think()
+  _ = state.outboxes.take_output(ann)
+  for _ in 0..5 { state.tick(edit tx, "tell", 5, 1) }
+  expect state.outboxes.take_output(ann).text.starts_with("enki runs out of time, and passes.\n")
+
+  state.play_for_computer(edit tx, "tell", late)
+  expect not state.outboxes.has_output(ann)
+  for _ in 0..10 {
+    if state.computers_position("tell") is none { break }
+    state.play_for_computer(edit tx, "tell", state.think())
+  }
+
+  expect state.outboxes.take_output(ann).text.contains("\nenki adds a room")
+}
+
+test "a decision isn't played in another game that has taken its town's name" {
+  var state = State {}, tx = Tx.for_test()
+  ann = state.client_in(edit tx, "tell", "ann")
+  state.run_lines(edit tx, ann, ["computer enki hard", "start", "pass"])
+  late = state.think()
+  state.run_lines(edit tx, ann, ["leave"])
+  state.play_for_computer(edit tx, "tell", late)
+
+  (level, opening) = each(("easy", "pass"), ("hard", "room d4 e4"))
+  state.run_lines(edit tx, ann, ["join tell ann", "computer enki {level}", "start", opening])
+  _ = state.outboxes.take_output(ann)
+  state.play_for_computer(edit tx, "tell", late)
+  expect not state.outboxes.has_output(ann)
+}
+
+test "a town has one place in line at most, and none once it has closed" {
+  var state = State {}, tx = Tx.for_test()
+  ann = state.client_in(edit tx, "tell", "ann")
+  bob = state.client_in(edit tx, "tell", "bob")
+  state.run_lines(edit tx, ann, ["computer enki hard", "start", "pass", "leave"])
+  state.run_lines(edit tx, bob, ["pass"])
+  state.tick(edit tx, "tell", 21, 1)
+  expect state.waiting_for_computers.keys() == ["tell"]
+
+  state.run_lines(edit tx, bob, ["leave"])
+  expect state.next_town_to_think_for() is none
+}
+
 // ## Floods
 
 // In a line, KEY stands for bob's key.

@@ -10,6 +10,16 @@ pub type Level = easy | hard
 // All that a computer's choice depends on.
 pub data Position { town: Town, players: PlayerCount, seat: Seat, level: Level }
 
+// A choice, with the position that it was made in. The game may have moved on since.
+pub type Decision { pub readonly position: Position, pub readonly move: Move? }
+  claim @move == choose(@position)
+
+pub fn Decision.new(position: Position) -> Decision {
+  claim result.position == position
+
+  Decision { position, move: choose(position) }
+}
+
 // Returns the next move, or none for a pass. After a ladder by itself, ask again.
 pub fn choose(position: Position) -> Move? {
   match position.level {

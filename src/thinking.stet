@@ -1,0 +1,26 @@
+// Works out computers' moves. That takes far longer than a command does, so it's done on other
+// threads, from a copy of the position, while every town plays on.
+import cores
+import shared_state
+import tasks
+import ./protocol { Name }
+import ./state { Shared, computer_to_move }
+import ./strategy { Decision }
+
+// Towns take turns, a move at a time. Only a few are thought about at once, so that little work can
+// be under way for towns that have closed.
+pub fn run_computers() {
+  tasks.workers(
+    max_tasks: cores.count(),
+    () => computer_to_move.wait_for_item(
+      () => shared_state.change(Shared, (state, _) => state.next_town_to_think_for())
+    ),
+    town => move_in(town),
+  )
+}
+
+fn move_in(town: Name) {
+  position = shared_state.read(Shared, state => state.computers_position(town)) else return
+  decision = cores.compute(() => Decision(position)) else return  // The server is shutting down.
+  shared_state.change(Shared, (state, tx) => state.play_for_computer(edit tx, town, decision))
+}
