@@ -20,6 +20,7 @@ pub const commands: Text = """
   score                show the points so far
   leave                leave the town, where your turns will be passed over
   rejoin TOWN KEY      come back to a game
+  standin NAME         have a hard computer play for someone who has left, until they're back
   rules                explain the game
   help                 print this list
   quit                 leave, and close the connection

@@ -982,6 +982,64 @@ test "a dropped person is waited for among computers, until they miss a whole tu
   })
 }
 
+// ## Standing in
+
+const not_passed_over = "error: that isn't a player whose turns are being passed\n"
+
+test "a computer stands in for a player who has left, until they come back" with scenarios {
+  with_server(() => {
+    (_, as_bob) = start_with_keys()
+    _ = send("ann", "room d4 e4\n")
+    expect send("ann", "standin bob\n") == not_passed_over
+    _ = send("bob", "leave\n")
+    expect receive("ann").contains("bob has left, and passes.")
+    expect send("ann", "standin bob\n") == "A computer stands in for bob.\nYour turn.\n"
+    expect send("ann", "standin bob\n") == not_passed_over
+
+    expect moves_in(play("ann", "pass") + play("ann", "pass")) == [
+      "ann passes.",
+      "ann passes.",
+      "bob adds a room at e3, with a ladder to e4.",
+      "bob adds a room at d3, with a ladder to d2.",
+    ]
+
+    _ = (send("bob", as_bob), send("ann", "pass\npass\n"))
+    wait(10s)
+    news = receive("bob")
+    expect moves_in(news) == ["ann passes.", "ann passes."] and news.ends_with("Your turn.\n")
+
+    _ = (send("bob", "leave\n"), receive("ann"))
+    expect moves_in(play("ann", "pass") + play("ann", "pass"))[2] == "bob has left, and passes."
+  })
+}
+
+test "nobody stands in before the start, or for a computer, a stranger or a dropped player"
+    with scenarios {
+  with_ann(() => {
+    _ = (join("tell", "bob"), send("ann", "computer enki easy\n"))
+    expect send("ann", "standin bob\n") == "error: the game hasn't started. Try 'start'\n"
+    _ = send("ann", "start\n")
+    close("bob")
+    _ = receive("ann")
+    expect send("ann", "standin {each("ann", "bob", "enki", "cy")}\n") == not_passed_over
+  })
+}
+
+test "of two who ask for a stand-in at once, one gets it, and it keeps no town open"
+    with scenarios {
+  with_server(() => {
+    start_game(["ann", "bob", "cy"])
+    _ = send("cy", "leave\n")
+    replies =
+      simulate(only: [], () => tasks.map(["ann", "bob"], player => send(player, "standin cy\n")))
+    expect replies.all(reply => reply.count("A computer stands in for cy.") == 1)
+    expect replies.count(reply => reply.contains(not_passed_over)) == 1
+
+    for player in ["ann", "bob"] { _ = send(player, "leave\n") }
+    expect join("tell", "dee") == "dee joins tell (dee).\n"
+  })
+}
+
 // ## Keys stay secret
 
 // Cy has no seat. In a line, ANN and BOB stand for those players' keys.

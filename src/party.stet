@@ -21,6 +21,7 @@ type Presence =
   | here(Client)
   | away(lost_in_turn: Size)  // The others will wait for one whole turn of theirs after that one.
   | gone                      // Their turns are passed over.
+  | stood_in_for              // They have gone, and a hard computer plays until they're back.
   | computer(Level)           // No person has ever had this seat.
 
 data Player { name: Name, key: SeatKey?, presence: Presence }
@@ -64,8 +65,8 @@ pub type Party {
   claim every pub method except [play, play_for_computer, start, pass, leave, tick] {
     @game == old @game
   }
-  // In a game, only these four change who has a seat, and each of them claims just how.
-  claim every pub method except [leave, lose_connection, rejoin, tick] {
+  // In a game, only these five change who has a seat, and each of them claims just how.
+  claim every pub method except [leave, lose_connection, rejoin, stand_in, tick] {
     if old @has_started() { @players == old @players }
   }
   claim every pub method {
@@ -89,7 +90,11 @@ spec fn Party.players_with(self, seat: Seat, presence: Presence) -> [Player] {
   @players.with_item_at(seat, Player { ..player, presence })
 }
 
-spec fn Party.has_left(self, seat: Seat) -> Bool { @players.get(seat)?.presence == :gone }
+spec fn Party.has_left(self, seat: Seat) -> Bool {
+  @players.get(seat)?.presence is some(:gone | :stood_in_for)
+}
+
+spec fn Party.is_passed_over(self, seat: Seat) -> Bool { @players.get(seat)?.presence == :gone }
 
 // It's this seat's turn, and its player has been disconnected since before that began.
 spec fn Party.has_missed_turn_so_far(self, seat: Seat) -> Bool {
@@ -99,7 +104,7 @@ spec fn Party.has_missed_turn_so_far(self, seat: Seat) -> Bool {
 }
 
 spec fn waits_for_leaver(party: Party) -> Bool {
-  party.mover() is some(seat) and party.has_left(seat)
+  party.mover() is some(seat) and party.is_passed_over(seat)
 }
 
 spec fn Party.skips_only_leavers(self, first_turn: Int) -> Bool {
@@ -143,7 +148,7 @@ pub fn Party.client_to_move(self) -> Client? { @client_at(try (try @game).mover(
 
 // Whether there's no more reason to keep the party. Computers are no reason.
 pub fn Party.is_finished(self) -> Bool {
-  @players.all(player => player.presence is :gone | :computer(_))
+  @players.all(player => player.presence is :gone | :stood_in_for | :computer(_))
     or (@game is some(game) and game.mover() is none)
 }
 
@@ -260,6 +265,22 @@ pub fn Party.rejoin(edit self, client: Client, seat: Seat) -> Text {
   "{@players[seat].name} is back.\n{@status()}"
 }
 
+pub fn Party.stand_in(edit self, name: Name) -> Text {
+  claim if succeeds {
+    any seat: Seat {
+      old @is_passed_over(seat)
+        and @players.get(seat)?.name == name
+        and @players == (old self).players_with(seat, :stood_in_for)
+    }
+  }
+
+  if not @has_started() { fail Refusal.not_started }
+  seat = @players.find_where(player => player.name == name and player.presence is :gone)
+    else fail Refusal.not_passed_over
+  @players[seat].presence = :stood_in_for
+  "A computer stands in for {name}."
+}
+
 // ## Playing
 
 pub fn Party.start(edit self, client: Client) -> Text {
@@ -308,7 +329,12 @@ fn Party.pass_as(edit self, seat: Seat) -> Text {
 pub fn Party.computers_position(self) -> Position? {
   game = try @game
   seat = try game.mover()
-  :computer(level) = @players[seat].presence else return none
+  level: Level = match @players[seat].presence {
+    :computer(own) => own
+    :stood_in_for => :hard
+    :here(_) | :away(_) | :gone => return none
+  }
+
   Position { town: game.town, players: game.players, seat, level }
 }
 

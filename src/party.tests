@@ -7,6 +7,7 @@ const turn_seconds = 3
 type Turns {
   is_connected: List<Bool>,
   has_left: List<Bool>,
+  has_computer: List<Bool>,  // of its own, or standing in
   taken: Int = 0,
   seconds: Int = 0,
   was_mover_there: Bool = true,  // at any moment of this turn
@@ -23,7 +24,7 @@ fn Turns.next(edit self) {
   @seconds = 0
   mover = @mover() else return
   @was_mover_there = @is_connected[mover]
-  if @has_left[mover] { @next() }
+  if @has_left[mover] and not @has_computer[mover] { @next() }
 }
 
 fn Turns.tick(edit self) {
@@ -49,6 +50,7 @@ test "whoever comes and goes, a player is waited for until they leave or miss a 
   var turns = Turns {
     is_connected: List.filled(players, true),
     has_left: List.filled(players, false),
+    has_computer: List.filled(players, false),
   }
 
   while turns.mover() is some(mover) {
@@ -83,6 +85,76 @@ test "whoever comes and goes, a player is waited for until they leave or miss a 
 
     expect party.started_game().turns_taken == turns.taken
     expect party.is_finished() == (turns.mover() is none)
+  }
+}
+
+// In the model, a computer's own seat is like that of a person who has left for good.
+test "whoever comes and goes, a computer plays just its own seat and those that it stands in for" (
+  players: PlayerCount,
+  seed: u64,
+) {
+  var rng = random.new(seed)
+  var party = Party("tell", none, Doors(BucketLimit { ..doors.usual_pace, burst: 1_000_000 }))
+  is_person = List.filled_by(players, seat => seat == 0 or rng.below(3) > 0)
+  for number in 0..players {
+    _ = if is_person[number] {
+      party.join(Client { number }, "p{number}", SeatKey.random(), none)
+    } else {
+      party.seat_computer("p{number}", :easy)
+    }
+  }
+
+  _ = party.start(Client { number: 0 })
+  var turns = Turns {
+    is_connected: is_person,
+    has_left: is_person.map(person => not person),
+    has_computer: is_person.map(person => not person),
+  }
+
+  while not party.is_finished() {
+    mover = turns.mover() else panic("the game should be over")
+    position = party.computers_position()
+    expect position?.seat == if turns.has_computer[mover] { Seat(mover) } else { none }
+    if position is some(asked) { expect (asked.level is :hard) == is_person[mover] }
+
+    seat = rng.below(players)
+    client = Client { number: seat }
+    match rng.below(12) {
+      0 if is_person[seat] => {
+        _ = party.rejoin(client, Seat(seat))
+        turns.is_connected[seat] = true
+        turns.has_left[seat] = false
+        turns.has_computer[seat] = false
+        if seat == mover { turns.was_mover_there = true }
+      }
+      1 if turns.is_connected[seat] => {
+        _ = party.lose_connection(client)
+        turns.is_connected[seat] = false
+      }
+      2 if turns.is_connected[seat] => {
+        _ = party.leave(client)
+        turns.is_connected[seat] = false
+        turns.has_left[seat] = true
+        if seat == mover { turns.next() }
+      }
+      3 | 4 if turns.has_left[seat] and not turns.has_computer[seat] => {
+        _ = party.stand_in("p{seat}")
+        turns.has_computer[seat] = true
+      }
+      3 | 4 => expect party.stand_in("p{seat}") fails Refusal.not_passed_over
+      5 if position is some(asked) => {
+        decision = Decision(asked)
+        expect party.play_for_computer(decision) is not none
+        if decision.move is not some(:ladder(_, _)) { turns.next() }
+      }
+      else => {
+        _ = party.tick(turn_seconds, 1)
+        turns.tick()
+      }
+    }
+
+    expect party.started_game().turns_taken == turns.taken
+    expect party.is_finished() == (turns.mover() is none or turns.has_left.all(left => left))
   }
 }
 

@@ -23,6 +23,7 @@ pub type Command =
   | start
   | play(Move)
   | pass
+  | stand_in(name: Name)
   | preview(Move)
   | route(home: Plot)
   | map
@@ -49,6 +50,7 @@ pub fn parse(line: [u8]) -> Command {
     ["leave"] => :leave
     ["start"] => :start
     ["pass"] => :pass
+    ["standin", name] => :stand_in(parse_name(name))
     ["try", ..] => :preview(parse_move(words[1..]))
     ["route", home] => :route(parse_plot(home))
     ["map"] => :map

@@ -19,6 +19,7 @@ pub table Refusal | message: Str {
   too_hasty       | "that seat has been taken too often. Try again in a second"
   has_started     | "that town's game has started already"
   not_started     | "the game hasn't started. Try 'start'"
+  not_passed_over | "that isn't a player whose turns are being passed"
   no_house        | "there's no house there"
   too_few_players | "a game needs at least two players"
 }

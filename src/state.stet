@@ -116,6 +116,7 @@ pub fn State.run(edit self, edit tx: Tx, client: Client, command: Command) {
     :start => @start(edit tx, client)
     :play(move) => @change_party(edit tx, client, party => party.play(client, move))
     :pass => @change_party(edit tx, client, party => party.pass(client))
+    :stand_in(name) => @change_party(edit tx, client, party => party.stand_in(name))
     :preview(move) =>
       @answer(edit tx, client, (game, names, seat) => reports.preview(game, names, seat, move))
     :route(home) => @answer(

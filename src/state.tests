@@ -161,6 +161,26 @@ test "a decision isn't played in another game that has taken its town's name" {
   expect not state.outboxes.has_output(ann)
 }
 
+test "a key takes a seat back while its stand-in is thinking, and the clock runs on" {
+  var state = State {}, tx = Tx.for_test()
+  ann = state.client_in(edit tx, "tell", "ann")
+  bob = state.client_in(edit tx, "tell", "bob")
+  key = state.parties.at("tell").key_of(bob)
+  state.run_lines(edit tx, ann, ["start"])
+  state.run_lines(edit tx, bob, ["leave"])
+  state.run_lines(edit tx, ann, ["standin bob", "pass"])
+  late = state.think()
+  for _ in 0..4 { state.tick(edit tx, "tell", 5, 1) }
+
+  state.run(edit tx, bob, :rejoin("tell", key))
+  expect state.outboxes.take_output(bob).text.ends_with("Your turn.\n")
+  if each(false, true) { state.disconnect(edit tx, bob) }
+  _ = state.outboxes.take_output(ann)
+  state.play_for_computer(edit tx, "tell", late)
+  state.tick(edit tx, "tell", 5, 1)
+  expect state.outboxes.take_output(ann).text.starts_with("bob runs out of time, and passes.\n")
+}
+
 test "a town has one place in line at most, and none once it has closed" {
   var state = State {}, tx = Tx.for_test()
   ann = state.client_in(edit tx, "tell", "ann")
