@@ -15,6 +15,7 @@ pub const commands: Text = """
   ladder PLOT TO       place a ladder, which doesn't end your turn
   pass                 end your turn
   try MOVE             show what a move would do, as in 'try raise e3 e2'
+  hint                 show what a hard computer would do, in a game against computers alone
   route PLOT           show the routes that a house's households take
   map                  draw the town
   score                show the points so far

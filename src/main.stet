@@ -13,7 +13,7 @@ import ./party { Party }
 import ./seat_key { SeatKey }
 import ./state { Shared, State }
 import ./talk
-import ./thinking
+import ./thinking { HintLine }
 import ./turn_clock
 
 // A key is only read to put it in its owner's outbox, and only a connection empties an outbox.
@@ -38,7 +38,7 @@ fn main() { serve(doors.usual_pace) }
 
 fn serve(arrival_pace: BucketLimit) {
   Options { listen: address, turn_seconds } = cli.read<Options>("town")
-  with Shared = state.new(arrival_pace) {
+  with Shared = state.new(arrival_pace), HintLine = thinking.new_hint_line() {
     has_listened = listener.serve(
       address.host,
       address.port,

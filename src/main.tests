@@ -119,7 +119,7 @@ test "a game starts once, with at least two players, and takes no latecomer" wit
   with_server(() => {
     _ = join("tell", "ann")
     expect send("ann", "start\n") == "error: a game needs at least two players\n"
-    command = each("room e3 e4", "pass", "map", "score")
+    command = each("room e3 e4", "pass", "map", "score", "hint", "standin ann")
     expect send("ann", "{command}\n") == "error: the game hasn't started. Try 'start'\n"
 
     _ = join("tell", "bob")
@@ -995,6 +995,7 @@ test "a computer stands in for a player who has left, until they come back" with
     expect receive("ann").contains("bob has left, and passes.")
     expect send("ann", "standin bob\n") == "A computer stands in for bob.\nYour turn.\n"
     expect send("ann", "standin bob\n") == not_passed_over
+    expect send("ann", "hint\n") == no_hints
 
     expect moves_in(play("ann", "pass") + play("ann", "pass")) == [
       "ann passes.",
@@ -1037,6 +1038,78 @@ test "of two who ask for a stand-in at once, one gets it, and it keeps no town o
 
     for player in ["ann", "bob"] { _ = send(player, "leave\n") }
     expect join("tell", "dee") == "dee joins tell (dee).\n"
+  })
+}
+
+// ## Hints
+
+const no_hints = "error: hints are for games against computers alone\n"
+
+fn hint(player: Str) -> Text {
+  reply = send(player, "hint\n")
+  (reply.strip_prefix("Hint: ") else panic("{reply}")).trim()
+}
+
+test "a player can follow hints through a whole game" with scenarios {
+  with_ann(() => {
+    _ = send("ann", "computer enki hard\nstart\n")
+    var hints = List<Text>(), news = ""
+    while not news.contains("The game is over") {
+      hints.push(hint("ann"))
+      news += play("ann", hints[hints.size - 1])
+    }
+
+    expect hints[..3] == ["room e3 e4", "ladder e2 e3", "room b4 b3"]
+    expect moves_in(news).filter(line => line.starts_with("enki"))[..4] == [
+      "enki adds a room at d4, with a ladder to e4.",
+      "enki adds a room at c4, with a ladder to b4.",
+      "enki places a ladder from a4 to b4.",
+      "enki adds a room at c3.",
+    ]
+    expect totals_in(news) == "331 521"
+  })
+}
+
+test "a hint is hard's whatever the rivals are, changes nothing, and keeps its place in the replies"
+    with scenarios {
+  with_ann(() => {
+    _ = send("ann", "computer enki easy\nstart\n")
+    map = send("ann", "map\n")
+    expect send("ann", "map\nhint\nhint\nmap\n") == map + "Hint: room e3 e4\n".repeat(2) + map
+    expect send("ann", "hint\npass\n").starts_with("Hint: room e3 e4\nann passes.\n")
+  })
+}
+
+test "there are no hints in a game that began with another person, in anyone's turn"
+    with scenarios {
+  with_ann(() => {
+    _ = (join("tell", "bob"), send("ann", "computer enki hard\nstart\n"), receive("bob"))
+    expect send(each("ann", "bob"), "hint\n") == no_hints
+    _ = (send("bob", "leave\n"), receive("ann"))
+    expect send("ann", "hint\n") == no_hints
+    expect send("bob", "hint\n") == "error: you aren't in a town. Try 'join TOWN NAME'\n"
+  })
+}
+
+test "people who ask for hints and play computers at once each get their own game" with scenarios {
+  with_server(() => {
+    levels = ["easy", "hard", "easy", "hard", "easy", "hard"]
+    for i, level in levels {
+      _ = send("p{i}", "join t{i} p{i}\ncomputer enki {level}\nstart\n")
+    }
+
+    replies = simulate(only: [], () => tasks.map_index(6, i => play("p{i}", "hint\nroom d4 e4")))
+    for i, reply in replies {
+      expect reply.starts_with("Hint: room e3 e4\n") and moves_in(reply).size == 3
+      expect moves_in(reply)[1].starts_with("enki adds a room at {["c4", "e3"][i % 2]}")
+    }
+  })
+}
+
+test "help explains computers, stand-ins and hints" with scenarios {
+  with_server(() => {
+    form = each("computer NAME LEVEL", "dismiss NAME", "standin NAME", "hint")
+    expect send("ann", "help\n").contains("\n{form}  ")
   })
 }
 

@@ -3,7 +3,7 @@
 import ./building_rules { is_allowed, is_built }
 import ./doors { Doors }
 import ./drawing
-import ./game { Game, PlayerCount, seat_for }
+import ./game { Game, OutOfTurn, PlayerCount, seat_for }
 import ./layout { Seat, max_players }
 import ./outboxes { Client }
 import ./protocol { Name }
@@ -336,6 +336,15 @@ pub fn Party.computers_position(self) -> Position? {
   }
 
   Position { town: game.town, players: game.players, seat, level }
+}
+
+// Returns what a hard computer would have to think about in the client's place.
+pub fn Party.hint_position(self, client: Client) -> Position {
+  game = @started_game()
+  if @players.count(player => player.presence is not :computer(_)) > 1 { fail Refusal.no_hints }
+  seat = @seat_of(client)
+  if game.mover() != seat { fail OutOfTurn {} }
+  Position { town: game.town, players: game.players, seat, level: :hard }
 }
 
 // Makes a computer's move, unless the decision was for some other position than this one.

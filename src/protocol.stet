@@ -25,6 +25,7 @@ pub type Command =
   | pass
   | stand_in(name: Name)
   | preview(Move)
+  | hint
   | route(home: Plot)
   | map
   | score
@@ -52,6 +53,7 @@ pub fn parse(line: [u8]) -> Command {
     ["pass"] => :pass
     ["standin", name] => :stand_in(parse_name(name))
     ["try", ..] => :preview(parse_move(words[1..]))
+    ["hint"] => :hint
     ["route", home] => :route(parse_plot(home))
     ["map"] => :map
     ["score"] => :score
@@ -70,6 +72,20 @@ fn parse_move(words: [Str]) -> Move {
   }
 }
 
+// Returns the command that makes a move, or passes if there's none.
+pub fn command_for(move: Move?) -> Text {
+  match move {
+    none => "pass"
+    :room(plot, to) => "room {plot_words(plot, to)}"
+    :raise(plot, to) => "raise {plot_words(plot, to)}"
+    :ladder(from, to) => "ladder {plot_words(from, to)}"
+  }
+}
+
+fn plot_words(plot: Plot, to: Plot?) -> Text {
+  if to is some(end) { "{grid.name(plot)} {grid.name(end)}" } else { grid.name(plot) }
+}
+
 fn parse_plot(word: Str) -> Plot { grid.parse(word) else fail Refusal.bad_plot }
 
 fn parse_name(word: Str) -> Name { Name.of(word) else fail Refusal.bad_name }
@@ -86,6 +102,10 @@ expect parse("try ladder a1 b1") == :preview(:ladder(0, 1))
 expect parse("try") fails :not_a_command
 expect parse("room j9") fails :bad_plot
 expect parse([0xff]) fails :not_a_command
+
+test "the command for a move reads back as that move" (move: Move?) {
+  expect parse(command_for(move)) == if move is some(made) { Command.play(made) } else { :pass }
+}
 
 test "a name or a word is short and plain" {
   name = each("a".repeat(17), "a\u{1b}b", "ann:", "zoë")

@@ -20,6 +20,7 @@ pub table Refusal | message: Str {
   has_started     | "that town's game has started already"
   not_started     | "the game hasn't started. Try 'start'"
   not_passed_over | "that isn't a player whose turns are being passed"
+  no_hints        | "hints are for games against computers alone"
   no_house        | "there's no house there"
   too_few_players | "a game needs at least two players"
 }

@@ -119,6 +119,7 @@ pub fn State.run(edit self, edit tx: Tx, client: Client, command: Command) {
     :stand_in(name) => @change_party(edit tx, client, party => party.stand_in(name))
     :preview(move) =>
       @answer(edit tx, client, (game, names, seat) => reports.preview(game, names, seat, move))
+    :hint => _ = @hint_position(client)  // Unless this refuses it, thinking.give_hint answers.
     :route(home) => @answer(
       edit tx,
       client,
@@ -163,6 +164,17 @@ pub fn State.computers_position(self, town: Name) -> Position? {
 pub fn State.play_for_computer(edit self, edit tx: Tx, town: Name, decision: Decision) {
   edit party = @parties.get_to_edit(town) else return
   if party.play_for_computer(decision) is some(news) { @announce(edit tx, town, news) }
+}
+
+pub fn State.hint_position(self, client: Client) -> Position {
+  @parties.at(@town(client)).hint_position(client)
+}
+
+// Returns false, and says nothing, if the town has changed since the hint was worked out.
+pub fn State.tell_hint(edit self, edit tx: Tx, client: Client, decision: Decision) -> Bool {
+  if @hint_position(client) != decision.position { return false }
+  @outboxes.tell(edit tx, client, "Hint: {protocol.command_for(decision.move)}")
+  true
 }
 
 fn State.town(self, client: Client) -> Name { @town_of.get(client) else fail Refusal.not_in_a_town }

@@ -181,6 +181,23 @@ test "a key takes a seat back while its stand-in is thinking, and the clock runs
   expect state.outboxes.take_output(ann).text.starts_with("bob runs out of time, and passes.\n")
 }
 
+test "a hint isn't given once its turn has run out, or for a town that has changed since" {
+  var state = State {}, tx = Tx.for_test()
+  ann = state.client_in(edit tx, "tell", "ann")
+  state.run_lines(edit tx, ann, ["computer enki hard", "start"])
+  late = Decision(state.hint_position(ann))
+  for _ in 0..5 { state.tick(edit tx, "tell", 5, 1) }
+  expect state.run(edit tx, ann, :hint) fails game.OutOfTurn {}
+  expect state.tell_hint(edit tx, ann, late) fails game.OutOfTurn {}
+
+  while state.computers_position("tell") is not none {
+    state.play_for_computer(edit tx, "tell", state.think())
+  }
+
+  expect state.outboxes.take_output(ann).text.ends_with("Your turn.\n")
+  expect not state.tell_hint(edit tx, ann, late) and not state.outboxes.has_output(ann)
+}
+
 test "a town has one place in line at most, and none once it has closed" {
   var state = State {}, tx = Tx.for_test()
   ann = state.client_in(edit tx, "tell", "ann")

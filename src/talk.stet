@@ -8,6 +8,7 @@ import ./outboxes { Client }
 import ./protocol
 import ./refusal { Refusal }
 import ./state { Shared }
+import ./thinking
 import ./town { Forbidden }
 
 const max_line_size = 256
@@ -54,17 +55,18 @@ pub fn handle_connection(edit connection: listener.Connection) {
 
     heard_at = Clock.monotonic()
     silence_in_game = 0s
-    if not line.trim().is_empty() { handle_line(visit.client, line) }
+    if not line.trim().is_empty() { handle_line(edit connection, visit.client, line) }
   }
 }
 
 // People type these lines by hand, so a mistake doesn't end the connection.
-fn handle_line(client: Client, line: [u8]) {
-  run_line(client, line) catch failure {
+fn handle_line(edit connection: listener.Connection, client: Client, line: [u8]) {
+  run_line(edit connection, client, line) catch failure {
     reason: Text = match failure {
       Refusal(refused) => refused.message
       Forbidden(forbidden) => refusal.explain(forbidden)
       OutOfTurn(_) => refusal.out_of_turn
+      listener.EndReason(ending) => fail ending
     }
 
     shared_state.change(
@@ -74,9 +76,13 @@ fn handle_line(client: Client, line: [u8]) {
   }
 }
 
-fn run_line(client: Client, line: [u8]) {
+fn run_line(edit connection: listener.Connection, client: Client, line: [u8]) {
   command = protocol.parse(line)
   shared_state.change(Shared, (state, tx) => state.run(edit tx, client, command))
+  if command is :hint {
+    connection.flush()  // Earlier replies shouldn't wait for this one.
+    thinking.give_hint(client)
+  }
 }
 
 // The listener calls this whenever a connection ends, unless handle_connection returned normally.
