@@ -1129,7 +1129,8 @@ table Act       | line: Str {
   start         | "start"
   build         | "room e3 e4"
   pass          | "pass"
-  look          | "try room d4 e4\nroute e3\nmap\nscore"
+  look          | "try room d4 e4\nroute e3\nmap\nscore\nhint"
+  stand_in      | "standin ann\nstandin bob"
   leave         | "leave"
   quit          | "quit"
   drop          | ""

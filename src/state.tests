@@ -62,7 +62,7 @@ fn random_line(edit rng: random.Rng, keys: [Text]) -> Text {
   town = ["tell", "mound"][rng.below(2)]
   plot = grid.Plot((2 + rng.below(3)) * 9 + 2 + rng.below(5))
   (here, next) = (grid.name(plot), grid.name(grid.neighbors(plot)[rng.below(4)]))
-  match rng.below(30) {
+  match rng.below(34) {
     0 => "leave"
     1 => "start"
     2 => "rejoin {town} {rng.choice(keys) else "none"}"
@@ -73,6 +73,10 @@ fn random_line(edit rng: random.Rng, keys: [Text]) -> Text {
     12 => "ladder {here} {next}"
     13..=16 => "raise {here} {next}"
     17..=22 => "room {here}"
+    23 => "computer p{rng.below(6)} {["easy", "hard"][rng.below(2)]}"
+    24 => "dismiss p{rng.below(6)}"
+    25 => "standin p{rng.below(6)}"
+    26 => "hint"
     else => "room {here} {next}"
   }
 }
@@ -94,10 +98,18 @@ test "whatever a crowd does, every client has one seat at most, and no game is s
     state = take draft
     for town in state.towns_in_play() { state.tick(edit tx, town, 10, 1) }
 
+    if rng.below(4) == 0 and not state.waiting_for_computers.is_empty() {
+      town = state.next_town_to_think_for() else panic("a town is in line")
+      if state.computers_position(town) is some(position) {
+        state.play_for_computer(edit tx, town, Decision(position))
+      }
+    }
+
     var seated = 0
     for town in state.parties.keys() {
       party = state.parties.at(town)
       expect not party.is_finished()
+      expect party.computers_position() is none or state.waiting_for_computers.has(town)
       for client in party.clients() {
         expect clients.has(client) and state.town_of.get(client) == town
         keys.push_unique(party.key_of(client).expose())
@@ -114,6 +126,7 @@ test "whatever a crowd does, every client has one seat at most, and no game is s
   }
 
   expect state.parties.is_empty() and state.town_of.is_empty() and state.outboxes.is_empty()
+  expect state.waiting_for_computers.is_empty()
 }
 
 // ## Late decisions
