@@ -12,6 +12,7 @@ import ./outboxes { Outboxes }
 import ./party { Party }
 import ./seat_key { SeatKey }
 import ./state { Shared, State }
+import ./strategy
 import ./talk
 import ./thinking { HintLine }
 import ./turn_clock
@@ -25,6 +26,9 @@ claim never uses SeatKey.matches except [Party.seat_with_key]
 claim never uses Party.seat_with_key except [State.rejoin]
 claim never uses Party.rejoin except [State.rejoin]
 claim never uses State.rejoin except [State.run]
+
+// A move is never thought about on the thread that serves the towns.
+claim never uses strategy.choose except [thinking.decide]
 
 type Seconds = Int where it >= 1
 

@@ -69,6 +69,10 @@ pub type Party {
   claim every pub method except [leave, lose_connection, rejoin, stand_in, tick] {
     if old @has_started() { @players == old @players }
   }
+  // Only their own command or the clock moves on a turn of someone who's connected or waited for.
+  claim every pub method except [play, pass, leave, tick] {
+    if old @mover() is some(seat) and old @is_attended(seat) { @game == old @game }
+  }
   claim every pub method {
     if fails { self == old self }
   }
@@ -92,6 +96,25 @@ spec fn Party.players_with(self, seat: Seat, presence: Presence) -> [Player] {
 
 spec fn Party.has_left(self, seat: Seat) -> Bool {
   @players.get(seat)?.presence is some(:gone | :stood_in_for)
+}
+
+// The seat's person is connected, or is still being waited for.
+spec fn Party.is_attended(self, seat: Seat) -> Bool {
+  @players.get(seat)?.presence is some(:here(_) | :away(_))
+}
+
+// A computer of this level has the seat, as its own or as a stand-in.
+spec fn Party.is_played_by(self, seat: Seat, level: Level) -> Bool {
+  presence = @players.get(seat)?.presence
+  presence == :computer(level) or (presence == :stood_in_for and level is :hard)
+}
+
+// The position is that of the game as it stands, for the seat whose turn it is.
+spec fn Party.is_at(self, position: Position) -> Bool {
+  @game is some(game)
+    and position.town == game.town
+    and position.players == game.players
+    and position.seat == game.mover()
 }
 
 spec fn Party.is_passed_over(self, seat: Seat) -> Bool { @players.get(seat)?.presence == :gone }
@@ -148,6 +171,9 @@ pub fn Party.client_to_move(self) -> Client? { @client_at(try (try @game).mover(
 
 // Whether there's no more reason to keep the party. Computers are no reason.
 pub fn Party.is_finished(self) -> Bool {
+  claim result
+    == ((@has_started() and @mover() is none) or every seat: Seat { not @is_attended(seat) })
+
   @players.all(player => player.presence is :gone | :stood_in_for | :computer(_))
     or (@game is some(game) and game.mover() is none)
 }
@@ -176,6 +202,12 @@ pub fn Party.seat_computer(edit self, name: Name, level: Level) -> Text {
 }
 
 fn Party.take_next_seat(edit self, newcomer: Player) -> Text {
+  proved require if newcomer.key is none {
+    newcomer.presence is :computer(_)
+  } else {
+    newcomer.presence is :here(_)
+  }
+
   if @has_started() { fail Refusal.has_started }
   if @players.any(player => player.name == newcomer.name) { fail Refusal.name_taken }
   if @players.size == max_players { fail Refusal.town_is_full }
@@ -340,6 +372,10 @@ pub fn Party.computers_position(self) -> Position? {
 
 // Returns what a hard computer would have to think about in the client's place.
 pub fn Party.hint_position(self, client: Client) -> Position {
+  claim succeeds
+    == (@mover() == @seat_of(client) and @players.count(player => player.key is not none) == 1)
+  claim if succeeds { @is_at(result) and result.level is :hard }
+
   game = @started_game()
   if @players.count(player => player.presence is not :computer(_)) > 1 { fail Refusal.no_hints }
   seat = @seat_of(client)
@@ -349,6 +385,23 @@ pub fn Party.hint_position(self, client: Client) -> Position {
 
 // Makes a computer's move, unless the decision was for some other position than this one.
 pub fn Party.play_for_computer(edit self, decision: Decision) -> Text? {
+  // It's played just if this is the turn of a computer of that level, in that very position.
+  claim (result is not none)
+    == (old @is_at(decision.position)
+      and old @is_played_by(decision.position.seat, decision.position.level))
+  claim if result is none { self == old self }
+
+  // What's played is that level's choice, by the same rules as a person's move.
+  claim if result is not none and old @game is some(was) and @game is some(now) {
+    if strategy.choose(decision.position) is some(move) {
+      is_allowed(was.town.layout, decision.position.seat, move)
+        and is_built(was.town.layout, decision.position.seat, move, now.town.layout)
+        and (now.turns_taken == was.turns_taken) == (move is :ladder(_, _))
+    } else {
+      now.town == was.town and now.turns_taken > was.turns_taken
+    }
+  }
+
   if @computers_position() != decision.position { return none }
   seat = decision.position.seat
   (if decision.move is some(move) { @play_as(seat, move) } else { @pass_as(seat) }) catch _ {

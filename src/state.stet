@@ -94,6 +94,8 @@ pub fn State.run(edit self, edit tx: Tx, client: Client, command: Command) {
     @outboxes == old @outboxes
   }
 
+  claim if command is :hint { self == old self }
+
   if @outboxes.is_ending(client) { return }
   match command {
     :help => @outboxes.tell(edit tx, client, help.commands)
@@ -162,6 +164,10 @@ pub fn State.computers_position(self, town: Name) -> Position? {
 // A decision that comes too late is dropped. Whatever changed has put the town in line again, if a
 // computer is still to move there.
 pub fn State.play_for_computer(edit self, edit tx: Tx, town: Name, decision: Decision) {
+  claim every other: Name {
+    other == town or @parties.get(other) == old @parties.get(other)
+  }
+
   edit party = @parties.get_to_edit(town) else return
   if party.play_for_computer(decision) is some(news) { @announce(edit tx, town, news) }
 }
@@ -172,6 +178,8 @@ pub fn State.hint_position(self, client: Client) -> Position {
 
 // Returns false, and says nothing, if the town has changed since the hint was worked out.
 pub fn State.tell_hint(edit self, edit tx: Tx, client: Client, decision: Decision) -> Bool {
+  claim @parties == old @parties and @town_of == old @town_of
+
   if @hint_position(client) != decision.position { return false }
   @outboxes.tell(edit tx, client, "Hint: {protocol.command_for(decision.move)}")
   true

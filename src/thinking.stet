@@ -7,7 +7,7 @@ import tasks
 import ./outboxes { Client }
 import ./protocol { Name }
 import ./state { Shared, computer_to_move }
-import ./strategy { Decision }
+import ./strategy { Decision, Position }
 
 // Hints wait in a line of their own, so that no number of them can crowd out the computers.
 pub shared port HintLine = Semaphore
@@ -28,7 +28,7 @@ pub fn run_computers() {
 
 fn move_in(town: Name) {
   position = shared_state.read(Shared, state => state.computers_position(town)) else return
-  decision = cores.compute(() => Decision(position)) else return  // The server is shutting down.
+  decision = decide(position) else return
   shared_state.change(Shared, (state, tx) => state.play_for_computer(edit tx, town, decision))
 }
 
@@ -37,10 +37,13 @@ pub fn give_hint(client: Client) {
   semaphore.with_permit(HintLine, () => {
     loop {
       position = shared_state.read(Shared, state => state.hint_position(client))
-      decision = cores.compute(() => Decision(position)) else break
+      decision = decide(position) else break
       if shared_state.change(Shared, (state, tx) => state.tell_hint(edit tx, client, decision)) {
         break
       }
     }
   }) catch tasks.CancelReason(_) {}  // The server is shutting down.
 }
+
+// Thinks on another thread. Returns none if the server is shutting down.
+fn decide(position: Position) -> Decision? { cores.compute(() => Decision(position)) }
