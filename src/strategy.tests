@@ -1,6 +1,5 @@
 import random
 import ./game { Game }
-import ./grid { Plot }
 import ./sketch { at }
 
 fn position_in(game: Game, level: Level) -> Position {
