@@ -45,6 +45,7 @@ None.
 - Any player in a town may seat or dismiss a computer, until the start. It needs no word and has no key. Its level is only shown by news of joining and by `towns`.
 - `computer`, `dismiss` and `standin` are checked for their form first, as other commands are. So a bad level, and then a malformed name, is refused as such at any time.
 - A computer has the usual clock. One that runs out of time passes, and plays its next turn as usual. So does a stand-in.
+- Towns share the processors for thinking, a move at a time and in order of asking, and hints have a line of their own. So on a very busy server a computer's move or a hint takes longer, but other commands don't wait for them.
 - `standin` is for a person who counts as having left, and lasts until they rejoin. That takes the seat back at once, along with any ladders that the stand-in has placed in that turn.
 - `hint` is for a game that began with just one person. That connection's later commands wait for the answer, and if the turn runs out meanwhile, the hint is for the town as it then stands or is refused as out of turn.
 - A mistyped line doesn't close the connection. A line of over 256 bytes does, and so does leaving 64 KB of news unread beyond what the network holds, reading nothing for a minute once the network is full, or an hour's silence outside a game.

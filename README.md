@@ -1,6 +1,6 @@
 # The Town Without Streets
 
-A building game for two to five players, served over TCP to any line-by-line client. Houses are entered through the roof, and every new room changes the neighbors' way home.
+A building game for two to five players, people or computers, served over TCP to any line-by-line client. Houses are entered through the roof, and every new room changes the neighbors' way home.
 
     stet build
     tmp/main --listen 127.0.0.1:9000
@@ -27,6 +27,8 @@ Ann has the ladder (`=`) to the well and bob the one toward the fields, so each 
 
 One server holds many towns, in memory. A turn may take three minutes, unless you set `--turn-seconds`. There are no accounts and no encryption, so anyone who can connect may join an open town that hasn't started.
 
+To play by yourself, send `join tell ann`, `computer enki easy` and `start`. In your turn, `hint` suggests a move.
+
 To play with friends alone, found a private town with a word, as in `join ur ann barley`, and tell them the word. `towns` doesn't show it. Guesses at a word aren't limited, so choose one that's hard to guess. It can have up to 16 letters or digits.
 
 The server doesn't limit one address, since a club may share one. A public server needs such a limit in front of it, or one caller can hold every connection and keep dropped players from coming back.
@@ -50,14 +52,27 @@ The grid runs from a1 to i7. The well is at e4, the fields are columns a and i, 
 - A roof that six or more journeys cross in a round earns its owner 3.
 - A favor is worth a point.
 
+## Computers
+A computer's *lead* is its points for a round, as `try` shows them, less the exact average of all the other seats'. It lists the allowed moves that would increase its lead, biggest increase first. Ties go by the move's plot in reading order, then no ladder before a ladder, then the ladder's other end. A ladder by itself is named from its earlier plot.
+- **Easy** lists rooms and raises, with and without ladders. It plays the middle one, or the earlier of two middles.
+- **Hard** first places the top ladder by itself, for as long as one is listed. Then it plays the top room or raise.
+- With no room or raise listed, either passes. So does one that runs out of time.
+
+If a person has left and their turns are being passed, anyone may have a hard computer stand in for them, until they rejoin. Computers never keep a town open: it closes once every person has left.
+
+Thinking is done on other threads, and takes up to about 20 ms a move. Towns take turns at it, so on a very busy server computers and hints slow down, but other commands don't. On four cores, with 2,000 towns all waiting for computers, a move took 2.4 s and `map` took 6 ms at most.
+
 ## Commands
 | Command | What it does |
 |-|-|
 | `towns`, `join TOWN NAME`, `start` | Lists the open towns that are waiting, joins or founds one, and starts its game |
 | `join TOWN NAME WORD` | Joins or founds a private town |
+| `computer NAME easy`, `computer NAME hard`, `dismiss NAME` | Seats or removes a computer, before the start |
 | `room PLOT [TO]`, `raise PLOT [TO]` | Builds, with a ladder to TO if that's given, and ends your turn |
 | `ladder PLOT TO`, `pass` | Places a ladder without ending your turn, or ends it |
 | `try MOVE` | Shows what a move would do to everyone's points, as in `try room e3 e4` |
+| `hint` | Says what hard would do next in your turn, if the game began with no other person |
+| `standin NAME` | Has a hard computer play for a person who has left |
 | `map`, `score`, `route PLOT` | Shows the town, the points, or a house's routes |
 | `leave`, `quit`, `rejoin TOWN KEY` | Leaves, or comes back with the key that you got at the start |
 | `rules`, `help` | Explains all this |
@@ -80,9 +95,16 @@ A refusal is one line that begins with `error: `. The line `Your turn.` says tha
 - A game starts with no houses or points. It has the rounds and the order of turns above, and its winners are the players with the most points.
 
 **Turns**
-- Only the connection that has the mover's seat can move or pass. A turn is only passed for a player who has run out of time or left.
+- A connection can only move or pass if it has the mover's seat. A turn is only passed for a player who has run out of time or left.
 - A player who loses their connection only counts as having left when a turn of theirs runs out that began after they lost it, and that they didn't come back in.
-- Nothing sets a turn's clock back, be it a ladder, a lost connection or `rejoin`. Each tick counts its seconds, though a turn's first counts one at most, and the turn ends once they reach the limit. A game never waits for a player who has left.
+- Nothing sets a turn's clock back, be it a ladder, a lost connection or `rejoin`. Each tick counts its seconds, though a turn's first counts one at most, and the turn ends once they reach the limit. A game never waits for a player who has left, unless a computer stands in for them.
+
+**Computers**
+- A computer only moves in the turn of its own seat, or of one that it stands in for. It only stands in for a person whose turns are being passed, so it never moves for someone who is connected or still being waited for.
+- What it plays is its level's choice for the town as it then stands. That keeps the building rules, builds just what was chosen, and changes no other town.
+- Every move that it chooses increases its lead, and it only chooses to pass if no room or raise would. Hard takes a ladder by itself whenever one is listed, and always the top of its list. Easy never places one by itself. That easy takes the middle of its list is only tested.
+- A town only closes when its game is over, or no person in it is connected or being waited for.
+- Asking for a hint changes no town. It's only allowed in the asker's turn, in a game with no other person.
 
 **Keys**
 - Outside src/seat_key.stet, one function can read a seat's key. It writes only to the outbox of the connection that has that seat, and can't write to the log. Other code can only compare keys, so no news, refusal or log can quote a stored one.
@@ -103,11 +125,13 @@ These are only tested:
 - That keys are random, and that nothing else gives one away, such as src/seat_key.stet itself or an echo of the line that held the key. Two games that differ only in their keys are tested to send the same bytes. Nothing checks how long a reply takes.
 - That the right word lets a friend in, that `towns` leaves out private towns, and that no word is shown or logged.
 - That the clock ticks once a second in every town, allows the time that was set and no more on a busy server, and warns the mover.
-- Gathering players, the limit on coming and going, closing towns, the limit on founding them, and slow, silent or dropped connections.
+- That a computer gets round to moving, and that computers and hints hold up no other town. The compiler does check that a move is only chosen by way of one function, which hands that work to another thread.
+- That a hint names hard's move for the town as it stands, and that a stand-in is given when it should be.
+- Gathering players and computers, the limit on coming and going, closing towns, the limit on founding them, and slow, silent or dropped connections.
 
 ## The code
-- **The game** uses no ports. In src/, each of grid, layout, routes, town, journeys, scoring and game builds on those before it.
-- **The rules that the claims use** are in building_rules and scoring_rules, and in the spec functions of grid, layout and routes. They repeat the game's numbers on purpose, so change a rule in both places.
+- **The game** uses no ports. In src/, each of grid, layout, routes, town, journeys, scoring, game and strategy (a computer's choice) builds on those before it.
+- **The rules that the claims use** are in building_rules, scoring_rules and strategy_rules, and in the spec functions of grid, layout and routes. They repeat the game's numbers on purpose, so change a rule in both places.
 - **What players read** is in drawing, reports, refusal and help.
-- **The server** is main, talk (one connection), protocol, state (all the towns), party (one town's players), doors, seat_key, town_word, outboxes and turn_clock.
-- src/main.tests plays against the server on a simulated network, and test/run.stet plays fifty full games on the built one.
+- **The server** is main, talk (one connection), protocol, state (all the towns), party (one town's players), doors, seat_key, town_word, outboxes, turn_clock and thinking (which runs computers and hints).
+- src/main.tests plays against the server on a simulated network. On the built one, test/run.stet plays fifty full games, and test/computers.stet times a game beside twenty against computers.

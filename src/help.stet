@@ -7,7 +7,7 @@ pub const commands: Text = """
   towns                list the towns that are waiting for players
   join TOWN NAME       take a seat in a town, or found it
   join TOWN NAME WORD  take a seat in a private town, or found one with that word
-  computer NAME LEVEL  seat a computer before the start, as in 'computer enki easy' or 'hard'
+  computer NAME LEVEL  seat an easy or a hard computer before the start, as in 'computer enki easy'
   dismiss NAME         remove a computer before the start
   start                start the game, once two to five players have joined
   room PLOT [TO]       add a room, as in 'room e3', or with a ladder, as in 'room e3 e4'
