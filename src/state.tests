@@ -81,6 +81,16 @@ fn random_line(edit rng: random.Rng, keys: [Text]) -> Text {
   }
 }
 
+// Does what the server does for the first town that's waiting for a computer, if there is one.
+fn State.serve_next_in_line(edit self, edit tx: Tx) -> Bool {
+  town = @next_town_to_think_for() else return false
+  if @computers_position(town) is some(position) {
+    @play_for_computer(edit tx, town, Decision(position))
+  }
+
+  true
+}
+
 test "whatever a crowd does, every client has one seat at most, and no game is stuck" (seed: u64) {
   var rng = random.new(seed), state = State {}, tx = Tx.for_test(), keys = List<Text>()
   var clients = List.filled_by(6, _ => state.connect(edit tx))
@@ -98,12 +108,7 @@ test "whatever a crowd does, every client has one seat at most, and no game is s
     state = take draft
     for town in state.towns_in_play() { state.tick(edit tx, town, 10, 1) }
 
-    if rng.below(4) == 0 and not state.waiting_for_computers.is_empty() {
-      town = state.next_town_to_think_for() else panic("a town is in line")
-      if state.computers_position(town) is some(position) {
-        state.play_for_computer(edit tx, town, Decision(position))
-      }
-    }
+    if rng.below(4) == 0 { _ = state.serve_next_in_line(edit tx) }
 
     var seated = 0
     for town in state.parties.keys() {
@@ -122,6 +127,7 @@ test "whatever a crowd does, every client has one seat at most, and no game is s
 
   for client in clients { state.disconnect(edit tx, client) }
   for _ in 0..5 * 10 {
+    while state.serve_next_in_line(edit tx) {}
     for town in state.towns_in_play() { state.tick(edit tx, town, 10, 1) }
   }
 
