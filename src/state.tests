@@ -126,7 +126,9 @@ test "whatever a crowd does, every client has one seat at most, and no game is s
   }
 
   for client in clients { state.disconnect(edit tx, client) }
-  for _ in 0..5 * 10 {
+
+  // The turn in which they dropped runs out, and then a whole one for each of five people.
+  for _ in 0..6 * 10 {
     while state.serve_next_in_line(edit tx) {}
     for town in state.towns_in_play() { state.tick(edit tx, town, 10, 1) }
   }
