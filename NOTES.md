@@ -1,10 +1,11 @@
 # Notes
 
 ## Open questions
-None.
+- Should a player be able to take up a household's last way to the well? The ticket for `lift` doesn't list that as a refusal, but rule 1 forbids it, so it's refused as any such move is.
+- Is it all right that very quick lifts are slowed? The ticket gives no limit, but `lift` and `ladder` can be repeated without end, and each sends everyone a map, which would break rule 10. Refusing them would break rule 8, so they wait instead, as below.
 
 ## Rules that must always hold
-1. No building move leaves any household without a way to the well.
+1. No building move, including `lift`, leaves any household without a way to the well.
 2. A household always takes a cheapest route, and only stays at home if it has no route at all.
 3. Ties between routes are settled the same way each time.
 4. A household pays one favor for each rival roof that it crosses, and that favor goes to the roof's owner.
@@ -22,6 +23,8 @@ None.
 16. A computer moves only in its own turn, by the same rules as a person, and never for someone who is connected or still being waited for.
 17. Every move that a computer makes is the one that its level gives for the town as it then stands.
 18. Computers and hints never hold up play in another town.
+19. Nobody can take up a rival's ladder.
+20. Taking up a ladder returns just that ladder to its owner, and changes no house and no points already scored.
 
 ## Other rules that a player would notice
 - A name has 1 to 16 letters or digits, and capitals make no difference anywhere. A player's name only has to be unique in their town.
@@ -34,8 +37,11 @@ None.
 - Favors are a balance that may go below zero, so a household never stays at home for want of one.
 - The well's plot and the fields are ground, and can be walked across. A household's own roof, where it starts, doesn't count as crossed. A player's own households do count toward a busy roof.
 - A move's own ladder goes up after its room or floor, so it may be one that the move has just sent back.
+- `lift` is checked for plots that share a side, then for the player's own ladder, and then for the well. So to move a ladder that's someone's only way to the well, place another first.
+- Each seat can take up six ladders at once, and then one a second. A quicker `lift` waits for that, along with its connection's later commands, and is then judged as the game stands. The clock runs meanwhile. A refused lift or a `try` neither counts nor waits.
+- A ladder that a stand-in placed belongs to the seat, so its player may take it up.
 - `try` works out of turn, and nobody else sees it.
-- A player is warned 20 seconds before their time runs out, and then passes. Neither a ladder nor `rejoin` restarts the clock. It counts whole seconds, so a turn may be up to a second short. A server that's behind with its work ends a turn as soon as it gets to it.
+- A player is warned 20 seconds before their time runs out, and then passes. No `ladder`, `lift` or `rejoin` restarts the clock. It counts whole seconds, so a turn may be up to a second short. A server that's behind with its work ends a turn as soon as it gets to it.
 - Before the start, a player who leaves or is disconnected gives up their seat. After it, their houses go on walking and scoring, and they can still win.
 - After `leave` or `quit`, a player's turns are passed at once. After a lost connection, that begins once a turn of theirs runs out that they were disconnected for from start to end. Either way, `rejoin` brings them back, and a later drop is judged afresh.
 - Each seat can be taken, by `join`, `computer` or `rejoin`, ten times at once and then once a second. Beyond that the command is refused.
