@@ -74,6 +74,7 @@ Thinking is done on other threads, and takes up to about 20 ms a move. Towns tak
 | `hint` | Says what hard would do next in your turn, if the game began with no other person |
 | `standin NAME` | Has a hard computer play for a person who has left |
 | `map`, `score`, `route PLOT` | Shows the town, the points, or a house's routes |
+| `ladders` | Lists your own standing ladders, in reading order |
 | `leave`, `quit`, `rejoin TOWN KEY` | Leaves, or comes back with the key that you got at the start |
 | `rules`, `help` | Explains all this |
 

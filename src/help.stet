@@ -18,6 +18,7 @@ pub const commands: Text = """
   hint                 show what a hard computer would do, in a game against computers alone
   route PLOT           show the routes that a house's households take
   map                  draw the town
+  ladders              list your ladders that are standing
   score                show the points so far
   leave                leave the town, where your turns will be passed over
   rejoin TOWN KEY      come back to a game

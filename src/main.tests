@@ -119,7 +119,7 @@ test "a game starts once, with at least two players, and takes no latecomer" wit
   with_server(() => {
     _ = join("tell", "ann")
     expect send("ann", "start\n") == "error: a game needs at least two players\n"
-    command = each("room e3 e4", "pass", "map", "score", "hint", "standin ann")
+    command = each("room e3 e4", "pass", "map", "score", "ladders", "hint", "standin ann")
     expect send("ann", "{command}\n") == "error: the game hasn't started. Try 'start'\n"
 
     _ = join("tell", "bob")
@@ -1113,6 +1113,30 @@ test "help explains computers, stand-ins and hints" with scenarios {
   })
 }
 
+// ## Taking up ladders
+
+// Ann and bob have a room, a ladder and 8 points each, and it's his turn in round 2.
+fn open_with_two_ladders() {
+  _ = send("ann", "room d4 e4\n")
+  _ = (send("bob", "room c4 b4\n"), receive("ann"))
+}
+
+fn with_two_ladders(scenario: fn()) {
+  with_server(() => {
+    start_game(["ann", "bob"])
+    open_with_two_ladders()
+    scenario()
+  })
+}
+
+test "a player is told their own ladders, in or out of turn, and nobody else hears" with scenarios {
+  with_two_ladders(() => {
+    expect send("ann", "ladders\n") == "Your ladders: d4 e4.\n"
+    expect send("bob", "ladders\n") == "Your ladders: b4 c4.\n"
+    expect receive("ann") == ""
+  })
+}
+
 // ## Keys stay secret
 
 // Cy has no seat. In a line, ANN and BOB stand for those players' keys.
@@ -1129,7 +1153,7 @@ table Act       | line: Str {
   start         | "start"
   build         | "room e3 e4"
   pass          | "pass"
-  look          | "try room d4 e4\nroute e3\nmap\nscore\nhint"
+  look          | "try room d4 e4\nroute e3\nmap\nscore\nladders\nhint"
   stand_in      | "standin ann\nstandin bob"
   leave         | "leave"
   quit          | "quit"

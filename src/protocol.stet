@@ -29,6 +29,7 @@ pub type Command =
   | route(home: Plot)
   | map
   | score
+  | ladders
 
 // Capitals and extra spaces make no difference.
 pub fn parse(line: [u8]) -> Command {
@@ -57,6 +58,7 @@ pub fn parse(line: [u8]) -> Command {
     ["route", home] => :route(parse_plot(home))
     ["map"] => :map
     ["score"] => :score
+    ["ladders"] => :ladders
     else => :play(parse_move(words))
   }
 }

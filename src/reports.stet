@@ -109,6 +109,14 @@ fn describe_journey(layout: Layout, names: [Text], journey: Journey) -> Text {
 
 fn plot_names(plots: [Plot]) -> Text { plots.map(plot => grid.name(plot)).join(" ") }
 
+// Lists a player's standing ladders in reading order, each from its earlier plot.
+pub fn own_ladders(layout: Layout, player: Seat) -> Text {
+  own = layout.ladders.filter(ladder => ladder.owner == player)
+  if own.is_empty() { return "You have no ladder standing." }
+  sides = own.map(ladder => [ladder.ends.0, ladder.ends.1].sorted()).sorted()
+  "Your ladders: {sides.map(ends => plot_names(ends)).join(", ")}."
+}
+
 pub fn standings(game: Game, names: [Text]) -> Text {
   tally_table(names, game.tallies, "ladders", seat => "{town.ladders_left(game.town.layout, seat)}")
 }

@@ -22,6 +22,13 @@ test "a move's news says what was built, and where" {
   expect move_news("ann", :ladder(at("e3"), at("d3"))) == "ann places a ladder from e3 to d3."
 }
 
+test "a player's ladders are listed in reading order, however they were placed" {
+  layout = sketch("c4:0:1 d3:0:1 c4=b4 d3=e3 d3=d2")
+  expect own_ladders(layout, 0) == "Your ladders: d2 d3, d3 e3, b4 c4."
+  expect own_ladders(layout, 1) == "You have no ladder standing."
+  expect own_ladders(sketch("c4:0:1 c5=c4 c4=d4"), 0) == "Your ladders: c4 d4, c4 c5."
+}
+
 // Bob has the only ladder, and cy builds behind him.
 fn first_round() -> Game {
   var game = Game(3)

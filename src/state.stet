@@ -129,6 +129,8 @@ pub fn State.run(edit self, edit tx: Tx, client: Client, command: Command) {
     )
     :map => @answer(edit tx, client, (game, names, _) => reports.overview(game, names))
     :score => @answer(edit tx, client, (game, names, _) => reports.standings(game, names))
+    :ladders =>
+      @answer(edit tx, client, (game, _, seat) => reports.own_ladders(game.town.layout, seat))
   }
 }
 
