@@ -39,6 +39,7 @@ The grid runs from a1 to i7. The well is at e4, the fields are columns a and i, 
 **Building.** On your turn, add a room, raise a floor or pass.
 - A room goes on mud, and shares a wall with a house or the well. You can raise your own house to three floors.
 - You have three ladders, which you place with your move or before it. A ladder climbs exactly one floor, and anyone may use it. Building on a plot sends the ladders that touch it back to their owners.
+- In your turn, you may take up a ladder of your own, and place it again at once. Routes may get longer for it, or the fields be out of reach.
 - No move may leave any household without a way to the well.
 
 **Walking.** After each round, every household goes to the well, and to the fields if it can.
@@ -57,6 +58,7 @@ A computer's *lead* is its points for a round, as `try` shows them, less the exa
 - **Easy** lists rooms and raises, with and without ladders. It plays the middle one, or the earlier of two middles.
 - **Hard** first places the top ladder by itself, for as long as one is listed. Then it plays the top room or raise.
 - With no room or raise listed, either passes. So does one that runs out of time.
+- Neither takes up a ladder, so `hint` never suggests that.
 
 If a person has left and their turns are being passed, anyone may have a hard computer stand in for them, until they rejoin. Computers never keep a town open: it closes once every person has left.
 
@@ -70,6 +72,7 @@ Thinking is done on other threads, and takes up to about 20 ms a move. Towns tak
 | `computer NAME easy`, `computer NAME hard`, `dismiss NAME` | Seats or removes a computer, before the start |
 | `room PLOT [TO]`, `raise PLOT [TO]` | Builds, with a ladder to TO if that's given, and ends your turn |
 | `ladder PLOT TO`, `pass` | Places a ladder without ending your turn, or ends it |
+| `lift PLOT TO` | Takes your ladder between those plots back into your hand, without ending your turn |
 | `try MOVE` | Shows what a move would do to everyone's points, as in `try room e3 e4` |
 | `hint` | Says what hard would do next in your turn, if the game began with no other person |
 | `standin NAME` | Has a hard computer play for a person who has left |

@@ -33,7 +33,7 @@ pub spec fn is_allowed(layout: Layout, player: Seat, move: Move) -> Bool {
 }
 
 // `after` has the room, the floor or the ladder that was asked for. The ladders that touched the
-// building site are gone, and nothing else has changed.
+// building site are gone, as is one that was taken up, and nothing else has changed.
 pub spec fn is_built(before: Layout, player: Seat, move: Move, after: Layout) -> Bool {
   (every plot: Plot {
     if site(move) == plot {
@@ -55,6 +55,9 @@ pub spec fn may_build(layout: Layout, player: Seat, move: Move) -> Bool {
     }
     :raise(plot, _) => layout.houses[plot]?.owner == player and layout.floors_at(plot) < 3
     :ladder(_, _) => true
+    :lift(from, to) => any ladder in layout.ladders {
+      ladder.owner == player and (ladder.ends == (from, to) or ladder.ends == (to, from))
+    }
   }
 }
 
@@ -77,7 +80,7 @@ pub spec fn may_place_ladder(layout: Layout, player: Seat, move: Move) -> Bool {
 spec fn site(move: Move) -> Plot? {
   match move {
     :room(plot, _) | :raise(plot, _) => plot
-    :ladder(_, _) => none
+    :ladder(_, _) | :lift(_, _) => none
   }
 }
 
@@ -85,10 +88,15 @@ spec fn new_ladder(move: Move) -> (Plot, Plot)? {
   match move {
     :room(plot, to) | :raise(plot, to) => (plot, try to)
     :ladder(from, to) => (from, to)
+    :lift(_, _) => none
   }
 }
 
 spec fn kept_ladders(layout: Layout, move: Move) -> [Ladder] {
+  if move is :lift(from, to) {
+    return layout.ladders.filter(ladder => ladder.ends != (from, to) and ladder.ends != (to, from))
+  }
+
   plot = site(move) else return layout.ladders
   layout.ladders.filter(ladder => ladder.ends.0 != plot and ladder.ends.1 != plot)
 }

@@ -85,15 +85,15 @@ pub fn Game.mover(self) -> Seat? {
 // Whether a round ended with the turn before this one, so that the households have just walked.
 pub fn Game.is_between_rounds(self) -> Bool { @turns_taken % @players == 0 }
 
-// A ladder by itself is quick work, and the player may go on.
-pub fn ends_turn(move: Move) -> Bool { move is not :ladder(_, _) }
+// Placing a ladder by itself or taking one up is quick work, and the player may go on.
+pub fn ends_turn(move: Move) -> Bool { move is not :ladder(_, _) | :lift(_, _) }
 
 pub fn Game.play(edit self, player: Seat, move: Move) {
   claim succeeds == (old @mover() == player and is_allowed(old @town.layout, player, move))
   claim if fails { self == old self }
   claim if succeeds { is_built(old @town.layout, player, move, @town.layout) }
   claim if succeeds {
-    if move is :ladder(_, _) {
+    if move is :ladder(_, _) | :lift(_, _) {
       @turns_taken == old @turns_taken and @tallies == old @tallies
     } else {
       is_next_turn(old self, self)

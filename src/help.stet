@@ -13,6 +13,7 @@ pub const commands: Text = """
   room PLOT [TO]       add a room, as in 'room e3', or with a ladder, as in 'room e3 e4'
   raise PLOT [TO]      raise one of your houses by a floor, with or without a ladder
   ladder PLOT TO       place a ladder, which doesn't end your turn
+  lift PLOT TO         take one of your ladders back into your hand, which doesn't end your turn
   pass                 end your turn
   try MOVE             show what a move would do, as in 'try raise e3 e2'
   hint                 show what a hard computer would do, in a game against computers alone
@@ -37,6 +38,8 @@ pub const rules: Text = """
   - Your own house can be raised to three floors.
   - You have three ladders. Place them with your move, or before it.
     A ladder climbs exactly one floor, and anyone may use it.
+  - In your turn, 'lift' takes up a ladder of your own, and you may place it
+    again at once. 'ladders' says which are yours.
   - Building on a plot sends the ladders that touch it back to their owners.
   - No move may leave any household without a way to the well.
 

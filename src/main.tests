@@ -119,7 +119,8 @@ test "a game starts once, with at least two players, and takes no latecomer" wit
   with_server(() => {
     _ = join("tell", "ann")
     expect send("ann", "start\n") == "error: a game needs at least two players\n"
-    command = each("room e3 e4", "pass", "map", "score", "ladders", "hint", "standin ann")
+    command =
+      each("room e3 e4", "lift d4 e4", "pass", "map", "score", "ladders", "hint", "standin ann")
     expect send("ann", "{command}\n") == "error: the game hasn't started. Try 'start'\n"
 
     _ = join("tell", "bob")
@@ -1137,6 +1138,124 @@ test "a player is told their own ladders, in or out of turn, and nobody else hea
   })
 }
 
+// Bob and then ann pass. Returns what she reads of the round's end.
+fn finish_round_two() -> Text {
+  _ = send("bob", "pass\n")
+  send("ann", "pass\n")
+}
+
+test "a ladder goes back to its owner's hand, and households walk the town without it"
+    with scenarios {
+  with_two_ladders(() => {
+    to_bob = send("bob", "lift b4 c4\n")
+    news = receive("ann")
+    expect to_bob == "{news}Your turn.\n"
+    expect news.starts_with("bob takes up the ladder from b4 to c4.\n")
+    expect news.contains("[$  ] [@  ]=( W )") and news.count("=") + news.count("H") == 1
+    expect news.ends_with("\nRound 2 of 10: $ bob to move, with 3 ladders in hand.\n")
+    expect send("bob", "ladders\n") == "You have no ladder standing.\n"
+    expect send("ann", "ladders\n") == "Your ladders: d4 e4.\n"
+    expect totals_in(finish_round_two()) == "{8 + 8} {8 + 3}"
+  })
+}
+
+test "a ladder can be taken up by its other end, and placed again at once" with scenarios {
+  with_two_ladders(() => {
+    for news in [send("bob", "lift c4 b4\n"), receive("ann")] {
+      expect news.starts_with("bob takes up the ladder from c4 to b4.\n")
+    }
+
+    expect send("bob", "ladder c4 c3\n").ends_with("with 2 ladders in hand.\nYour turn.\n")
+    expect totals_in(finish_round_two()) == "{8 + 6} {8 + 5}"
+  })
+}
+
+test "a refused lift says why, changes nothing, and isn't heard of" with scenarios {
+  with_two_ladders(() => {
+    map = send("bob", "map\n")
+    expect send("bob", "lift d4 e4\nlift c4 c3\n") == "error: you have no ladder there\n".repeat(2)
+    expect send("bob", "lift c4 e4\n") == "error: a ladder joins two plots that share a side\n"
+    plots = each("", "c4", "c4 j9", "c4 b4 a4")
+    expect send("bob", "lift {plots}\n") == send("bob", "ladder {plots}\n")
+    expect receive("ann") == "" and send("bob", "map\n") == map
+  })
+}
+
+test "out of turn, a lift can only be tried" with scenarios {
+  with_two_ladders(() => {
+    _ = (send("bob", "pass\n"), receive("ann"))
+    expect send("bob", "lift b4 c4\n") == "error: it isn't your turn\n"
+    expect send("bob", "try lift b4 c4\n").contains("""
+             journeys  busy roofs  favors in  favors out  points  change
+      @ ann         6           0          2           0       8       0
+      $ bob         5           0          0           2       3      -5
+      """)
+    expect receive("ann") == ""
+    expect send("bob", "ladders\n") == "Your ladders: b4 c4.\n"
+  })
+}
+
+test "a player with no ladder left can take one up for a new room" with scenarios {
+  with_two_ladders(() => {
+    _ = send("bob", "ladder c5 c4\nladder c4 c3\n")
+    expect send("bob", "ladders\n") == "Your ladders: c3 c4, b4 c4, c4 c5.\n"
+    expect send("bob", "room d3 e3\n") == "error: you have no ladder left\n"
+    _ = send("bob", "lift c3 c4\n")
+    expect send("bob", "room d3 e3\n").starts_with("bob adds a room at d3, with a ladder to e3.\n")
+    expect totals_in(send("ann", "pass\n")) == "{8 + 10} {8 + 12}"
+  })
+}
+
+test "a lift may put the fields out of reach" with scenarios {
+  with_server(() => {
+    start_game(["ann", "bob"])
+    _ = (send("ann", "room d4 e4\n"), send("bob", "room f4 e4\nroom e3 e4\n"))
+    expect totals_in(send("ann", "room e5 e4\nladder d4 c4\n")) == "18 18"
+    expect send("ann", "lift d4 c4\npass\n").starts_with("ann takes up the ladder from d4 to c4.\n")
+    news = send("bob", "pass\n")
+    expect totals_in(news) == "{18 + 12} {18 + 12}"
+    expect news.contains("No way to the fields: e3 d4 f4 e5.\n")
+  })
+}
+
+test "the last ladder to the well can only be taken up once there's another way" with scenarios {
+  with_two_ladders(() => {
+    _ = (send("bob", "lift b4 c4\npass\n"), receive("ann"))
+    expect send("ann", "try lift d4 e4\nlift d4 e4\n")
+      == "error: that would leave c4 with no way to the well\n".repeat(2)
+    expect send("ann", "ladder d4 d3\nlift d4 e4\nladders\n").ends_with("Your ladders: d3 d4.\n")
+  })
+}
+
+test "of two who take up one ladder at once, only its owner gets it" with scenarios {
+  with_two_ladders(() => {
+    players = ["ann", "bob"]
+    replies = simulate(only: [], () => tasks.map(players, player => send(player, "lift b4 c4\n")))
+    expect replies.map(reply => reply.contains("error: ")) == [true, false]
+    expect send("bob", "map\n").ends_with("$ bob to move, with 3 ladders in hand.\n")
+  })
+}
+
+test "a hint follows a lift, and neither a hint nor a computer takes up a ladder" with scenarios {
+  with_ann(() => {
+    _ = send("ann", "computer enki hard\nstart\n")
+    var news = play("ann", "room d4 e4") + play("ann", "ladder d4 c4") + play("ann", "pass")
+    expect hint("ann") == "room c4 b4"
+    news += play("ann", "lift d4 c4")
+    expect hint("ann") == "ladder c4 d4"
+
+    while not news.contains("The game is over") { news += play("ann", "pass") }
+    expect news.count("takes up") == 1 and totals_in(news) == "61 521"
+  })
+}
+
+test "help and the rules explain taking up a ladder" with scenarios {
+  with_server(() => {
+    expect send("ann", "help\n").contains("\n{each("lift PLOT TO", "ladders")}  ")
+    expect send("ann", "rules\n").contains("'lift' takes up a ladder of your own")
+  })
+}
+
 // ## Keys stay secret
 
 // Cy has no seat. In a line, ANN and BOB stand for those players' keys.
@@ -1152,6 +1271,7 @@ table Act       | line: Str {
   towns         | "towns"
   start         | "start"
   build         | "room e3 e4"
+  move_ladder   | "ladder e3 e2\nlift e3 e2"
   pass          | "pass"
   look          | "try room d4 e4\nroute e3\nmap\nscore\nladders\nhint"
   stand_in      | "standin ann\nstandin bob"

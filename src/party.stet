@@ -331,7 +331,7 @@ pub fn Party.play(edit self, client: Client, move: Move) -> Text {
       and is_allowed(was.town.layout, old @seat_of(client), move))
   claim if succeeds and old @game is some(was) and @game is some(now) {
     is_built(was.town.layout, old @seat_of(client), move, now.town.layout)
-      and (now.turns_taken == was.turns_taken) == (move is :ladder(_, _))
+      and (now.turns_taken == was.turns_taken) == (move is :ladder(_, _) | :lift(_, _))
   }
 
   @play_as(@seat_of(client), move)

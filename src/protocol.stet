@@ -70,6 +70,7 @@ fn parse_move(words: [Str]) -> Move {
     ["raise", plot] => :raise(parse_plot(plot), none)
     ["raise", plot, to] => :raise(parse_plot(plot), parse_plot(to))
     ["ladder", from, to] => :ladder(parse_plot(from), parse_plot(to))
+    ["lift", from, to] => :lift(parse_plot(from), parse_plot(to))
     else => fail Refusal.not_a_command
   }
 }
@@ -81,6 +82,7 @@ pub fn command_for(move: Move?) -> Text {
     :room(plot, to) => "room {plot_words(plot, to)}"
     :raise(plot, to) => "raise {plot_words(plot, to)}"
     :ladder(from, to) => "ladder {plot_words(from, to)}"
+    :lift(from, to) => "lift {plot_words(from, to)}"
   }
 }
 

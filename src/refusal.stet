@@ -37,6 +37,7 @@ pub fn explain(forbidden: Forbidden) -> Text {
     :not_one_floor_apart => "a ladder's ends have to be exactly one floor apart"
     :ladder_is_there => "there's a ladder there already"
     :no_ladder_left => "you have no ladder left"
+    :not_your_ladder => "you have no ladder there"
     :cuts_off(home) => "that would leave {grid.name(home)} with no way to the well"
   }
 }

@@ -15,6 +15,7 @@ pub fn move_news(name: Str, move: Move) -> Text {
     :room(plot, ladder_to) => "{name} adds a room at {grid.name(plot)}{with_ladder(ladder_to)}."
     :raise(plot, ladder_to) => "{name} raises a floor at {grid.name(plot)}{with_ladder(ladder_to)}."
     :ladder(from, to) => "{name} places a ladder from {grid.name(from)} to {grid.name(to)}."
+    :lift(from, to) => "{name} takes up the ladder from {grid.name(from)} to {grid.name(to)}."
   }
 }
 

@@ -62,7 +62,7 @@ fn random_line(edit rng: random.Rng, keys: [Text]) -> Text {
   town = ["tell", "mound"][rng.below(2)]
   plot = grid.Plot((2 + rng.below(3)) * 9 + 2 + rng.below(5))
   (here, next) = (grid.name(plot), grid.name(grid.neighbors(plot)[rng.below(4)]))
-  match rng.below(34) {
+  match rng.below(37) {
     0 => "leave"
     1 => "start"
     2 => "rejoin {town} {rng.choice(keys) else "none"}"
@@ -77,6 +77,8 @@ fn random_line(edit rng: random.Rng, keys: [Text]) -> Text {
     24 => "dismiss p{rng.below(6)}"
     25 => "standin p{rng.below(6)}"
     26 => "hint"
+    27 | 28 => "lift {here} {next}"
+    29 => "ladders"
     else => "room {here} {next}"
   }
 }

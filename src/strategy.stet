@@ -30,6 +30,7 @@ pub fn choose(position: Position) -> Move? {
     if is_listed(position, move) and move is not :ladder(_, _) { result is not none }
   }
 
+  claim result is not some(:lift(_, _))
   claim if position.level is :easy { result is not some(:ladder(_, _)) }
 
   // Hard takes a ladder while there is one, and always the top move of its kind.
@@ -93,7 +94,7 @@ fn Position.listed(self, moves: [Move]) -> List<Move> {
 fn tie_break(move: Move) -> (Int, Int) {
   match move {
     :room(plot, to) | :raise(plot, to) => (plot, if to is some(end) { end } else { -1 })
-    :ladder(from, to) => (from, to)
+    :ladder(from, to) | :lift(from, to) => (from, to)
   }
 }
 
@@ -108,7 +109,7 @@ fn Position.lead(self, layout: Layout) -> Int {
 
 // The rooms and raises to try.
 fn builds(layout: Layout) -> List<Move> {
-  claim every move in result { move is not :ladder(_, _) }
+  claim every move in result { move is :room(_, _) | :raise(_, _) }
   claim every move: Move {
     if is_build_before(layout, move, plot_count) { result.has(move) }
   }
@@ -140,7 +141,7 @@ spec fn is_build_before(layout: Layout, move: Move, end: Int) -> Bool {
     :raise(plot, to) => plot < end
       and layout.houses[plot] is not none
       and if to is some(next) { grid.share_a_side(plot, next) }
-    :ladder(_, _) => false
+    :ladder(_, _) | :lift(_, _) => false
   }
 }
 

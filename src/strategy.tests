@@ -42,7 +42,7 @@ fn lead_in_twelfths(position: Position, town: Town) -> Int {
   points[position.seat] - others / (position.players - 1)
 }
 
-// Tries every move that a person could type.
+// Tries every move that a person could type, apart from `lift`, which computers don't use.
 fn plain_list(position: Position, wants_lone_ladders: Bool) -> List<Move> {
   before = lead_in_twelfths(position, position.town)
   var rows = List<((Int, Int, Int), Move)>()

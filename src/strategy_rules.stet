@@ -24,9 +24,9 @@ pub spec fn is_gain(position: Position, move: Move) -> Bool {
   is_allowed(position.town.layout, position.seat, move) and increase(position, move) > 0
 }
 
-// A ladder by itself is named from its earlier plot.
+// A ladder by itself is named from its earlier plot. Taking one up is never listed.
 pub spec fn is_listed(position: Position, move: Move) -> Bool {
-  is_gain(position, move) and if move is :ladder(from, to) { from < to }
+  is_gain(position, move) and move is not :lift(_, _) and if move is :ladder(from, to) { from < to }
 }
 
 // The bigger increase comes first. Ties go by the plot, then no ladder, then the ladder's other
@@ -39,6 +39,6 @@ pub spec fn is_ahead(position: Position, move: Move, other: Move) -> Bool {
 spec fn place(move: Move) -> Int {
   match move {
     :room(plot, to) | :raise(plot, to) => 100 * plot + if to is some(end) { 1 + end } else { 0 }
-    :ladder(from, to) => 100 * from + 1 + to
+    :ladder(from, to) | :lift(from, to) => 100 * from + 1 + to
   }
 }

@@ -13,6 +13,7 @@ pub type Move =
   | room(plot: Plot, ladder_to: Plot?)
   | raise(plot: Plot, ladder_to: Plot?)
   | ladder(from: Plot, to: Plot)
+  | lift(from: Plot, to: Plot)
 
 pub type Forbidden =
   | not_open_ground
@@ -23,6 +24,7 @@ pub type Forbidden =
   | not_one_floor_apart
   | ladder_is_there
   | no_ladder_left
+  | not_your_ladder
   | cuts_off(home: Plot)
 
 pub type Town { pub readonly layout: Layout }
@@ -64,12 +66,13 @@ pub fn Town.after(self, player: Seat, move: Move) -> Town fails Forbidden {
     }
   }
 
-  // Nobody loses a ladder to a move that's made somewhere else.
+  // Nobody loses a ladder to a move that's made somewhere else, or has it taken up by a rival.
   claim if succeeds {
     every ladder in @layout.ladders {
       result.layout.ladders.has(ladder)
         or result.layout.houses[ladder.ends.0] != @layout.houses[ladder.ends.0]
         or result.layout.houses[ladder.ends.1] != @layout.houses[ladder.ends.1]
+        or (move is :lift(from, to) and ladder.joins(from, to) and ladder.owner == player)
     }
   }
 
@@ -84,6 +87,7 @@ pub fn Town.after(self, player: Seat, move: Move) -> Town fails Forbidden {
       if ladder_to is some(to) { add_ladder(edit changed, player, plot, to) }
     }
     :ladder(from, to) => add_ladder(edit changed, player, from, to)
+    :lift(from, to) => lift_ladder(edit changed, player, from, to)
   }
 
   Town.checked(changed)
@@ -139,4 +143,18 @@ fn add_ladder(edit layout: Layout, player: Seat, from: Plot, to: Plot) {
   if layout.has_ladder(from, to) { fail Forbidden.ladder_is_there }
   if ladders_left(layout, player) == 0 { fail Forbidden.no_ladder_left }
   layout.ladders.push(Ladder { owner: player, ends: (from, to) })
+}
+
+fn lift_ladder(edit layout: Layout, player: Seat, from: Plot, to: Plot) {
+  proved require is_sound(layout)
+  claim succeeds == may_build(old layout, player, :lift(from, to))
+  claim if succeeds { is_built(old layout, player, :lift(from, to), layout) }
+  claim is_sound(layout)
+
+  if not grid.neighbors(from).has(to) { fail Forbidden.not_neighbors }
+  if not layout.ladders.any(ladder => ladder.joins(from, to) and ladder.owner == player) {
+    fail Forbidden.not_your_ladder
+  }
+
+  layout.ladders.retain(ladder => not ladder.joins(from, to))
 }

@@ -71,6 +71,20 @@ test "a ladder joins neighbors that are one floor apart, and a player has three"
   expect third.after(1, :ladder(at("e3"), at("f3"))).layout.ladders.size == 4
 }
 
+test "only a ladder's owner can take it up, by either end, and no other ladder goes with it" {
+  start = town("e3:0:1 e3=e4 e3=e2").after(1, :ladder(at("e3"), at("d3")))
+  (from, to) = each((at("e3"), at("e2")), (at("e2"), at("e3")))
+  expect start.after(0, :lift(from, to))
+    == town("e3:0:1 e3=e4").after(1, :ladder(at("e3"), at("d3")))
+  expect start.after(1, :lift(from, to)) fails :not_your_ladder
+  expect start.after(0, :lift(at("e3"), at("f3"))) fails :not_your_ladder
+  expect start.after(0, :lift(at("e3"), at(each("e3", "d4")))) fails :not_neighbors
+}
+
+test "a ladder can't be taken up if it's anyone's last way to the well" {
+  expect town("e3:{each(0, 1)}:1 e3=e4").after(0, :lift(at("e3"), at("e4"))) fails :cuts_off(22)
+}
+
 test "whatever is built, every ladder fits and nobody has too many" (seed: u64) {
   var rng = random.new(seed), built = Town()
   for _ in 0..300 {
@@ -82,8 +96,9 @@ test "whatever is built, every ladder fits and nobody has too many" (seed: u64) 
       :raise(plot, none),
       :raise(plot, next),
       :ladder(plot, next),
+      :lift(plot, next),
     ]
-    built = built.after(Seat(rng.below(5)), moves[rng.below(5)]) catch _ { continue }
+    built = built.after(Seat(rng.below(5)), moves[rng.below(6)]) catch _ { continue }
 
     layout = built.layout
     for ladder in layout.ladders {
