@@ -81,6 +81,8 @@ Thinking is done on other threads, and takes up to about 20 ms a move. Towns tak
 | `leave`, `quit`, `rejoin TOWN KEY` | Leaves, or comes back with the key that you got at the start |
 | `rules`, `help` | Explains all this |
 
+Everyone is sent a map for each `lift`, so a seat can take up six ladders at once, and then one a second. A quicker one isn't refused, but waits.
+
 A refusal is one line that begins with `error: `. The line `Your turn.` says that it's your move, and may be repeated.
 
 ## What's proved
@@ -137,5 +139,5 @@ These are only tested:
 - **The game** uses no ports. In src/, each of grid, layout, routes, town, journeys, scoring, game and strategy (a computer's choice) builds on those before it.
 - **The rules that the claims use** are in building_rules, scoring_rules and strategy_rules, and in the spec functions of grid, layout and routes. They repeat the game's numbers on purpose, so change a rule in both places.
 - **What players read** is in drawing, reports, refusal and help.
-- **The server** is main, talk (one connection), protocol, state (all the towns), party (one town's players), doors, seat_key, town_word, outboxes, turn_clock and thinking (which runs computers and hints).
+- **The server** is main, talk (one connection), protocol, state (all the towns), party (one town's players), doors, lift_pace, seat_key, town_word, outboxes, turn_clock and thinking (which runs computers and hints).
 - src/main.tests plays against the server on a simulated network. On the built one, test/run.stet plays fifty full games, and test/computers.stet times a game beside twenty against computers.

@@ -5,6 +5,7 @@ import ./doors { Doors }
 import ./drawing
 import ./game { Game, OutOfTurn, PlayerCount, seat_for }
 import ./layout { Seat, max_players }
+import ./lift_pace { LiftPace }
 import ./outboxes { Client }
 import ./protocol { Name }
 import ./refusal { Refusal }
@@ -31,6 +32,7 @@ pub type Party {
   pub readonly town_name: Name,
   word: TownWord?,  // Only a private town has one.
   doors: Doors,
+  lift_pace: LiftPace,
   players: List<Player> = [],
   game: Game? = none,
   seconds_used: Size = 0,  // of the current turn
@@ -142,7 +144,7 @@ spec fn Party.mover(self) -> Seat? { try @game?.mover() }
 spec fn Party.turns_taken(self) -> Int { @game?.turns_taken else 0 }
 
 pub fn Party.new(town_name: Name, word: TownWord?, doors: Doors) -> Party {
-  Party { town_name, word, doors }
+  Party { town_name, word, doors, lift_pace: LiftPace() }
 }
 
 pub fn Party.names(self) -> List<Text> { @players.map(player => Text(player.name)) }
@@ -343,6 +345,8 @@ fn Party.play_as(edit self, seat: Seat, move: Move) -> Text {
   news = "{reports.move_news(@players[seat].name, move)}\n{drawing.map(playing.town.layout)}"
   if game.ends_turn(move) { @begin_next_turn(news) } else { "{news}\n{@status()}" }
 }
+
+pub fn Party.count_lift(edit self, client: Client) { @lift_pace.count(@seat_of(client)) }
 
 pub fn Party.pass(edit self, client: Client) -> Text {
   claim succeeds == (old @mover() == old @seat_of(client))

@@ -274,3 +274,29 @@ test "whatever a rival repeats, in any moment a player is only sent a little" {
 
   expect state.outboxes.take_output(ann).text.size < 4 << 10
 }
+
+test "if four rivals all move ladders as fast as they can, the news fits in an outbox" {
+  var state = State {}, tx = Tx.for_test()
+  clients = List.filled_by(5, seat => state.client_in(edit tx, "tell", "{seat}".repeat(16)))
+  state.run_lines(edit tx, clients[0], ["start", "room e3 e4"])
+  for at, plot in ["e2", "e1", "f1", "g1"] {
+    state.run_lines(edit tx, clients[at + 1], ["room {plot}"])
+  }
+
+  _ = state.outboxes.take_output(clients[0])
+  for at, ends in ["e3 f3", "e2 f2", "f1 f2", "g1 g2"] {
+    rival = clients[at + 1]
+    state.run_lines(edit tx, rival, ["ladder {ends}"])
+    for _ in 0..200 {
+      _ = state.outboxes.take_output(rival)
+      var draft = copy state
+      draft.run_lines(edit tx, rival, ["lift {ends}", "ladder {ends}"]) catch _ { continue }
+      state = take draft
+    }
+
+    state.run_lines(edit tx, rival, ["pass"])
+  }
+
+  news = state.outboxes.take_output(clients[0]).text
+  expect news.count("takes up") == 4 * 6 and news.ends_with("Your turn.\n")
+}

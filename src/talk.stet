@@ -4,6 +4,7 @@ import shared_state
 import tasks
 import server/listener
 import ./game { OutOfTurn }
+import ./lift_pace { TooSoon }
 import ./outboxes { Client }
 import ./protocol
 import ./refusal { Refusal }
@@ -78,7 +79,18 @@ fn handle_line(edit connection: listener.Connection, client: Client, line: [u8])
 
 fn run_line(edit connection: listener.Connection, client: Client, line: [u8]) {
   command = protocol.parse(line)
-  shared_state.change(Shared, (state, tx) => state.run(edit tx, client, command))
+  loop {
+    shared_state.change(
+      Shared,
+      (state, tx) => state.run(edit tx, client, command),
+    ) catch TooSoon(too_soon) {
+      connection.flush()  // Earlier replies shouldn't wait for this one.
+      if tasks.sleep(too_soon.wait) is :woke { continue }
+    }
+
+    break
+  }
+
   if command is :hint {
     connection.flush()  // Earlier replies shouldn't wait for this one.
     thinking.give_hint(client)
