@@ -11,12 +11,18 @@ pub spec fn everyone_has_water(layout: Layout) -> Bool {
   }
 }
 
-// No house covers the well or a field, every ladder fits, and nobody has more than three standing.
+// No house covers the well or a field, every ladder fits and has its side to itself, and nobody has
+// more than three standing.
 pub spec fn is_sound(layout: Layout) -> Bool {
   (every plot: Plot {
     layout.houses[plot] is none or not (has_well(plot) or has_field(plot))
   })
     and (every ladder in layout.ladders { fits(layout, ladder) })
+    and (every a: Plot {
+      every b: Plot {
+        layout.ladders.count(ladder => ladder.ends == (a, b) or ladder.ends == (b, a)) <= 1
+      }
+    })
     and every player: Seat { layout.ladders.count(ladder => ladder.owner == player) <= 3 }
 }
 

@@ -76,6 +76,14 @@ pub fn Town.after(self, player: Seat, move: Move) -> Town fails Forbidden {
     }
   }
 
+  // A lift puts one ladder back in its player's hand and none in anyone else's, and builds nothing.
+  claim if succeeds and move is :lift(_, _) {
+    result.layout.houses == @layout.houses and every seat: Seat {
+      ladders_left(result.layout, seat)
+        == ladders_left(@layout, seat) + if seat == player { 1 } else { 0 }
+    }
+  }
+
   var changed = copy @layout
   match move {
     :room(plot, ladder_to) => {
@@ -149,6 +157,17 @@ fn lift_ladder(edit layout: Layout, player: Seat, from: Plot, to: Plot) {
   proved require is_sound(layout)
   claim succeeds == may_build(old layout, player, :lift(from, to))
   claim if succeeds { is_built(old layout, player, :lift(from, to), layout) }
+  claim every ladder in old layout.ladders {
+    layout.ladders.has(ladder) or (ladder.joins(from, to) and ladder.owner == player)
+  }
+
+  claim if succeeds {
+    every seat: Seat {
+      ladders_left(layout, seat)
+        == ladders_left(old layout, seat) + if seat == player { 1 } else { 0 }
+    }
+  }
+
   claim is_sound(layout)
 
   if not grid.neighbors(from).has(to) { fail Forbidden.not_neighbors }
@@ -156,5 +175,20 @@ fn lift_ladder(edit layout: Layout, player: Seat, from: Plot, to: Plot) {
     fail Forbidden.not_your_ladder
   }
 
+  proof only_own_ladder_goes(layout.ladders, player, from, to)
   layout.ladders.retain(ladder => not ladder.joins(from, to))
+}
+
+// A side holds one ladder at most, so if the player has one there, no rival has.
+proof fn only_own_ladder_goes(ladders: [Ladder], player: Seat, from: Plot, to: Plot) {
+  require ladders.count(ladder => ladder.ends == (from, to) or ladder.ends == (to, from)) <= 1
+  require ladders.any(ladder => ladder.joins(from, to) and ladder.owner == player)
+  claim every ladder in ladders {
+    if ladder.joins(from, to) { ladder.owner == player }
+  }
+
+  claim every seat: Seat {
+    ladders.filter(ladder => not ladder.joins(from, to)).count(ladder => ladder.owner == seat)
+      == ladders.count(ladder => ladder.owner == seat) - if seat == player { 1 } else { 0 }
+  }
 }
