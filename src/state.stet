@@ -292,6 +292,14 @@ fn State.change_party<E>(
   client: Client,
   change: fn(edit Party) -> Text fails E,
 ) {
+  claim every other: Name {
+    old @town_of.get(client) == other or @parties.get(other) == old @parties.get(other)
+  }
+
+  claim every other: Client {
+    not @town_of.has(other) or @town_of.get(other) == old @town_of.get(other)
+  }
+
   town = @town(client)
   news = change(edit @parties.at_to_edit(town))
   @announce(edit tx, town, news)
@@ -300,6 +308,15 @@ fn State.change_party<E>(
 // Every change to a party ends here. Its players are told the news, and if it's finished, they're
 // free to join another.
 fn State.announce(edit self, edit tx: Tx, town: Name, news: Str) {
+  claim every other: Name {
+    other == town or @parties.get(other) == old @parties.get(other)
+  }
+
+  claim @parties.get(town) is none or @parties.get(town) == old @parties.get(town)
+  claim every other: Client {
+    not @town_of.has(other) or @town_of.get(other) == old @town_of.get(other)
+  }
+
   party = @parties.at(town)
   for client in party.clients() { @outboxes.tell(edit tx, client, news) }
   if party.client_to_move() is some(client) { @outboxes.tell(edit tx, client, "Your turn.") }
