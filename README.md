@@ -140,4 +140,4 @@ These are only tested:
 - **The rules that the claims use** are in building_rules, scoring_rules and strategy_rules, and in the spec functions of grid, layout and routes. They repeat the game's numbers on purpose, so change a rule in both places.
 - **What players read** is in drawing, reports, refusal and help.
 - **The server** is main, talk (one connection), protocol, state (all the towns), party (one town's players), doors, lift_pace, seat_key, town_word, outboxes, turn_clock and thinking (which runs computers and hints).
-- src/main.tests plays against the server on a simulated network. On the built one, test/run.stet plays fifty full games, and test/computers.stet times a game beside twenty against computers.
+- src/main.tests plays against the server on a simulated network. On the built one, test/run.stet plays fifty full games, test/computers.stet times a game beside twenty against computers, and test/lifts.stet floods a rival with lifts.
