@@ -89,7 +89,8 @@ A refusal is one line that begins with `error: `. The line `Your turn.` says tha
 **Building**
 - Every household always has a way to the well. That's checked on every move, and the check is proved to refuse just the layouts in which someone has none.
 - A move is accepted if it's the player's turn and it keeps the building rules above, and otherwise it's refused and leaves the game as it was.
-- An accepted move builds just what was asked, and sends back just the ladders that touch its plot. It never changes a rival's house. No house covers the well or a field, every ladder fits, and nobody has more than three standing.
+- An accepted move builds just what was asked, and a room or a raise sends back just the ladders that touch its plot. No move changes a rival's house. No house covers the well or a field, every ladder fits, no two share a side, and nobody has more than three standing.
+- Nobody can take up a rival's ladder. A lift returns just the ladder that was named to its owner, changes no house and no points already scored, and doesn't end the turn.
 
 **Walking**
 - Each household sets out once a round on each errand. Its route can be walked, no other is cheaper, and any that's as cheap loses the tie-break. It only stays at home if there's no route.
@@ -103,12 +104,13 @@ A refusal is one line that begins with `error: `. The line `Your turn.` says tha
 **Turns**
 - A connection can only move or pass if it has the mover's seat. A turn is only passed for a player who has run out of time or left.
 - A player who loses their connection only counts as having left when a turn of theirs runs out that began after they lost it, and that they didn't come back in.
-- Nothing sets a turn's clock back, be it a ladder, a lost connection or `rejoin`. Each tick counts its seconds, though a turn's first counts one at most, and the turn ends once they reach the limit. A game never waits for a player who has left, unless a computer stands in for them.
+- Nothing sets a turn's clock back, be it a ladder, a lift, a lost connection or `rejoin`. Each tick counts its seconds, though a turn's first counts one at most, and the turn ends once they reach the limit. A game never waits for a player who has left, unless a computer stands in for them.
 
 **Computers**
 - A computer only moves in the turn of its own seat, or of one that it stands in for. It only stands in for a person whose turns are being passed, so it never moves for someone who is connected or still being waited for.
 - What it plays is its level's choice for the town as it then stands. That keeps the building rules, builds just what was chosen, and changes no other town.
 - Every move that it chooses increases its lead, and it only chooses to pass if no room or raise would. Hard takes a ladder by itself whenever one is listed, and always the top of its list. Easy never places one by itself. That easy takes the middle of its list is only tested.
+- It never chooses to take up a ladder.
 - A town only closes when its game is over, or no person in it is connected or being waited for.
 - Asking for a hint changes no town. It's only allowed in the asker's turn, in a game with no other person.
 
@@ -127,7 +129,8 @@ They're about calls that return. The search for a route and the check of a move 
 
 These are only tested:
 - Reading a line as a command, including the names of plots, and handing it to the right town.
-- What players are shown, and that each outbox goes to its own connection.
+- That only very quick lifts wait, that they're then played, and that moving ladders can't fill a rival's outbox.
+- What players are shown, including the list from `ladders`, and that each outbox goes to its own connection.
 - That keys are random, and that nothing else gives one away, such as src/seat_key.stet itself or an echo of the line that held the key. Two games that differ only in their keys are tested to send the same bytes. Nothing checks how long a reply takes.
 - That the right word lets a friend in, that `towns` leaves out private towns, and that no word is shown or logged.
 - That the clock ticks once a second in every town, allows the time that was set and no more on a busy server, and warns the mover.
