@@ -87,7 +87,7 @@ A refusal is one line that begins with `error: `. The line `Your turn.` says tha
 
 ## What's proved
 **Building**
-- Every household always has a way to the well. That's checked on every move, and the check is proved to refuse just the layouts in which someone has none.
+- Every household always has a way to the well. That's checked on every move, and the check is proved to refuse a move just when someone would have none.
 - A move is accepted if it's the player's turn and it keeps the building rules above, and otherwise it's refused and leaves the game as it was.
 - An accepted move builds just what was asked, and a room or a raise sends back just the ladders that touch its plot. No move changes a rival's house. No house covers the well or a field, every ladder fits, no two share a side, and nobody has more than three standing.
 - Nobody can take up a rival's ladder. A lift returns just the ladder that was named to its owner, changes no house and no points already scored, and doesn't end the turn.
@@ -102,9 +102,10 @@ A refusal is one line that begins with `error: `. The line `Your turn.` says tha
 - A game starts with no houses or points. It has the rounds and the order of turns above, and its winners are the players with the most points.
 
 **Turns**
-- A connection can only move or pass if it has the mover's seat. A turn is only passed for a player who has run out of time or left.
-- A player who loses their connection only counts as having left when a turn of theirs runs out that began after they lost it, and that they didn't come back in.
-- Nothing sets a turn's clock back, be it a ladder, a lift, a lost connection or `rejoin`. Each tick counts its seconds, though a turn's first counts one at most, and the turn ends once they reach the limit. A game never waits for a player who has left, unless a computer stands in for them.
+- Only the player whose turn it is can move or pass. A turn is only passed for a player who has run out of time or left.
+- Once a game is told that a player has lost their connection, they only count as having left if they miss a whole turn of their own.
+- Nothing sets a turn's clock back, be it a ladder, a lift, a lost connection or `rejoin`. The turn ends once its clock reaches the limit. That the clock keeps real time is only tested, and a turn can run long if the server stalls in its first second.
+- A game never waits for a player who has left, unless a computer stands in for them.
 
 **Computers**
 - A computer only moves in the turn of its own seat, or of one that it stands in for. It only stands in for a person whose turns are being passed, so it never moves for someone who is connected or still being waited for.
@@ -115,28 +116,30 @@ A refusal is one line that begins with `error: `. The line `Your turn.` says tha
 - Asking for a hint changes no town. It's only allowed in the asker's turn, in a game with no other person.
 
 **Keys**
-- Outside src/seat_key.stet, one function can read a seat's key. It writes only to the outbox of the connection that has that seat, and can't write to the log. Other code can only compare keys, so no news, refusal or log can quote a stored one.
+- A seat's stored key is only ever put in a message for that seat's player. No news, refusal or log can quote it.
 - Once a game has started, a connection only gets a seat by `rejoin` with that seat's key.
-- A connection that is being closed, as when its key has been used on another, can't change anything by a command.
+- A connection that is being closed can't change anything by a command. That using a key closes the seat's old connection is only tested.
 
 **Towns**
-- A command only changes its sender's own town, or one that it names in `join` or `rejoin`. So founding a town never closes someone else's game.
+- A command only changes its sender's own town, or one that it names in `join` or `rejoin`. So founding a town never closes a game in another.
 - A town that's founded with a word has that word, and nothing that's done in it changes the word. A command from outside only gets a seat there, or changes the town, if it has the word or one of the town's keys.
 - Joining with a wrong word, or with none, is refused as such before the town's names, seats or game are looked at. It sends nobody any news, and doesn't count toward the limit on taking a seat. A word for an open town is refused too.
 
 ### Where the proofs stop
-They're about calls that return. The search for a route and the check of a move are also proved not to panic, given stack for a route of 252 steps. Scoring and the server aren't, and a panic in a command would undo it and close its connection.
+The rules of building, turns and seats are proved for a game, given what the server tells it. It's only tested that the server passes on each move, lost connection and second as it should, and that a `join` never replaces a game that has the same town name.
 
-These are only tested:
+The proofs are about work that finishes without a panic (an internal error). The search for a route and the check of a move are also proved not to panic, given stack for a route of 252 steps. Scoring, a computer's choice and the server aren't. A panic in a command would undo it and close its connection.
+
+These are only tested too:
 - Reading a line as a command, including the names of plots, and handing it to the right town.
-- That only very quick lifts wait, that they're then played, and that moving ladders can't fill a rival's outbox.
-- What players are shown, including the list from `ladders`, and that each outbox goes to its own connection.
-- That keys are random, and that nothing else gives one away, such as src/seat_key.stet itself or an echo of the line that held the key. Two games that differ only in their keys are tested to send the same bytes. Nothing checks how long a reply takes.
+- That only very quick lifts wait, that they're then played, and that moving ladders can't flood a rival off the server.
+- What players are shown, including the list from `ladders`, and that each message goes to the connection that it's for.
+- That keys are random, and that nothing else gives one away, such as the code that holds keys (src/seat_key.stet) or an echo of the line that held the key. Two games that differ only in their keys are tested to send the same bytes. Nothing checks how long a reply takes.
 - That the right word lets a friend in, that `towns` leaves out private towns, and that no word is shown or logged.
 - That the clock ticks once a second in every town, allows the time that was set and no more on a busy server, and warns the mover.
 - That a computer gets round to moving, and that computers and hints hold up no other town. The compiler does check that a move is only chosen by way of one function, which hands that work to another thread.
 - That a hint names hard's move for the town as it stands, and that a stand-in is given when it should be.
-- Gathering players and computers, the limit on coming and going, closing towns, the limit on founding them, and slow, silent or dropped connections.
+- Gathering players and computers, the limit on coming and going, that a finished town does close, the limit on founding towns, and slow, silent or dropped connections.
 
 ## The code
 - **The game** uses no ports. In src/, each of grid, layout, routes, town, journeys, scoring, game and strategy (a computer's choice) builds on those before it.
