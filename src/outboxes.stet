@@ -6,8 +6,11 @@ import tasks
 const max_outbox_size = 64 << 10  // A client that falls further behind than this is disconnected.
 const output_added = tasks.Notify.new()
 
+// Stands for where a connection comes from, which is one IPv4 address or one IPv6 /48.
+pub type Address = u64
+
 // One connection. A number is never used twice.
-pub data Client { number: Int }
+pub data Client { number: Int, address: Address }
 
 // If `is_last` is set, the connection ends once the text is sent.
 pub data Outbox { text: Text = "", is_last: Bool = false }
@@ -27,10 +30,10 @@ pub fn Outboxes.visit_tables(edit self, edit visitor: Visitor) { @by_number.visi
 // This is woken whenever something is added to the client's outbox.
 pub fn Client.doorbell(self) -> tasks.Notify { output_added.derive(@number) }
 
-pub fn Outboxes.open(edit self) -> Client {
+pub fn Outboxes.open(edit self, address: Address) -> Client {
   @opened += 1
   @by_number.put(@opened, Outbox {})
-  Client { number: @opened }
+  Client { number: @opened, address }
 }
 
 pub fn Outboxes.remove(edit self, client: Client) { @by_number.remove(client.number) }
@@ -75,7 +78,7 @@ pub fn Outboxes.take_output(edit self, client: Client) -> Outbox {
 
 test "a client that falls behind is told so once, and gets nothing more" {
   var outboxes = Outboxes(), tx = Tx.for_test()
-  client = outboxes.open()
+  client = outboxes.open(1)
   line = "x".repeat(1023)
   for _ in 0..100 { outboxes.tell(edit tx, client, line) }
 

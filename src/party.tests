@@ -3,6 +3,8 @@ import rate_limit { BucketLimit }
 
 const turn_seconds = 3
 
+fn client_for(seat: Int) -> Client { Client { number: seat, address: 1 } }
+
 // A plain account of whose turn it is, from what each player has done.
 type Turns {
   is_connected: List<Bool>,
@@ -41,10 +43,10 @@ test "whoever comes and goes, a player is waited for until they leave or miss a 
 ) {
   var party = Party("tell", none, Doors(BucketLimit { ..doors.usual_pace, burst: 1_000_000 }))
   for number in 0..players {
-    _ = party.join(Client { number }, "p{number}", SeatKey.random(), none)
+    _ = party.join(client_for(number), "p{number}", SeatKey.random(), none)
   }
 
-  _ = party.start(Client { number: 0 })
+  _ = party.start(client_for(0))
 
   var rng = random.new(seed)
   var turns = Turns {
@@ -55,7 +57,7 @@ test "whoever comes and goes, a player is waited for until they leave or miss a 
 
   while turns.mover() is some(mover) {
     seat = rng.below(players)
-    client = Client { number: seat }
+    client = client_for(seat)
     match rng.below(12) {
       0 | 1 => {
         _ = party.rejoin(client, Seat(seat))
@@ -74,7 +76,7 @@ test "whoever comes and goes, a player is waited for until they leave or miss a 
         if seat == mover { turns.next() }
       }
       6 if turns.is_connected[mover] => {
-        _ = party.pass(Client { number: mover })
+        _ = party.pass(client_for(mover))
         turns.next()
       }
       else => {
@@ -98,13 +100,13 @@ test "whoever comes and goes, a computer plays just its own seat and those that 
   is_person = List.filled_by(players, seat => seat == 0 or rng.below(3) > 0)
   for number in 0..players {
     _ = if is_person[number] {
-      party.join(Client { number }, "p{number}", SeatKey.random(), none)
+      party.join(client_for(number), "p{number}", SeatKey.random(), none)
     } else {
       party.seat_computer("p{number}", :easy)
     }
   }
 
-  _ = party.start(Client { number: 0 })
+  _ = party.start(client_for(0))
   var turns = Turns {
     is_connected: is_person,
     has_left: is_person.map(person => not person),
@@ -118,7 +120,7 @@ test "whoever comes and goes, a computer plays just its own seat and those that 
     if position is some(asked) { expect (asked.level is :hard) == is_person[mover] }
 
     seat = rng.below(players)
-    client = Client { number: seat }
+    client = client_for(seat)
     match rng.below(12) {
       0 if is_person[seat] => {
         _ = party.rejoin(client, Seat(seat))
@@ -161,10 +163,10 @@ test "whoever comes and goes, a computer plays just its own seat and those that 
 test "a late tick doesn't charge a turn for the time before it began" {
   var party = Party("tell", none, Doors(doors.usual_pace))
   for number in 0..2 {
-    _ = party.join(Client { number }, "p{number}", SeatKey.random(), none)
+    _ = party.join(client_for(number), "p{number}", SeatKey.random(), none)
   }
 
-  _ = party.start(Client { number: 0 })
+  _ = party.start(client_for(0))
 
   expect party.tick(30, 100) is none
   expect party.tick(30, 28) == "p0 has 1 second left."

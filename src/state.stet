@@ -7,7 +7,7 @@ import ./doors { Doors }
 import ./game { Game }
 import ./help
 import ./layout { Seat }
-import ./outboxes { Client, Outboxes }
+import ./outboxes { Address, Client, Outboxes }
 import ./party { Party }
 import ./protocol { Command, Name }
 import ./refusal { Refusal }
@@ -45,8 +45,8 @@ pub fn new(arrival_pace: BucketLimit) -> SharedState<State> {
   shared_state.new(State { arrival_pace }, State.visit_tables)
 }
 
-pub fn State.connect(edit self, edit tx: Tx) -> Client {
-  client = @outboxes.open()
+pub fn State.connect(edit self, edit tx: Tx, address: Address) -> Client {
+  client = @outboxes.open(address)
   @outboxes.tell(edit tx, client, help.welcome)
   client
 }

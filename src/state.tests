@@ -1,8 +1,10 @@
 import random
 import ./grid
 
+const club: Address = 1  // Where a test needs only one address, everyone calls from here.
+
 fn State.client_in(edit self, edit tx: Tx, town: Name, player: Name) -> Client {
-  client = @connect(edit tx)
+  client = @connect(edit tx, club)
   @run(edit tx, client, :join(town, player, none))
   client
 }
@@ -16,7 +18,7 @@ test "a thousand new towns don't close a game whose players have both dropped" {
   for client in [ann, bob] { state.disconnect(edit tx, client) }
   for i in 0..1000 { _ = state.client_in(edit tx, "t{i}", "eve") }
 
-  returned = state.connect(edit tx)
+  returned = state.connect(edit tx, club)
   state.run(edit tx, returned, :rejoin("tell", key))
   expect state.outboxes.take_output(returned).text.contains("[@  ]=( W )")
 }
@@ -33,7 +35,8 @@ test "while a thousand games are deserted, founding a town is refused, and nothi
     if i >= 5 { state.disconnect(edit tx, bob) }
   }
 
-  (dan, eve, ann) = (state.connect(edit tx), state.connect(edit tx), state.connect(edit tx))
+  (dan, eve, ann) =
+    (state.connect(edit tx, club), state.connect(edit tx, club), state.connect(edit tx, club))
   expect state.run(edit tx, dan, protocol.parse("join lagash dan")) fails Refusal.too_many_towns
   expect Refusal.too_many_towns.message == "the server has too many towns. Try again later"
   expect state.parties.size() == 1006 and state.town_of.size() == 6
@@ -53,7 +56,7 @@ test "computers don't count as connected, for the limit on founding towns" {
     state.disconnect(edit tx, ann)
   }
 
-  dan = state.connect(edit tx)
+  dan = state.connect(edit tx, club)
   expect state.run(edit tx, dan, protocol.parse("join lagash dan")) fails Refusal.too_many_towns
 }
 
@@ -95,12 +98,12 @@ fn State.serve_next_in_line(edit self, edit tx: Tx) -> Bool {
 
 test "whatever a crowd does, every client has one seat at most, and no game is stuck" (seed: u64) {
   var rng = random.new(seed), state = State {}, tx = Tx.for_test(), keys = List<Text>()
-  var clients = List.filled_by(6, _ => state.connect(edit tx))
+  var clients = List.filled_by(6, _ => state.connect(edit tx, club))
   for _ in 0..300 {
     at = rng.below(6)
     if rng.below(25) == 0 {
       state.disconnect(edit tx, clients[at])
-      clients[at] = state.connect(edit tx)
+      clients[at] = state.connect(edit tx, club)
     }
 
     // As in the server, a command runs on a draft, which is dropped if the command is refused.
@@ -263,7 +266,7 @@ test "whatever a rival repeats, in any moment a player is only sent a little" {
   for _ in 0..200 {
     for pester in cycle {
       if pester is :drop { state.disconnect(edit tx, bob) }
-      if pester is :drop | :call_afresh { bob = state.connect(edit tx) }
+      if pester is :drop | :call_afresh { bob = state.connect(edit tx, club) }
       _ = state.outboxes.take_output(bob)
       command = protocol.parse((pester.line else continue).replace("KEY", key))
       var draft = copy state

@@ -30,7 +30,11 @@ fn disconnect(client: Client) {
 }
 
 pub fn handle_connection(edit connection: listener.Connection) {
-  visit = Visit { client: shared_state.change(Shared, (state, tx) => state.connect(edit tx)) }
+  address = connection.source()
+  visit = Visit {
+    client: shared_state.change(Shared, (state, tx) => state.connect(edit tx, address)),
+  }
+
   var is_playing = false, heard_at = Clock.monotonic(), silence_in_game = 0s
   loop {
     outbox = shared_state.change(Shared, (state, _) => state.outboxes.take_output(visit.client))
