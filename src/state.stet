@@ -18,10 +18,6 @@ import ./town_word { TownWord }
 
 const max_towns_listed = 50
 
-// No town can be founded while this many games have no person connected. The other towns are
-// limited by the number of connections.
-const deserted_game_limit = 1000
-
 pub const computer_to_move: tasks.Notify = tasks.Notify.new()
 
 pub shared port Shared = SharedState<State>
@@ -32,6 +28,7 @@ pub type State {
   town_of: Table<Client, Name> = Table(),  // for exactly the clients that some party has
   waiting_for_computers: KeyQueue<Name> = KeyQueue(),
   arrival_pace: BucketLimit = doors.usual_pace,
+  deserted_game_limit: Int = 1000,  // The other towns are limited by the number of connections.
 }
 
 fn State.visit_tables(edit self, edit visitor: Visitor) {
@@ -217,8 +214,8 @@ fn State.join(edit self, edit tx: Tx, client: Client, town: Name, player: Name, 
 }
 
 fn State.is_crowded(self) -> Bool {
-  @parties.size() >= deserted_game_limit
-    and @parties.count((_, party) => party.clients().is_empty()) >= deserted_game_limit
+  @parties.size() >= @deserted_game_limit
+    and @parties.count((_, party) => party.clients().is_empty()) >= @deserted_game_limit
 }
 
 fn State.start(edit self, edit tx: Tx, client: Client) {

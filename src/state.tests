@@ -60,6 +60,65 @@ test "computers don't count as connected, for the limit on founding towns" {
   expect state.run(edit tx, dan, protocol.parse("join lagash dan")) fails Refusal.too_many_towns
 }
 
+// Runs a line on a draft, as the server does, and returns the refusal if there is one.
+fn State.refusal_of(edit self, edit tx: Tx, client: Client, line: Str) -> Refusal? {
+  var draft = copy self
+  draft.run(edit tx, client, protocol.parse(line)) catch Refusal(refused) { return refused }
+  self = take draft
+  none
+}
+
+// A town that has one person in it, or had.
+data Founded { name: Name, founder: Address, key: SeatKey, person: Client? }
+
+// Here an address may desert 2 games, and the server 20. Each town is handed to someone who may be
+// at another address, and is only started later, so an address can get well past its limit.
+test "whoever deserts games, founding is refused just as a plain count of them says" (seed: u64) {
+  var rng = random.new(seed), state = State { deserted_game_limit: 2 }, tx = Tx.for_test()
+  var towns = List<Founded>()
+  addresses = [2, 11, 40][rng.below(3)]
+  for step in 0..150 {
+    caller = state.connect(edit tx, Address(rng.below(addresses)))
+    if towns.is_empty() or rng.below(5) < 2 {
+      counts = List.filled_by(
+        addresses,
+        address => towns.count(town => town.founder == Address(address) and town.person is none),
+      )
+      is_refused = counts[Int(caller.address)] >= 2 or counts.sum(count => min(count, 2)) >= 20
+      name: Name = "t{step}"
+      expect state.refusal_of(edit tx, caller, "join {name} ann")
+        == if is_refused { Refusal.too_many_towns } else { none }
+      if is_refused { continue }
+
+      guest = state.connect(edit tx, Address(rng.below(addresses)))
+      state.run_lines(edit tx, guest, ["join {name} bob", "computer enki easy"])
+      state.disconnect(edit tx, caller)
+      key = state.parties.at(name).key_of(guest)
+      towns.push(Founded { name, founder: caller.address, key, person: guest })
+      continue
+    }
+
+    at = rng.below(towns.size)
+    town = copy towns[at]
+    if town.person is some(person) {
+      if not state.is_playing(person) { state.run(edit tx, person, :start) }
+      if rng.below(8) == 0 {
+        state.run(edit tx, person, :leave)
+        _ = towns.remove(at)
+      } else {
+        state.disconnect(edit tx, person)
+        towns[at].person = none
+      }
+    } else if rng.below(4) == 0 {
+      _ = tasks.sleep(1s)  // So the seat is never taken too often.
+      state.run(edit tx, caller, :rejoin(town.name, town.key))
+      towns[at].person = caller
+    }
+
+    expect state.parties.size() == towns.size
+  }
+}
+
 // These are chosen so that games start and get somewhere, while people come and go.
 fn random_line(edit rng: random.Rng, keys: [Text]) -> Text {
   town = ["tell", "mound"][rng.below(2)]
