@@ -25,6 +25,7 @@
 18. Computers and hints never hold up play in another town.
 19. Nobody can take up a rival's ladder.
 20. Taking up a ladder returns just that ladder to its owner, and changes no house and no points already scored.
+21. One address alone can't, by deserting games, keep another from founding or joining a town.
 
 ## Other rules that a player would notice
 - A name has 1 to 16 letters or digits, and capitals make no difference anywhere. A player's name only has to be unique in their town.
@@ -47,7 +48,7 @@
 - Each seat can be taken, by `join`, `computer` or `rejoin`, ten times at once and then once a second. Beyond that the command is refused.
 - Using a key closes any other connection that has that seat. A connection that is being closed runs no more commands.
 - A town closes when its game ends or every person in it has left, whatever computers and stand-ins it has. Its name is then free.
-- While 1,000 or more games have no person connected, founding a town is refused. Joining one that exists, `start` and `rejoin` still work.
+- A game with no person connected counts against its founder's address, even if the founder left before the start. It stops counting once someone rejoins it, or it closes.
 - Any player in a town may seat or dismiss a computer, until the start. It needs no word and has no key. Its level is only shown by news of joining and by `towns`.
 - `computer`, `dismiss` and `standin` are checked for their form first, as other commands are. So a bad level, and then a malformed name, is refused as such at any time.
 - A computer has the usual clock. One that runs out of time passes, and plays its next turn as usual. So does a stand-in.

@@ -31,7 +31,12 @@ To play by yourself, send `join tell ann`, `computer enki easy` and `start`. In 
 
 To play with friends alone, found a private town with a word, as in `join ur ann barley`, and tell them the word. `towns` doesn't show it. Guesses at a word aren't limited, so choose one that's hard to guess. It can have up to 16 letters or digits.
 
-The server doesn't limit one address, since a club may share one. A public server needs such a limit in front of it, or one caller can hold every connection and keep dropped players from coming back.
+## Limits on an address
+One address is one IPv4 address or one IPv6 /48. **A club that shares an address, or callers behind one proxy, share its limits,** so one of them can use those up for the rest.
+
+- **Deserted games.** A game with no person connected counts against the address that founded its town. An address that has 1,000 or more can't found another town. Nobody can while there are 10,000 in all, counting at most 1,000 for each address. Joining a town that exists, `start` and `rejoin` still work then, and no game is closed.
+
+An address's open connections aren't limited, since a club may share one. A public server needs such a limit in front of it, or one caller can hold every connection and keep dropped players from coming back. Choose one that keeps callers' addresses, as a firewall does.
 
 ## The game
 The grid runs from a1 to i7. The well is at e4, the fields are columns a and i, and the rest is mud. Each floor of a house holds one household. A game has 10 rounds for two or five players, 9 for three and 8 for four, and each round opens one seat further on.
@@ -145,5 +150,5 @@ These are only tested too:
 - **The game** uses no ports. In src/, each of grid, layout, routes, town, journeys, scoring, game and strategy (a computer's choice) builds on those before it.
 - **The rules that the claims use** are in building_rules, scoring_rules and strategy_rules, and in the spec functions of grid, layout and routes. They repeat the game's numbers on purpose, so change a rule in both places.
 - **What players read** is in drawing, reports, refusal and help.
-- **The server** is main, talk (one connection), protocol, state (all the towns), party (one town's players), doors, lift_pace, seat_key, town_word, outboxes, turn_clock and thinking (which runs computers and hints).
-- src/main.tests plays against the server on a simulated network. On the built one, test/run.stet plays fifty full games, test/computers.stet times a game beside twenty against computers, and test/lifts.stet floods a rival with lifts.
+- **The server** is main, talk (one connection), protocol, state (all the towns), party (one town's players), doors, desertions, lift_pace, seat_key, town_word, outboxes, turn_clock and thinking (which runs computers and hints).
+- src/main.tests plays against the server on a simulated network. On the built one, test/run.stet plays fifty full games, test/computers.stet times a game beside twenty against computers, test/strangers.stet reaches the limits on an address, and test/lifts.stet floods a rival with lifts.

@@ -6,7 +6,7 @@ import ./drawing
 import ./game { Game, OutOfTurn, PlayerCount, seat_for }
 import ./layout { Seat, max_players }
 import ./lift_pace { LiftPace }
-import ./outboxes { Client }
+import ./outboxes { Address, Client }
 import ./protocol { Name }
 import ./refusal { Refusal }
 import ./reports
@@ -30,6 +30,7 @@ data Player { name: Name, key: SeatKey?, presence: Presence }
 // A player's seat is their position in `players`.
 pub type Party {
   pub readonly town_name: Name,
+  pub readonly founder: Address,
   word: TownWord?,  // Only a private town has one.
   doors: Doors,
   lift_pace: LiftPace,
@@ -143,8 +144,8 @@ spec fn Party.mover(self) -> Seat? { try @game?.mover() }
 
 spec fn Party.turns_taken(self) -> Int { @game?.turns_taken else 0 }
 
-pub fn Party.new(town_name: Name, word: TownWord?, doors: Doors) -> Party {
-  Party { town_name, word, doors, lift_pace: LiftPace() }
+pub fn Party.new(town_name: Name, founder: Address, word: TownWord?, doors: Doors) -> Party {
+  Party { town_name, founder, word, doors, lift_pace: LiftPace() }
 }
 
 pub fn Party.names(self) -> List<Text> { @players.map(player => Text(player.name)) }

@@ -41,7 +41,7 @@ test "whoever comes and goes, a player is waited for until they leave or miss a 
   players: PlayerCount,
   seed: u64,
 ) {
-  var party = Party("tell", none, Doors(BucketLimit { ..doors.usual_pace, burst: 1_000_000 }))
+  var party = Party("tell", 1, none, Doors(BucketLimit { ..doors.usual_pace, burst: 1_000_000 }))
   for number in 0..players {
     _ = party.join(client_for(number), "p{number}", SeatKey.random(), none)
   }
@@ -96,7 +96,7 @@ test "whoever comes and goes, a computer plays just its own seat and those that 
   seed: u64,
 ) {
   var rng = random.new(seed)
-  var party = Party("tell", none, Doors(BucketLimit { ..doors.usual_pace, burst: 1_000_000 }))
+  var party = Party("tell", 1, none, Doors(BucketLimit { ..doors.usual_pace, burst: 1_000_000 }))
   is_person = List.filled_by(players, seat => seat == 0 or rng.below(3) > 0)
   for number in 0..players {
     _ = if is_person[number] {
@@ -161,7 +161,7 @@ test "whoever comes and goes, a computer plays just its own seat and those that 
 }
 
 test "a late tick doesn't charge a turn for the time before it began" {
-  var party = Party("tell", none, Doors(doors.usual_pace))
+  var party = Party("tell", 1, none, Doors(doors.usual_pace))
   for number in 0..2 {
     _ = party.join(client_for(number), "p{number}", SeatKey.random(), none)
   }

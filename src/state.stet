@@ -3,6 +3,7 @@
 import rate_limit { BucketLimit }
 import shared_state { KeyQueue, SharedState, Table, Tx, Visitor }
 import tasks
+import ./desertions { Desertions }
 import ./doors { Doors }
 import ./game { Game }
 import ./help
@@ -27,8 +28,8 @@ pub type State {
   parties: Table<Name, Party> = Table(),   // by the name of their town
   town_of: Table<Client, Name> = Table(),  // for exactly the clients that some party has
   waiting_for_computers: KeyQueue<Name> = KeyQueue(),
+  desertions: Desertions = Desertions(),
   arrival_pace: BucketLimit = doors.usual_pace,
-  deserted_game_limit: Int = 1000,  // The other towns are limited by the number of connections.
 }
 
 fn State.visit_tables(edit self, edit visitor: Visitor) {
@@ -36,6 +37,7 @@ fn State.visit_tables(edit self, edit visitor: Visitor) {
   @parties.visit(edit visitor)
   @town_of.visit(edit visitor)
   @waiting_for_computers.visit(edit visitor)
+  @desertions.visit_tables(edit visitor)
 }
 
 pub fn new(arrival_pace: BucketLimit) -> SharedState<State> {
@@ -205,17 +207,15 @@ fn State.list_towns(self) -> Text {
 
 fn State.join(edit self, edit tx: Tx, client: Client, town: Name, player: Name, word: TownWord?) {
   if @town_of.has(client) { fail Refusal.in_a_town }
-  if not @parties.has(town) and @is_crowded() { fail Refusal.too_many_towns }
+  if not @parties.has(town) and not @desertions.may_found(client.address) {
+    fail Refusal.too_many_towns
+  }
+
   key = SeatKey.random()
-  edit party = @parties.get_or_insert(town, Party(town, word, Doors(@arrival_pace)))
+  edit party = @parties.get_or_insert(town, Party(town, client.address, word, Doors(@arrival_pace)))
   news = party.join(client, player, key, word)
   @town_of.put(client, town)
   @announce(edit tx, town, news)
-}
-
-fn State.is_crowded(self) -> Bool {
-  @parties.size() >= @deserted_game_limit
-    and @parties.count((_, party) => party.clients().is_empty()) >= @deserted_game_limit
 }
 
 fn State.start(edit self, edit tx: Tx, client: Client) {
@@ -318,6 +318,12 @@ fn State.announce(edit self, edit tx: Tx, town: Name, news: Str) {
   for client in party.clients() { @outboxes.tell(edit tx, client, news) }
   if party.client_to_move() is some(client) { @outboxes.tell(edit tx, client, "Your turn.") }
   if party.is_finished() { return @close(town) }
+  if party.clients().is_empty() {
+    @desertions.add(town, party.founder)
+  } else {
+    @desertions.remove(town)
+  }
+
   if party.computers_position() is not none {
     @waiting_for_computers.push_back(town)
     tx.wake_all(computer_to_move)
@@ -330,4 +336,5 @@ fn State.close(edit self, town: Name) {
   for client in @parties.at(town).clients() { @town_of.remove(client) }
   @parties.remove(town)
   @waiting_for_computers.remove(town)
+  @desertions.remove(town)
 }

@@ -23,7 +23,7 @@ test "a thousand new towns don't close a game whose players have both dropped" {
   expect state.outboxes.take_output(returned).text.contains("[@  ]=( W )")
 }
 
-test "while a thousand games are deserted, founding a town is refused, and nothing else is" {
+test "an address with a thousand deserted games is refused a new town, and nothing else" {
   var state = State {}, tx = Tx.for_test(), keys = List<SeatKey>()
   cat = state.client_in(edit tx, "kish", "cat")
   for i in 0..1005 {
@@ -74,7 +74,7 @@ data Founded { name: Name, founder: Address, key: SeatKey, person: Client? }
 // Here an address may desert 2 games, and the server 20. Each town is handed to someone who may be
 // at another address, and is only started later, so an address can get well past its limit.
 test "whoever deserts games, founding is refused just as a plain count of them says" (seed: u64) {
-  var rng = random.new(seed), state = State { deserted_game_limit: 2 }, tx = Tx.for_test()
+  var rng = random.new(seed), state = State { desertions: Desertions(2) }, tx = Tx.for_test()
   var towns = List<Founded>()
   addresses = [2, 11, 40][rng.below(3)]
   for step in 0..150 {
@@ -198,7 +198,7 @@ test "whatever a crowd does, every client has one seat at most, and no game is s
   }
 
   expect state.parties.is_empty() and state.town_of.is_empty() and state.outboxes.is_empty()
-  expect state.waiting_for_computers.is_empty()
+  expect state.waiting_for_computers.is_empty() and state.desertions.is_empty()
 }
 
 // ## Late decisions

@@ -9,7 +9,10 @@ import server/listener { Connection }
 
 const too_many_towns = "error: the server has too many towns. Try again later"
 
-fn main() { with_server(desert_from_one_address) }
+fn main() {
+  with_server(desert_from_one_address)
+  with_server(desert_from_ten_addresses)
+}
 
 fn with_server<E>(scenario: fn(net.Port) fails E) {
   program = Env.get("PROGRAM") else panic("PROGRAM isn't set")
@@ -38,6 +41,14 @@ fn desert_from_one_address(port: net.Port) {
   _ = returner.ask(as_eve[500], "eve is back.")
   var dan = Caller(port, 2)
   dan.check("join kish dan", "dan joins kish (dan).")
+}
+
+fn desert_from_ten_addresses(port: net.Port) {
+  as_eve = List.filled_by(10_000, i => desert_game(port, 2 + i / 1000, "t{i}"))
+  var ann = Caller(port, 12), returner = Caller(port, 12)
+  ann.check("join ur ann", too_many_towns)
+  _ = returner.ask(as_eve[0], "eve is back.")
+  ann.check("join ur ann", "ann joins ur (ann).")
 }
 
 // Starts a game against a computer and drops, and returns the line to come back with.
