@@ -790,6 +790,77 @@ test "help gives the form for a private town" with scenarios {
   })
 }
 
+// ## Guessing a word
+
+const too_many_words = "error: too many wrong words. Try again later\n"
+
+fn with_public_server(scenario: fn()) {
+  scenarios.run(main, settings: ["--listen", "0.0.0.0:8090"], scenario)
+}
+
+// A connection from another machine, which closes when it's dropped. Unlike `send`, its methods
+// return as soon as the reply is there, so hardly any time passes.
+type Remote { socket: net.Conn, connection: listener.Connection }
+
+fn Remote.new(machine: Str) -> Remote {
+  socket = scenarios.host(machine).run_function(() => net.connect("server", 8090))
+  var connection = listener.wrap_outgoing(socket.id(), 1s)
+  expect connection.read_line(256).starts_with("Welcome")
+  Remote { socket, connection }
+}
+
+fn Remote.next_line(edit self) -> Text { "{@connection.read_line(256).utf8_lossy()}\n" }
+
+// Sends a line, and returns the next one that arrives.
+fn Remote.ask(edit self, line: Str) -> Text {
+  @connection.send("{line}\n")
+  @next_line()
+}
+
+// Sends a line on a new connection, and returns the reply.
+fn ask_from(machine: Str, line: Str) -> Text {
+  var caller = Remote(machine)
+  caller.ask(line)
+}
+
+test "after a hundred wrong words, an address has to wait, and another doesn't" with scenarios {
+  with_public_server(() => {
+    var ann = Remote("b"), bob = Remote("b")
+    expect ann.ask("join ur ann barley") == "ann joins ur (ann).\n"
+    for i in 0..100 { expect ask_from("a", "join ur eve guess{i}") == wrong_word }
+    for word in ["wheat", "", "barley"] {
+      expect ask_from("a", "join ur eve {word}") == too_many_words
+    }
+
+    expect bob.ask("join ur bob barley") == "bob joins ur (ann, bob).\n"
+    expect ann.next_line() == "bob joins ur (ann, bob).\n"
+    wait(2s)
+    expect ask_from("a", "join ur cat barley") == "cat joins ur (ann, bob, cat).\n"
+  })
+}
+
+test "wrong words for a town don't hold up a key, or another town's word" with scenarios {
+  with_private_town(() => {
+    _ = (send("bob", "join ur bob barley\n"), send("ann", "start\n"))
+    as_bob = rejoin_line(receive("bob"))
+    close("bob")
+    _ = (send("cat", "join kish cat reed\n"), receive("bob"), receive("dan"))
+
+    expect send("eve", "join ur eve wheat\n".repeat(101)) == wrong_word.repeat(100) + too_many_words
+    expect send("bob", as_bob).contains("bob is back.")
+    expect send("dan", "join kish dan reed\n") == "dan joins kish (cat, dan).\n"
+    expect send("eve", "join ur eve barley\n") == too_many_words
+  })
+}
+
+test "connections that guess at once share their address's hundred words" with scenarios {
+  with_private_town(() => {
+    guesses = "join ur eve wheat\n".repeat(40)
+    replies = simulate(only: [], () => tasks.map_index(3, i => send("p{i}", guesses))).join("")
+    expect replies.count(wrong_word) == 100 and replies.count(too_many_words) == 20
+  })
+}
+
 // ## Seats for computers
 
 const has_started = "error: that town's game has started already\n"
