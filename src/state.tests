@@ -201,6 +201,68 @@ test "whatever a crowd does, every client has one seat at most, and no game is s
   expect state.waiting_for_computers.is_empty() and state.desertions.is_empty()
 }
 
+// ## Guessing a word
+
+// Returns all that a new connection is told when it sends a line. It then drops.
+fn State.reply_to(edit self, edit tx: Tx, address: Address, line: Str) -> Text {
+  caller = @connect(edit tx, address)
+  _ = @outboxes.take_output(caller)
+  refusal = @refusal_of(edit tx, caller, line)
+  told = @outboxes.take_output(caller).text
+  @disconnect(edit tx, caller)
+  if refusal is some(refused) { "{told}error: {refused.message}\n" } else { told }
+}
+
+// In the model, a wrong word costs 1,000 ms of credit, and an address can save up 100,000.
+test "whoever guesses, each address has a hundred wrong words for a town, and then one a second" (
+  seed: u64,
+) {
+  var rng = random.new(seed), tx = Tx.for_test()
+  var state = State { arrival_pace: BucketLimit { ..doors.usual_pace, burst: 1_000_000 } }
+  towns = ["ur", "kish"]
+  hosts = towns.map(_ => state.connect(edit tx, club))
+  for at, town in towns {
+    state.run_lines(edit tx, hosts[at], ["join {town} ann barley"])
+  }
+
+  var credits = [[100_000; 2]; 2]  // by town, and then by address
+  for _ in 0..30 {
+    (at, address) = (rng.below(2), rng.below(2))
+    (town, host) = (towns[at], hosts[at])
+    match rng.below(12) {
+      0 => {
+        state.run_lines(edit tx, host, ["leave", "join {town} ann barley"])
+        credits[at] = [100_000; 2]
+      }
+      1..=3 => {
+        ms = [1, 999, 1000, 2500, 99_000, 500_000][rng.below(6)]
+        _ = tasks.sleep(Duration.from_ms(ms))
+        for edit in_town in credits {
+          for edit credit in in_town { credit = min(credit + ms, 100_000) }
+        }
+      }
+      else => {
+        word = ["barley", "wheat", ""][rng.below(3)]
+        for _ in 0..[1, 3, 60, 101][rng.below(4)] {
+          _ = state.outboxes.take_output(host)
+          reply = state.reply_to(edit tx, Address(address), "join {town} eve {word}")
+          if credits[at][address] < 1000 {
+            expect reply == "error: too many wrong words. Try again later\n"
+          } else if word == "barley" {
+            expect reply == "eve joins {town} (ann, eve).\n"
+            continue
+          } else {
+            expect reply == "error: that town is private, and that isn't its word\n"
+            credits[at][address] -= 1000
+          }
+
+          expect not state.outboxes.has_output(host)
+        }
+      }
+    }
+  }
+}
+
 // ## Late decisions
 
 fn State.run_lines(edit self, edit tx: Tx, client: Client, lines: [Str]) {
