@@ -25,13 +25,15 @@
 18. Computers and hints never hold up play in another town.
 19. Nobody can take up a rival's ladder.
 20. Taking up a ladder returns just that ladder to its owner, and changes no house and no points already scored.
-21. One address alone can't, by deserting games, keep another from founding or joining a town.
+21. One address alone can't, by deserting games or guessing words, keep another from founding or joining a town.
+22. Nobody can try a town's words faster than the limit from one address.
 
 ## Other rules that a player would notice
 - A name has 1 to 16 letters or digits, and capitals make no difference anywhere. A player's name only has to be unique in their town.
 - Seats go in the order of joining. Any player in a town may start its game, and nobody can join after that.
 - A town that's founded with a word is private until it closes, even if its founder leaves. A word has the form of a name, and one that doesn't is refused as a bad name is.
 - Joining a private town without its word is refused before anything is said of its names, seats or game. Nobody inside hears of that, and it doesn't count toward the limit on taking a seat. `rejoin` needs only the key.
+- An address with no wrong words left is told so first, even on a connection that's in a town. A `join` that's refused for its form, or for being in a town, tries no word and uses none up. A town that's founded anew starts every address afresh.
 - A word is refused for an open town that exists already, whether or not its game has started.
 - `towns` lists the first 50 open towns that are waiting, by name, and counts the rest of those.
 - A journey there and back is counted once, by its way out.

@@ -29,12 +29,13 @@ One server holds many towns, in memory. A turn may take three minutes, unless yo
 
 To play by yourself, send `join tell ann`, `computer enki easy` and `start`. In your turn, `hint` suggests a move.
 
-To play with friends alone, found a private town with a word, as in `join ur ann barley`, and tell them the word. `towns` doesn't show it. Guesses at a word aren't limited, so choose one that's hard to guess. It can have up to 16 letters or digits.
+To play with friends alone, found a private town with a word, as in `join ur ann barley`, and tell them the word. `towns` doesn't show it. Guesses are only slowed, as below, so choose a word that's hard to guess. It can have up to 16 letters or digits.
 
 ## Limits on an address
 One address is one IPv4 address or one IPv6 /48. **A club that shares an address, or callers behind one proxy, share its limits,** so one of them can use those up for the rest.
 
 - **Deserted games.** A game with no person connected counts against the address that founded its town. An address that has 1,000 or more can't found another town. Nobody can while there are 10,000 in all, counting at most 1,000 for each address. Joining a town that exists, `start` and `rejoin` still work then, and no game is closed.
+- **Wrong words.** For each private town, an address may send 100 wrong words at once, and then one a second, however many connections it uses. A missing word counts as wrong, and a right one doesn't count. While it has none left, its every `join` to that town is refused, even with the right word, and that uses nothing up. Other addresses, other towns and `rejoin` aren't affected.
 
 An address's open connections aren't limited, since a club may share one. A public server needs such a limit in front of it, or one caller can hold every connection and keep dropped players from coming back. Choose one that keeps callers' addresses, as a firewall does.
 
@@ -128,7 +129,8 @@ A refusal is one line that begins with `error: `. The line `Your turn.` says tha
 **Towns**
 - A command only changes its sender's own town, or one that it names in `join` or `rejoin`. So founding a town never closes a game in another.
 - A town that's founded with a word has that word, and nothing that's done in it changes the word. A command from outside only gets a seat there, or changes the town, if it has the word or one of the town's keys.
-- Joining with a wrong word, or with none, is refused as such before the town's names, seats or game are looked at. It sends nobody any news, and doesn't count toward the limit on taking a seat. A word for an open town is refused too.
+- Joining with a wrong word, or with none, is refused before the town's names, seats or game are looked at. It sends nobody else any news, and doesn't count toward the limit on taking a seat. A word for an open town is refused too.
+- A word is only tried once the server has found that the sender's address has a guess left for that town, and just the wrong ones are counted. That the count allows 100 and then one a second is only tested.
 
 ### Where the proofs stop
 The rules of building, turns and seats are proved for a game, given what the server tells it. It's only tested that the server passes on each move, lost connection and second as it should, and that a `join` never replaces a game that has the same town name.
@@ -150,5 +152,5 @@ These are only tested too:
 - **The game** uses no ports. In src/, each of grid, layout, routes, town, journeys, scoring, game and strategy (a computer's choice) builds on those before it.
 - **The rules that the claims use** are in building_rules, scoring_rules and strategy_rules, and in the spec functions of grid, layout and routes. They repeat the game's numbers on purpose, so change a rule in both places.
 - **What players read** is in drawing, reports, refusal and help.
-- **The server** is main, talk (one connection), protocol, state (all the towns), party (one town's players), doors, desertions, lift_pace, seat_key, town_word, outboxes, turn_clock and thinking (which runs computers and hints).
+- **The server** is main, talk (one connection), protocol, state (all the towns), party (one town's players), doors, desertions, guesses, lift_pace, seat_key, town_word, outboxes, turn_clock and thinking (which runs computers and hints).
 - src/main.tests plays against the server on a simulated network. On the built one, test/run.stet plays fifty full games, test/computers.stet times a game beside twenty against computers, test/strangers.stet reaches the limits on an address, and test/lifts.stet floods a rival with lifts.

@@ -15,6 +15,7 @@ import ./state { Shared, State }
 import ./strategy
 import ./talk
 import ./thinking { HintLine }
+import ./town_word { TownWord }
 import ./turn_clock
 
 // A key is only read to put it in its owner's outbox, and only a connection empties an outbox.
@@ -26,6 +27,10 @@ claim never uses SeatKey.matches except [Party.seat_with_key]
 claim never uses Party.seat_with_key except [State.rejoin]
 claim never uses Party.rejoin except [State.rejoin]
 claim never uses State.rejoin except [State.run]
+
+// A word is only tried by way of the function that counts wrong ones.
+claim never uses TownWord.matches except [Party.join]
+claim never uses Party.join except [State.join]
 
 // A move is never thought about on the thread that serves the towns.
 claim never uses strategy.choose except [thinking.decide]
@@ -51,7 +56,11 @@ fn serve(arrival_pace: BucketLimit) {
       connection => talk.handle_connection(edit connection),
       talk.send_goodbye,
       background: () => {
-        _ = tasks.all(() => turn_clock.run(turn_seconds), thinking.run_computers)
+        _ = tasks.all(
+          () => turn_clock.run(turn_seconds),
+          thinking.run_computers,
+          state.keep_forgetting_old_guesses,
+        )
       },
     )
     if not has_listened { tasks.quit(1) }

@@ -855,6 +855,7 @@ test "wrong words for a town don't hold up a key, or another town's word" with s
 
 test "connections that guess at once share their address's hundred words" with scenarios {
   with_private_town(() => {
+    for i in 0..3 { _ = receive("p{i}") }
     guesses = "join ur eve wheat\n".repeat(40)
     replies = simulate(only: [], () => tasks.map_index(3, i => send("p{i}", guesses))).join("")
     expect replies.count(wrong_word) == 100 and replies.count(too_many_words) == 20

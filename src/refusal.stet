@@ -10,6 +10,7 @@ pub table Refusal | message: Str {
   not_in_a_town   | "you aren't in a town. Try 'join TOWN NAME'"
   in_a_town       | "you're in a town already. Try 'leave' first"
   wrong_word      | "that town is private, and that isn't its word"
+  too_many_words  | "too many wrong words. Try again later"
   needless_word   | "that town is open, so it takes no word"
   name_taken      | "someone in that town has that name"
   town_is_full    | "that town has five players already"

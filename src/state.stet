@@ -6,6 +6,7 @@ import tasks
 import ./desertions { Desertions }
 import ./doors { Doors }
 import ./game { Game }
+import ./guesses { Guesses }
 import ./help
 import ./layout { Seat }
 import ./outboxes { Address, Client, Outboxes }
@@ -29,6 +30,7 @@ pub type State {
   town_of: Table<Client, Name> = Table(),  // for exactly the clients that some party has
   waiting_for_computers: KeyQueue<Name> = KeyQueue(),
   desertions: Desertions = Desertions(),
+  guesses: Guesses = Guesses(),
   arrival_pace: BucketLimit = doors.usual_pace,
 }
 
@@ -38,10 +40,17 @@ fn State.visit_tables(edit self, edit visitor: Visitor) {
   @town_of.visit(edit visitor)
   @waiting_for_computers.visit(edit visitor)
   @desertions.visit_tables(edit visitor)
+  @guesses.visit_tables(edit visitor)
 }
 
 pub fn new(arrival_pace: BucketLimit) -> SharedState<State> {
   shared_state.new(State { arrival_pace }, State.visit_tables)
+}
+
+pub fn keep_forgetting_old_guesses() {
+  while tasks.sleep(10s) is :woke {
+    shared_state.change(Shared, (state, _) => state.guesses.forget_old())
+  }
 }
 
 pub fn State.connect(edit self, edit tx: Tx, address: Address) -> Client {
@@ -88,9 +97,9 @@ pub fn State.run(edit self, edit tx: Tx, client: Client, command: Command) {
     founded.has_word(word)
   }
 
-  // Nobody hears of a wrong word. The refusal is sent afterward, to its sender alone.
+  // Nobody but its sender hears of a wrong word.
   claim if command is :join(town, _, _) and not (old self).is_opened_by(command, town) {
-    @outboxes == old @outboxes
+    @outboxes.differs_only_for(client, old @outboxes)
   }
 
   claim if command is :hint { self == old self }
@@ -206,6 +215,16 @@ fn State.list_towns(self) -> Text {
 }
 
 fn State.join(edit self, edit tx: Tx, client: Client, town: Name, player: Name, word: TownWord?) {
+  // A word is only tried for an address that has a guess left, and a wrong one always costs it one.
+  claim before Party.join(_) {
+    last Guesses.has_one_left(town: town, address: client.address) returned true
+  }
+
+  claim if Party.join failed Refusal.wrong_word { succeeds }
+  claim (Party.join failed Refusal.wrong_word)
+    == (Guesses.count_wrong(town: town, address: client.address) called)
+
+  if not @guesses.has_one_left(town, client.address) { fail Refusal.too_many_words }
   if @town_of.has(client) { fail Refusal.in_a_town }
   if not @parties.has(town) and not @desertions.may_found(client.address) {
     fail Refusal.too_many_towns
@@ -213,7 +232,12 @@ fn State.join(edit self, edit tx: Tx, client: Client, town: Name, player: Name, 
 
   key = SeatKey.random()
   edit party = @parties.get_or_insert(town, Party(town, client.address, word, Doors(@arrival_pace)))
-  news = party.join(client, player, key, word)
+  news = party.join(client, player, key, word) catch :wrong_word {
+    // This refusal can't be a failure, since the count would be dropped along with the draft.
+    @guesses.count_wrong(town, client.address)
+    return @outboxes.tell(edit tx, client, "error: {Refusal.wrong_word.message}")
+  }
+
   @town_of.put(client, town)
   @announce(edit tx, town, news)
 }
@@ -336,5 +360,6 @@ fn State.close(edit self, town: Name) {
   for client in @parties.at(town).clients() { @town_of.remove(client) }
   @parties.remove(town)
   @waiting_for_computers.remove(town)
+  @guesses.forget_town(town)
   @desertions.remove(town)
 }

@@ -198,7 +198,9 @@ test "whatever a crowd does, every client has one seat at most, and no game is s
   }
 
   expect state.parties.is_empty() and state.town_of.is_empty() and state.outboxes.is_empty()
-  expect state.waiting_for_computers.is_empty() and state.desertions.is_empty()
+  expect state.waiting_for_computers.is_empty()
+    and state.desertions.is_empty()
+    and state.guesses.is_empty()
 }
 
 // ## Guessing a word
@@ -237,6 +239,7 @@ test "whoever guesses, each address has a hundred wrong words for a town, and th
       1..=3 => {
         ms = [1, 999, 1000, 2500, 99_000, 500_000][rng.below(6)]
         _ = tasks.sleep(Duration.from_ms(ms))
+        if rng.below(2) == 0 { state.guesses.forget_old() }
         for edit in_town in credits {
           for edit credit in in_town { credit = min(credit + ms, 100_000) }
         }
@@ -261,6 +264,10 @@ test "whoever guesses, each address has a hundred wrong words for a town, and th
       }
     }
   }
+
+  _ = tasks.sleep(100s)
+  state.guesses.forget_old()
+  expect state.guesses.is_empty()
 }
 
 // ## Late decisions

@@ -8,10 +8,12 @@ import unix
 import server/listener { Connection }
 
 const too_many_towns = "error: the server has too many towns. Try again later"
+const too_many_words = "error: too many wrong words. Try again later"
 
 fn main() {
   with_server(desert_from_one_address)
   with_server(desert_from_ten_addresses)
+  with_server(guess_a_word)
 }
 
 fn with_server<E>(scenario: fn(net.Port) fails E) {
@@ -49,6 +51,23 @@ fn desert_from_ten_addresses(port: net.Port) {
   ann.check("join ur ann", too_many_towns)
   _ = returner.ask(as_eve[0], "eve is back.")
   ann.check("join ur ann", "ann joins ur (ann).")
+}
+
+fn guess_a_word(port: net.Port) {
+  var ann = Caller(port, 3), eve = Caller(port, 2), tried = 0
+  ann.check("join ur ann barley", "ann joins ur (ann).")
+  began = Clock.monotonic()
+  for _ in 0..200 {
+    eve.connection.send("join ur eve wheat\n".repeat(1000))
+    for _ in 0..1000 {
+      if eve.connection.read_line(256) != too_many_words { tried += 1 }
+    }
+  }
+
+  took = Clock.monotonic() - began
+  if not (100 <= tried <= 100 + took.seconds()) { panic("{tried} words were tried in {took}") }
+  var bob = Caller(port, 3)
+  bob.check("join ur bob barley", "bob joins ur (ann, bob).")
 }
 
 // Starts a game against a computer and drops, and returns the line to come back with.
