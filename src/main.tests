@@ -804,7 +804,7 @@ type Remote { socket: net.Conn, connection: listener.Connection }
 
 fn Remote.new(machine: Str) -> Remote {
   socket = scenarios.host(machine).run_function(() => net.connect("server", 8090))
-  var connection = listener.wrap_outgoing(socket.id(), 1s)
+  var connection = listener.wrap_outgoing(socket.id(), 10m)
   expect connection.read_line(256).starts_with("Welcome")
   Remote { socket, connection }
 }
@@ -1329,6 +1329,69 @@ test "a rival can't flood a player off the server by moving a ladder" with scena
     for _ in 0..20 { _ = send("bob", lift_and_replace.repeat(100)) }
     _ = receive("ann")
     expect send("ann", "ladders\n").contains("Your ladders: d4 e4.\n")
+  })
+}
+
+// Bob builds a room. In each turn after that, he moves its ladder 170 times and then passes.
+fn bury_rival() {
+  _ = tasks.sleep(1s)  // Ann joins first.
+  var bob = Remote("b"), lines = "room c4 b4\n", is_moving = false
+  _ = bob.ask("join tell bob\nstart")
+  loop {
+    line = bob.next_line()
+    if line.starts_with("The game is over") { return }
+    if line.starts_with("bob adds") or line == "bob passes.\n" { is_moving = false }
+    if line == "Your turn.\n" and not is_moving {
+      bob.connection.send(replace(edit lines, lift_and_replace.repeat(170) + "pass\n"))
+      is_moving = true
+    }
+  }
+}
+
+// Ann reads 240 bytes a second. She builds a room, and then passes whenever it's her turn.
+fn read_slowly() {
+  var ann = Remote("a"), move = "room d4 e4\n"
+  _ = ann.ask("join tell ann")
+  loop {
+    line = ann.next_line()
+    _ = tasks.sleep(1s * line.size / 240)
+    expect not line.contains("runs out of time") and not line.starts_with("error")
+    if line.starts_with("The game is over") { return }
+    if line == "Your turn.\n" {
+      ann.connection.send(replace(edit move, "pass\n"))
+      ann.connection.flush()
+    }
+  }
+}
+
+test "a slow reader gets all her turns, however often a rival tries to move a ladder"
+    with scenarios {
+  with_public_server(() => { _ = tasks.all(bury_rival, read_slowly) })
+}
+
+const out_of_lifts = "error: you have taken up three ladders in this turn\n"
+
+test "a player may take up three ladders in a turn, and only a new turn renews them"
+    with scenarios {
+  with_server(() => {
+    (_, as_bob) = start_with_keys()
+    open_with_two_ladders()
+    _ = send("bob", "try lift b4 c4\nlift d4 e4\n".repeat(10))
+    replies = send("bob", lift_and_replace.repeat(3))
+    expect replies.count("bob takes up") == 3 and not replies.contains("error")
+
+    _ = receive("ann")
+    expect send("bob", "lift b4 c4\n") == out_of_lifts
+    expect send("bob", "lift d4 e4\n") == "error: you have no ladder there\n"
+    expect send("bob", "try lift b4 c4\n")
+      .contains("$ bob         5           0          0           2       3      -5\n")
+    expect receive("ann") == ""
+
+    close("bob")
+    _ = (receive("bob"), send("bob", as_bob))
+    expect send("bob", "lift b4 c4\n") == out_of_lifts
+    _ = (send("bob", "pass\n"), send("ann", "pass\npass\n"), receive("bob"))
+    expect send("bob", "lift b4 c4\n").starts_with("bob takes up the ladder from b4 to c4.\n")
   })
 }
 
