@@ -431,3 +431,67 @@ test "if four rivals all move ladders as fast as they can, the news fits in an o
   news = state.outboxes.take_output(clients[0]).text
   expect news.count("takes up") == 4 * 6 and news.ends_with("Your turn.\n")
 }
+
+// Runs a line on a draft, as the server does, for a client who is keeping up with their news.
+fn State.attempt(edit self, edit tx: Tx, client: Client, line: Str) {
+  _ = @outboxes.take_output(client)
+  var draft = copy self
+  draft.run(edit tx, client, protocol.parse(line)) catch _ { return }
+  self = take draft
+}
+
+type Habit = moves_ladder | comes_and_goes | is_stood_in_for | looks
+
+// README.md's reading speed rests on these numbers. Names are as long as they can be.
+test "however long rivals keep at it, each sends 9 KB for a turn, and 200 bytes a second besides" {
+  var state = State {}, tx = Tx.for_test()
+  names = List.filled_by(5, seat => "{seat}".repeat(16))
+  clients = names.map(name => state.client_in(edit tx, "tell", Name(name)))
+  keys = clients.map(client => state.parties.at("tell").key_of(client).expose())
+  state.run_lines(edit tx, clients[0], ["start", "room e3 e4"])
+  ladders = ["", "e2 d2", "e1 d1", "f1 f2", "g1 g2"]
+  for seat in 1..5 {
+    state.run_lines(edit tx, clients[seat], ["room {ladders[seat]}"])
+  }
+
+  _ = state.outboxes.take_output(clients[0])
+
+  (first, second) = (each(Habit.all), each(Habit.all))
+  var sent = 0, seconds = 0
+  for mover in 1..5 {
+    for _ in 0..20 {
+      for rival in 1..5 {
+        (client, rejoin) = (clients[rival], "rejoin tell {keys[rival]}")
+        for habit in [first, second, first, second] {
+          // A mover who left would end the turn.
+          if habit is :comes_and_goes | :is_stood_in_for and rival != mover {
+            state.attempt(edit tx, client, "leave")
+          }
+
+          if habit is :is_stood_in_for {
+            state.attempt(edit tx, clients[mover], "standin {names[rival]}")
+          }
+
+          lines: List<Text> = match habit {
+            :moves_ladder => ["lift {ladders[rival]}", "ladder {ladders[rival]}"]
+            :comes_and_goes | :is_stood_in_for => [rejoin]
+            :looks => ["map", "try lift {ladders[rival]}", "hint", "start"]
+          }
+
+          for line in lines { state.attempt(edit tx, client, line) }
+          sent += state.outboxes.take_output(clients[0]).text.size
+        }
+      }
+
+      expect sent <= 9000 * mover + 4 * 200 * (10 + seconds)
+      _ = tasks.sleep(1s)
+      seconds += 1
+    }
+
+    if mover < 4 {
+      state.attempt(edit tx, clients[mover + 1], "rejoin tell {keys[mover + 1]}")
+    }
+
+    state.run_lines(edit tx, clients[mover], ["pass"])
+  }
+}
