@@ -1,8 +1,7 @@
 # Notes
 
 ## Open questions
-- Should a player be able to take up a household's last way to the well? The ticket for `lift` doesn't list that as a refusal, but rule 1 forbids it, so it's refused as any such move is.
-- Is it all right that very quick lifts are slowed? The ticket gives no limit, but `lift` and `ladder` can be repeated without end, and each sends everyone a map, which would break rule 10. Refusing them would break rule 8, so they wait instead, as below.
+None.
 
 ## Rules that must always hold
 1. No building move, including `lift`, leaves any household without a way to the well.
@@ -12,9 +11,9 @@
 5. Nobody moves out of turn, or takes or raises another player's room, and a refused move changes nothing.
 6. No player can hold up a game by going quiet, leaving, coming back or not reading.
 7. A seat's key is told only to its own player, and only that key gives the seat back.
-8. A move that keeps the building rules is accepted in its player's turn, and builds just what was asked.
+8. A move that keeps the building rules, including that of three lifts in a turn, is accepted in its player's turn, and builds just what was asked.
 9. Each round is scored once, and adds to the points of the rounds before.
-10. A player who is reading their news can't be disconnected by a flood of it from someone else.
+10. A player who reads their news as fast as README.md says can't be disconnected by a flood of it from someone else.
 11. Nobody without a private town's word or one of its keys gets a seat there, or changes anything for the people in it.
 12. The server never shows or logs a town's word.
 13. A player who loses their connection has at least one whole turn of their own to come back in, if the game has one left for them, whatever anyone else does.
@@ -40,8 +39,8 @@
 - Favors are a balance that may go below zero, so a household never stays at home for want of one.
 - The well's plot and the fields are ground, and can be walked across. A household's own roof, where it starts, doesn't count as crossed. A player's own households do count toward a busy roof.
 - A move's own ladder goes up after its room or floor, so it may be one that the move has just sent back.
-- `lift` is checked for plots that share a side, then for the player's own ladder, and then for the well. So to move a ladder that's someone's only way to the well, place another first.
-- Each seat can take up six ladders at once, and then one a second. A quicker `lift` waits for that, along with its connection's later commands, and is then judged as the game stands. The clock runs meanwhile. A refused lift or a `try` neither counts nor waits.
+- `lift` is checked for plots that share a side, then for the player's own ladder, then for the well, and last for the turn's limit. So to move a ladder that's someone's only way to the well, place another first.
+- Refused lifts don't count toward a turn's three, and `try lift` neither counts nor meets that limit. Only a new turn renews the three, and `rejoin` doesn't.
 - A ladder that a stand-in placed belongs to the seat, so its player may take it up.
 - `try` works out of turn, and nobody else sees it.
 - A player is warned 20 seconds before their time runs out, and then passes. No `ladder`, `lift` or `rejoin` restarts the clock. It counts whole seconds, so a turn may be up to a second short. A server that's behind with its work ends a turn as soon as it gets to it.

@@ -45,7 +45,7 @@ The grid runs from a1 to i7. The well is at e4, the fields are columns a and i, 
 **Building.** On your turn, add a room, raise a floor or pass.
 - A room goes on mud, and shares a wall with a house or the well. You can raise your own house to three floors.
 - You have three ladders, which you place with your move or before it. A ladder climbs exactly one floor, and anyone may use it. Building on a plot sends the ladders that touch it back to their owners.
-- In your turn, you may take up a ladder of your own, and place it again at once. Routes may get longer for it, or the fields be out of reach.
+- In your turn, you may take up a ladder of your own, and place it again at once. You may take up three in a turn. Routes may get longer for it, or the fields be out of reach.
 - No move may leave any household without a way to the well.
 
 **Walking.** After each round, every household goes to the well, and to the fields if it can.
@@ -78,7 +78,7 @@ Thinking is done on other threads, and takes up to about 20 ms a move. Towns tak
 | `computer NAME easy`, `computer NAME hard`, `dismiss NAME` | Seats or removes a computer, before the start |
 | `room PLOT [TO]`, `raise PLOT [TO]` | Builds, with a ladder to TO if that's given, and ends your turn |
 | `ladder PLOT TO`, `pass` | Places a ladder without ending your turn, or ends it |
-| `lift PLOT TO` | Takes your ladder between those plots back into your hand, without ending your turn |
+| `lift PLOT TO` | Takes your ladder between those plots back into your hand, up to three times in a turn, without ending it |
 | `try MOVE` | Shows what a move would do to everyone's points, as in `try room e3 e4` |
 | `hint` | Says what hard would do next in your turn, if the game began with no other person |
 | `standin NAME` | Has a hard computer play for a person who has left |
@@ -87,7 +87,7 @@ Thinking is done on other threads, and takes up to about 20 ms a move. Towns tak
 | `leave`, `quit`, `rejoin TOWN KEY` | Leaves, or comes back with the key that you got at the start |
 | `rules`, `help` | Explains all this |
 
-Everyone is sent a map for each `lift`, so a seat can take up six ladders at once, and then one a second. A quicker one isn't refused, but waits.
+**To be safe from your rivals' news, read at least 500 bytes a second for each rival,** so 2,000 in a game of five. A rival's turn sends you about 9 KB at most, and each rival may have two turns between yours. Their coming and going adds 2 KB at once, and then 200 bytes a second. At that speed you're never much over a minute behind, so read faster if turns are shorter than the usual three minutes. Four rivals together could send some 80 KB at once. The server keeps 64 KB for you, and the network's buffers have to hold the rest, as usual ones do.
 
 A refusal is one line that begins with `error: `. The line `Your turn.` says that it's your move, and may be repeated.
 
@@ -97,6 +97,7 @@ A refusal is one line that begins with `error: `. The line `Your turn.` says tha
 - A move is accepted if it's the player's turn and it keeps the building rules above, and otherwise it's refused and leaves the game as it was.
 - An accepted move builds just what was asked, and a room or a raise sends back just the ladders that touch its plot. No move changes a rival's house. No house covers the well or a field, every ladder fits, no two share a side, and nobody has more than three standing.
 - Nobody can take up a rival's ladder. A lift returns just the ladder that was named to its owner, changes no house and no points already scored, and doesn't end the turn.
+- A fourth lift in a turn is refused, and each turn starts with three. So a turn has at most nine moves before the one that ends it.
 
 **Walking**
 - Each household sets out once a round on each errand. Its route can be walked, no other is cheaper, and any that's as cheap loses the tie-break. It only stays at home if there's no route.
@@ -139,7 +140,7 @@ The proofs are about work that finishes without a panic (an internal error). The
 
 These are only tested too:
 - Reading a line as a command, including the names of plots, and handing it to the right town.
-- That only very quick lifts wait, that they're then played, and that moving ladders can't flood a rival off the server.
+- How many bytes rivals can send a player, and that a slow reader still gets her turns. That's with small towns, and the sizes above for the largest map were worked out by hand.
 - What players are shown, including the list from `ladders`, and that each message goes to the connection that it's for.
 - That keys are random, and that nothing else gives one away, such as the code that holds keys (src/seat_key.stet) or an echo of the line that held the key. Two games that differ only in their keys are tested to send the same bytes. Nothing checks how long a reply takes.
 - That the right word lets a friend in, that `towns` leaves out private towns, and that no word is shown or logged.
@@ -152,5 +153,5 @@ These are only tested too:
 - **The game** uses no ports. In src/, each of grid, layout, routes, town, journeys, scoring, game and strategy (a computer's choice) builds on those before it.
 - **The rules that the claims use** are in building_rules, scoring_rules and strategy_rules, and in the spec functions of grid, layout and routes. They repeat the game's numbers on purpose, so change a rule in both places.
 - **What players read** is in drawing, reports, refusal and help.
-- **The server** is main, talk (one connection), protocol, state (all the towns), party (one town's players), doors, desertions, guesses, lift_pace, seat_key, town_word, outboxes, turn_clock and thinking (which runs computers and hints).
+- **The server** is main, talk (one connection), protocol, state (all the towns), party (one town's players), doors, desertions, guesses, seat_key, town_word, outboxes, turn_clock and thinking (which runs computers and hints).
 - src/main.tests plays against the server on a simulated network. On the built one, test/run.stet plays fifty full games, test/computers.stet times a game beside twenty against computers, test/strangers.stet reaches the limits on an address, and test/lifts.stet floods a rival with lifts.

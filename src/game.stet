@@ -11,14 +11,21 @@ pub const min_players = 2
 
 pub type PlayerCount = Int where min_players <= it <= max_players
 
+// That's enough to move all of a player's ladders. Everyone is sent a map for each lift, so with
+// no limit a rival could bury them in news.
+const lifts_per_turn = 3
+
 pub data OutOfTurn {}
+pub data OutOfLifts {}
 
 pub type Game {
   pub readonly players: PlayerCount,
   pub readonly town: Town,
   pub readonly tallies: Tallies,
   pub readonly turns_taken: Size,
+  pub readonly lifts_made: Size,  // in this turn
 }
+  claim @lifts_made <= 3
   // All the favors that have been paid have been received.
   claim is_balanced(@tallies)
   claim every method { @players == old @players }
@@ -40,6 +47,7 @@ pub spec fn seat_for(turn: Int, players: PlayerCount) -> Int {
 spec fn is_next_turn(before: Game, after: Game) -> Bool {
   layout = after.town.layout
   after.turns_taken == before.turns_taken + 1
+    and after.lifts_made == 0
     and if after.turns_taken % after.players == 0 {
       every seat: Seat {
         is_scored(seat, layout, journeys.plan(layout), before.tallies[seat], after.tallies[seat])
@@ -52,6 +60,7 @@ spec fn is_next_turn(before: Game, after: Game) -> Bool {
 // No turn has been taken, nothing is built and nobody has a point.
 pub spec fn Game.is_new(self) -> Bool {
   @turns_taken == 0
+    and @lifts_made == 0
     and (every seat: Seat { @tallies[seat] == Tally {} })
     and every plot: Plot { @town.layout.houses[plot] is none }
 }
@@ -59,7 +68,7 @@ pub spec fn Game.is_new(self) -> Bool {
 pub fn Game.new(players: PlayerCount) -> Game {
   claim result.players == players and result.is_new()
 
-  Game { players, town: Town(), tallies: scoring.blank, turns_taken: 0 }
+  Game { players, town: Town(), tallies: scoring.blank, turns_taken: 0, lifts_made: 0 }
 }
 
 // These let each player open the same number of rounds.
@@ -88,20 +97,45 @@ pub fn Game.is_between_rounds(self) -> Bool { @turns_taken % @players == 0 }
 // Placing a ladder by itself or taking one up is quick work, and the player may go on.
 pub fn ends_turn(move: Move) -> Bool { move is not :ladder(_, _) | :lift(_, _) }
 
+// It's the player's turn, and the move keeps the building rules and isn't the turn's fourth lift.
+pub spec fn Game.allows(self, player: Seat, move: Move) -> Bool {
+  @mover() == player
+    and is_allowed(@town.layout, player, move)
+    and (move is not :lift(_, _) or @lifts_made < 3)
+}
+
+// The most moves that the player could yet make without ending the turn.
+spec fn Game.quick_moves_left(self, player: Seat) -> Int {
+  2 * (3 - @lifts_made) + 3 - @town.layout.ladders.count(ladder => ladder.owner == player)
+}
+
 pub fn Game.play(edit self, player: Seat, move: Move) {
-  claim succeeds == (old @mover() == player and is_allowed(old @town.layout, player, move))
+  claim succeeds == (old self).allows(player, move)
   claim if fails { self == old self }
   claim if succeeds { is_built(old @town.layout, player, move, @town.layout) }
   claim if succeeds {
     if move is :ladder(_, _) | :lift(_, _) {
-      @turns_taken == old @turns_taken and @tallies == old @tallies
+      @turns_taken == old @turns_taken
+        and @tallies == old @tallies
+        and @lifts_made == old @lifts_made + if move is :lift(_, _) { 1 } else { 0 }
     } else {
       is_next_turn(old self, self)
     }
   }
 
+  // Whatever a player does, a turn has nine moves at most before the one that ends it.
+  claim if succeeds and @turns_taken == old @turns_taken {
+    0 <= @quick_moves_left(player) < old @quick_moves_left(player) <= 9
+  }
+
   if @mover() != player { fail OutOfTurn {} }
-  @town = @town.after(player, move)
+  built = @town.after(player, move)
+  if move is :lift(_, _) {
+    if @lifts_made == lifts_per_turn { fail OutOfLifts {} }
+    @lifts_made += 1
+  }
+
+  @town = built
   if ends_turn(move) { @end_turn(player) }
 }
 
@@ -113,6 +147,7 @@ pub fn Game.end_turn(edit self, player: Seat) {
 
   if @mover() != player { fail OutOfTurn {} }
   @turns_taken += 1
+  @lifts_made = 0
   if @is_between_rounds() {
     scoring.score(edit @tallies, @town.layout, journeys.plan(@town.layout))
   }

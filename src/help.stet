@@ -39,7 +39,8 @@ pub const rules: Text = """
   - You have three ladders. Place them with your move, or before it.
     A ladder climbs exactly one floor, and anyone may use it.
   - In your turn, 'lift' takes up a ladder of your own, and you may place it
-    again at once. 'ladders' says which are yours.
+    again at once. You may take up three ladders in a turn.
+    'ladders' says which are yours.
   - Building on a plot sends the ladders that touch it back to their owners.
   - No move may leave any household without a way to the well.
 

@@ -1395,50 +1395,31 @@ test "a player may take up three ladders in a turn, and only a new turn renews t
   })
 }
 
-test "a seat takes up six ladders at once and then one a second, and none is refused"
-    with scenarios {
-  with_two_ladders(() => {
-    _ = send("bob", "try lift b4 c4\nlift d4 e4\n".repeat(10))
-    began = checkpoint()
-    expect send("bob", lift_and_replace.repeat(9) + "pass\n").count("takes up") == 6
-    for seconds in 1..=3 {
-      wait(Duration.from_ms(began.at - checkpoint().at + 1000 * seconds))
-      reply = receive("bob")
-      expect reply.count("takes up") == 1 and reply.count("places a ladder") == 1
-      expect reply.contains("bob passes.") == (seconds == 3) and not reply.contains("error")
-    }
-
-    expect receive("ann").count("bob takes up") == 9
-    expect send("ann", "lift d4 e4\nladder d4 e4\n".repeat(6)).count("takes up") == 6
-  })
-}
-
-test "only a lift that's allowed waits, and a new connection gets no more of them" with scenarios {
+test "a fourth lift is refused at once, and a new connection gets no more of them" with scenarios {
   with_server(() => {
     (_, as_bob) = start_with_keys()
     open_with_two_ladders()
-    expect send("bob", lift_and_replace.repeat(6) + "lift d4 e4\nlift b4 c4\n")
-      .ends_with("error: you have no ladder there\n")
-    expect not send("new", as_bob + lift_and_replace.repeat(2)).contains("takes up")
+    expect send("bob", lift_and_replace.repeat(3) + "lift b4 c4\n").ends_with(out_of_lifts)
+    expect send("new", as_bob + "lift b4 c4\n").ends_with(out_of_lifts)
 
-    // The lift that was waiting on the old connection is never made.
-    wait(5s)
-    news = receive("new")
-    expect news.count("takes up") == 2 and not news.contains("error")
+    // Her two turns in a row have three lifts each.
+    _ = (send("new", "pass\n"), receive("ann"))
+    turn = "lift d4 e4\nladder d4 e4\n".repeat(4) + "pass\n"
+    replies = send("ann", turn.repeat(2))
+    expect replies.count("ann takes up") == 6 and replies.count(out_of_lifts) == 2
   })
 }
 
-test "moving a ladder buys no time, and a lift that waits past its turn is refused" with scenarios {
+test "moving a ladder buys no time, and a turn that runs out renews the lifts" with scenarios {
   with_quick_game((_, _) => {
     _ = send("ann", "room d4 e4\n")
     began = checkpoint()
     _ = send("bob", "room c4 b4\n")
+    wait(5s)
     _ = send("bob", lift_and_replace.repeat(30))
     expect receive_timeout("ann", began).contains("bob runs out of time")
-
-    wait(2s)
-    expect receive("bob").ends_with("error: it isn't your turn\n")
-    expect receive("ann") == ""
+    expect send("bob", "lift b4 c4\n").ends_with("error: it isn't your turn\n")
+    expect send("ann", "lift d4 e4\n").starts_with("ann takes up")
   })
 }
 
@@ -1457,6 +1438,7 @@ test "help and the rules explain taking up a ladder" with scenarios {
   with_server(() => {
     expect send("ann", "help\n").contains("\n{each("lift PLOT TO", "ladders")}  ")
     expect send("ann", "rules\n").contains("'lift' takes up a ladder of your own")
+    expect send("ann", "rules\n").contains("You may take up three ladders in a turn.")
   })
 }
 

@@ -5,7 +5,6 @@ import ./doors { Doors }
 import ./drawing
 import ./game { Game, OutOfTurn, PlayerCount, seat_for }
 import ./layout { Seat, max_players }
-import ./lift_pace { LiftPace }
 import ./outboxes { Address, Client }
 import ./protocol { Name }
 import ./refusal { Refusal }
@@ -33,7 +32,6 @@ pub type Party {
   pub readonly founder: Address,
   word: TownWord?,  // Only a private town has one.
   doors: Doors,
-  lift_pace: LiftPace,
   players: List<Player> = [],
   game: Game? = none,
   seconds_used: Size = 0,  // of the current turn
@@ -145,7 +143,7 @@ spec fn Party.mover(self) -> Seat? { try @game?.mover() }
 spec fn Party.turns_taken(self) -> Int { @game?.turns_taken else 0 }
 
 pub fn Party.new(town_name: Name, founder: Address, word: TownWord?, doors: Doors) -> Party {
-  Party { town_name, founder, word, doors, lift_pace: LiftPace() }
+  Party { town_name, founder, word, doors }
 }
 
 pub fn Party.names(self) -> List<Text> { @players.map(player => Text(player.name)) }
@@ -328,10 +326,7 @@ pub fn Party.start(edit self, client: Client) -> Text {
 }
 
 pub fn Party.play(edit self, client: Client, move: Move) -> Text {
-  claim succeeds
-    == (old @game is some(was)
-      and was.mover() == old @seat_of(client)
-      and is_allowed(was.town.layout, old @seat_of(client), move))
+  claim succeeds == (old @game is some(was) and was.allows(old @seat_of(client), move))
   claim if succeeds and old @game is some(was) and @game is some(now) {
     is_built(was.town.layout, old @seat_of(client), move, now.town.layout)
       and (now.turns_taken == was.turns_taken) == (move is :ladder(_, _) | :lift(_, _))
@@ -346,8 +341,6 @@ fn Party.play_as(edit self, seat: Seat, move: Move) -> Text {
   news = "{reports.move_news(@players[seat].name, move)}\n{drawing.map(playing.town.layout)}"
   if game.ends_turn(move) { @begin_next_turn(news) } else { "{news}\n{@status()}" }
 }
-
-pub fn Party.count_lift(edit self, client: Client) { @lift_pace.count(@seat_of(client)) }
 
 pub fn Party.pass(edit self, client: Client) -> Text {
   claim succeeds == (old @mover() == old @seat_of(client))

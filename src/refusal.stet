@@ -27,6 +27,7 @@ pub table Refusal | message: Str {
 }
 
 pub const out_of_turn: Text = "it isn't your turn"
+pub const out_of_lifts: Text = "you have taken up three ladders in this turn"
 
 pub fn explain(forbidden: Forbidden) -> Text {
   match forbidden {

@@ -124,13 +124,7 @@ pub fn State.run(edit self, edit tx: Tx, client: Client, command: Command) {
       @outboxes.tell(edit tx, client, "You have left {town}.")
     }
     :start => @start(edit tx, client)
-    :play(move) => @change_party(edit tx, client, party => {
-      news = party.play(client, move)
-
-      // This comes second, so that a refusal never waits. If it's too soon, the draft is dropped.
-      if move is :lift(_, _) { party.count_lift(client) }
-      news
-    })
+    :play(move) => @change_party(edit tx, client, party => party.play(client, move))
     :pass => @change_party(edit tx, client, party => party.pass(client))
     :stand_in(name) => @change_party(edit tx, client, party => party.stand_in(name))
     :preview(move) =>

@@ -429,7 +429,7 @@ test "if four rivals all move ladders as fast as they can, the news fits in an o
   }
 
   news = state.outboxes.take_output(clients[0]).text
-  expect news.count("takes up") == 4 * 6 and news.ends_with("Your turn.\n")
+  expect news.count("takes up") == 4 * 3 and news.ends_with("Your turn.\n")
 }
 
 // Runs a line on a draft, as the server does, for a client who is keeping up with their news.

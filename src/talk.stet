@@ -3,8 +3,7 @@ import net
 import shared_state
 import tasks
 import server/listener
-import ./game { OutOfTurn }
-import ./lift_pace { TooSoon }
+import ./game { OutOfLifts, OutOfTurn }
 import ./outboxes { Client }
 import ./protocol
 import ./refusal { Refusal }
@@ -71,6 +70,7 @@ fn handle_line(edit connection: listener.Connection, client: Client, line: [u8])
       Refusal(refused) => refused.message
       Forbidden(forbidden) => refusal.explain(forbidden)
       OutOfTurn(_) => refusal.out_of_turn
+      OutOfLifts(_) => refusal.out_of_lifts
       listener.EndReason(ending) => fail ending
     }
 
@@ -83,18 +83,7 @@ fn handle_line(edit connection: listener.Connection, client: Client, line: [u8])
 
 fn run_line(edit connection: listener.Connection, client: Client, line: [u8]) {
   command = protocol.parse(line)
-  loop {
-    shared_state.change(
-      Shared,
-      (state, tx) => state.run(edit tx, client, command),
-    ) catch TooSoon(too_soon) {
-      connection.flush()  // Earlier replies shouldn't wait for this one.
-      if tasks.sleep(too_soon.wait) is :woke { continue }
-    }
-
-    break
-  }
-
+  shared_state.change(Shared, (state, tx) => state.run(edit tx, client, command))
   if command is :hint {
     connection.flush()  // Earlier replies shouldn't wait for this one.
     thinking.give_hint(client)

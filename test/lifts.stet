@@ -1,4 +1,4 @@
-// Checks on the built server that a flood of lifts is slowed, and holds up nobody else.
+// Checks on the built server that a flood of lifts is refused after three, and holds up nobody.
 import exec
 import net
 import settings
@@ -32,12 +32,17 @@ fn flood(port: net.Port) {
   _ = ask(edit ann, "start\nroom d4 e4", "ann adds")
   _ = ask(edit bob, "room c4 b4", "bob adds")
 
-  began = Clock.monotonic()
-  _ = ask(edit bob, "lift b4 c4\nladder b4 c4\n".repeat(2000), "bob takes up")
-  _ = tasks.sleep(3s)  // Ann is behind with her reading.
+  // Ann reads nothing meanwhile.
+  bob.send("lift b4 c4\nladder b4 c4\n".repeat(2000) + "pass\n")
+  var refusals = 0
+  loop {
+    heard = bob.read_line(256).utf8_lossy()
+    if heard == "bob passes." { break }
+    if heard == "error: you have taken up three ladders in this turn" { refusals += 1 }
+  }
+
   lifts = ask(edit ann, "ladders", "Your ladders: d4 e4.").count("bob takes up")
-  took = Clock.monotonic() - began
-  if not (6 < lifts <= 6 + took.seconds()) { panic("there were {lifts} lifts in {took}") }
+  if lifts != 3 or refusals != 1997 { panic("there were {lifts} lifts and {refusals} refusals") }
 }
 
 // Sends a line, and returns what comes before one that begins with `reply`.
