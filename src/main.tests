@@ -682,6 +682,49 @@ test "a second drop is judged afresh, and buys that turn no time" with scenarios
   })
 }
 
+// ## Pauses
+
+// Ann has just started a game against bob, and each turn may take five seconds.
+fn with_five_second_turns(scenario: fn(Checkpoint)) {
+  scenarios.run(main, settings: ["--listen", "127.0.0.1:8090", "--turn-seconds", "5"], () => {
+    for player in ["ann", "bob"] { _ = join("tell", player) }
+    began = checkpoint()
+    _ = send("ann", "start\n")
+    scenario(began)
+  })
+}
+
+fn wait_until(since: Checkpoint, time: Duration) {
+  wait(Duration.from_ms(since.at - checkpoint().at) + time)
+}
+
+// Returns what has arrived already, or does within 10 ms. That takes a tenth of a second more.
+fn glance(connection: Str) -> Text { write_bytes(connection, "", 10ms).bytes().utf8_lossy() }
+
+test "a turn whose time passes in a pause runs out as the server resumes" with scenarios {
+  with_five_second_turns(_ => {
+    scenarios.main_host().pause(10s)
+    if each(false, true) { _ = write_bytes("ann", "room d4 e4\n", 10ms) }
+    wait(10s)
+    for player in ["ann", "bob"] {
+      expect moves_in(glance(player)) == ["ann runs out of time, and passes."]
+    }
+
+    wait(3s)
+    expect send("ann", "room d4 e4\n") == "error: it isn't your turn\n"
+  })
+}
+
+test "a pause early in a turn doesn't make it longer" with scenarios {
+  with_five_second_turns(began => {
+    scenarios.main_host().pause(3s)
+    wait_until(began, 4s)
+    expect not glance("bob").contains("runs out of time")
+    wait_until(began, 5s)
+    expect glance("bob").starts_with("ann runs out of time, and passes.\n")
+  })
+}
+
 // ## Private towns
 
 const wrong_word = "error: that town is private, and that isn't its word\n"
