@@ -684,13 +684,15 @@ test "a second drop is judged afresh, and buys that turn no time" with scenarios
 
 // ## Pauses
 
-// Ann has just started a game against bob, and each turn may take five seconds.
-fn with_five_second_turns(scenario: fn(Checkpoint)) {
+// Ann has just started a game against bob, and each turn may take five seconds. The scenario is
+// given when the server began, and when her turn did.
+fn with_five_second_turns(scenario: fn(Checkpoint, Checkpoint)) {
   scenarios.run(main, settings: ["--listen", "127.0.0.1:8090", "--turn-seconds", "5"], () => {
+    server_began = checkpoint()
     for player in ["ann", "bob"] { _ = join("tell", player) }
     began = checkpoint()
     _ = send("ann", "start\n")
-    scenario(began)
+    scenario(server_began, began)
   })
 }
 
@@ -702,7 +704,7 @@ fn wait_until(since: Checkpoint, time: Duration) {
 fn glance(connection: Str) -> Text { write_bytes(connection, "", 10ms).bytes().utf8_lossy() }
 
 test "a turn whose time passes in a pause runs out as the server resumes" with scenarios {
-  with_five_second_turns(_ => {
+  with_five_second_turns((_, _) => {
     scenarios.main_host().pause(10s)
     if each(false, true) { _ = write_bytes("ann", "room d4 e4\n", 10ms) }
     wait(10s)
@@ -716,12 +718,31 @@ test "a turn whose time passes in a pause runs out as the server resumes" with s
 }
 
 test "a pause early in a turn doesn't make it longer" with scenarios {
-  with_five_second_turns(began => {
+  with_five_second_turns((_, began) => {
     scenarios.main_host().pause(3s)
     wait_until(began, 4s)
     expect not glance("bob").contains("runs out of time")
     wait_until(began, 5s)
     expect glance("bob").starts_with("ann runs out of time, and passes.\n")
+  })
+}
+
+test "a turn that begins as the server resumes isn't charged for the pause" with scenarios {
+  with_five_second_turns((server_began, _) => {
+    _ = receive("bob")
+    wait_until(server_began, 1.4s)
+    scenarios.main_host().pause(1.4s)
+    _ = write_bytes("ann", "pass\n", 10ms)
+
+    // Her line and the clock are both ready as it resumes, and either may be served first.
+    simulate(only: [], () => wait_until(server_began, 2.85s))
+    began = checkpoint()
+    expect glance("bob").ends_with("Your turn.\n")
+
+    wait_until(began, 4s)
+    expect glance("bob") == ""
+    wait_until(began, 5s)
+    expect glance("bob").starts_with("bob runs out of time, and passes.\n")
   })
 }
 
