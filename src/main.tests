@@ -1,5 +1,6 @@
 // These tests run the real main on a simulated network and clock, so a wait takes no time and a
 // race can be repeated.
+import random
 import sim
 import tasks
 import server/scenarios { Checkpoint, checkpoint, close, send_sigterm, wait, write_bytes }
@@ -743,6 +744,58 @@ test "a turn that begins as the server resumes isn't charged for the pause" with
     expect glance("bob") == ""
     wait_until(began, 5s)
     expect glance("bob").starts_with("bob runs out of time, and passes.\n")
+  })
+}
+
+// Starts a game as bob, and returns when each of its first four turns began, and with what news.
+fn watch_turns(starts_at: MonotonicTime) -> List<(MonotonicTime, Text)> {
+  var bob = Remote("b"), turns = List<(MonotonicTime, Text)>()
+  _ = bob.ask("join tell bob")
+  _ = tasks.sleep(starts_at - Clock.monotonic())
+  bob.connection.send("start\n")
+  while turns.size < 4 {
+    line = bob.next_line()
+    if line.ends_with(" starts the game.\n") or line.ends_with(" passes.\n") {
+      turns.push((Clock.monotonic(), line))
+    }
+  }
+
+  turns
+}
+
+// This allows 50 ms for the simulation, which delays each step a little.
+test "wherever a pause falls, a turn has four seconds at least, and isn't played past its five" (
+  seed: u64,
+) with scenarios {
+  var rng = random.new(seed)
+  scenarios.run(main, settings: ["--listen", "0.0.0.0:8090", "--turn-seconds", "5"], () => {
+    _ = join("tell", "ann")
+    starts_at = Clock.monotonic() + 100ms + 1ms * rng.below(1000)
+    paused_at = starts_at + 100ms + 1ms * rng.below(6000)
+    resumes_at = paused_at + 200ms + 1ms * rng.below([2000, 12_000][rng.below(2)])
+    line = ["", "pass\n"][rng.below(2)]
+    (turns, _) = simulate(
+      only: [],
+      () => tasks.all(
+        () => watch_turns(starts_at),
+        () => {
+          _ = tasks.sleep(paused_at - Clock.monotonic())
+          scenarios.main_host().pause(resumes_at - Clock.monotonic())
+          _ = write_bytes("ann", line, 10ms)
+        },
+      ),
+    )
+
+    for i in 1..turns.size {
+      (began, (ended, news)) = (turns[i - 1].0, turns[i])
+      limit = began + 5s
+      if news.contains("runs out of time") {
+        expect ended >= began + 4s
+        expect ended <= if paused_at <= limit { max(limit, resumes_at + 50ms) } else { limit }
+      } else {
+        expect ended <= limit
+      }
+    }
   })
 }
 
