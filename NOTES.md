@@ -17,7 +17,7 @@ None.
 11. Nobody without a private town's word or one of its keys gets a seat there, or changes anything for the people in it.
 12. The server never shows or logs a town's word.
 13. A player who loses their connection has at least one whole turn of their own to come back in, if the game has one left for them, whatever anyone else does.
-14. No turn lasts longer than the time that was set.
+14. A turn is never more than a second short, and ends as soon as the server is running and its time is up.
 15. Founding a town never closes a game.
 16. A computer moves only in its own turn, by the same rules as a person, and never for someone who is connected or still being waited for.
 17. Every move that a computer makes is the one that its level gives for the town as it then stands.
@@ -43,7 +43,7 @@ None.
 - Refused lifts don't count toward a turn's three, and `try lift` neither counts nor meets that limit. Only a new turn renews the three, and `rejoin` doesn't.
 - A ladder that a stand-in placed belongs to the seat, so its player may take it up.
 - `try` works out of turn, and nobody else sees it.
-- A player is warned 20 seconds before their time runs out, and then passes. No `ladder`, `lift` or `rejoin` restarts the clock. It counts whole seconds, so a turn may be up to a second short. A server that's behind with its work ends a turn as soon as it gets to it.
+- A player is warned 20 seconds before their time runs out, and then passes. No `ladder`, `lift` or `rejoin` restarts the clock. Time in which the server is paused counts toward the turn that's under way, and never toward the next. If that turn's time is up as the server resumes, it runs out before any move that was sent meanwhile is judged.
 - Before the start, a player who leaves or is disconnected gives up their seat. After it, their houses go on walking and scoring, and they can still win.
 - After `leave` or `quit`, a player's turns are passed at once. After a lost connection, that begins once a turn of theirs runs out that they were disconnected for from start to end. Either way, `rejoin` brings them back, and a later drop is judged afresh.
 - Each seat can be taken, by `join`, `computer` or `rejoin`, ten times at once and then once a second. Beyond that the command is refused.

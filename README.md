@@ -25,7 +25,7 @@ $ bob         8           0          1           1       8      8
 ```
 Ann has the ladder (`=`) to the well and bob the one toward the fields, so each pays the other a favor.
 
-One server holds many towns, in memory. A turn may take three minutes, unless you set `--turn-seconds`. There are no accounts and no encryption, so anyone who can connect may join an open town that hasn't started.
+One server holds many towns, in memory. A turn may take three minutes, unless you set `--turn-seconds`, and may run out up to a second early. There are no accounts and no encryption, so anyone who can connect may join an open town that hasn't started.
 
 To play by yourself, send `join tell ann`, `computer enki easy` and `start`. In your turn, `hint` suggests a move.
 
@@ -111,7 +111,7 @@ A refusal is one line that begins with `error: `. The line `Your turn.` says tha
 **Turns**
 - Only the player whose turn it is can move or pass. A turn is only passed for a player who has run out of time or left.
 - Once a game is told that a player has lost their connection, they only count as having left if they miss a whole turn of their own.
-- Nothing sets a turn's clock back, be it a ladder, a lift, a lost connection or `rejoin`. The turn ends once its clock reaches the limit. That the clock keeps real time is only tested, and a turn can run long if the server stalls in its first second.
+- Nothing sets a turn's clock back, be it a ladder, a lift, a lost connection or `rejoin`. Each turn is timed from a reading of the clock that's taken as it begins. Whenever the server checks a turn, that ends if its time is up, and never if a second or more is left. That it checks often enough is only tested.
 - A game never waits for a player who has left, unless a computer stands in for them.
 
 **Computers**
@@ -144,7 +144,7 @@ These are only tested too:
 - What players are shown, including the list from `ladders`, and that each message goes to the connection that it's for.
 - That keys are random, and that nothing else gives one away, such as the code that holds keys (src/seat_key.stet) or an echo of the line that held the key. Two games that differ only in their keys are tested to send the same bytes. Nothing checks how long a reply takes.
 - That the right word lets a friend in, that `towns` leaves out private towns, and that no word is shown or logged.
-- That the clock ticks once a second in every town, allows the time that was set and no more on a busy server, and warns the mover.
+- That every turn is checked on time, on a busy server and after a pause, that a move which comes too late isn't played in that turn, and that the mover is warned.
 - That a computer gets round to moving, and that computers and hints hold up no other town. The compiler does check that a move is only chosen by way of one function, which hands that work to another thread.
 - That a hint names hard's move for the town as it stands, and that a stand-in is given when it should be.
 - Gathering players and computers, the limit on coming and going, that a finished town does close, the limit on founding towns, and slow, silent or dropped connections.

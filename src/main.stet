@@ -9,7 +9,7 @@ import tasks
 import server/listener
 import ./doors
 import ./outboxes { Outboxes }
-import ./party { Party }
+import ./party { Party, Seconds }
 import ./seat_key { SeatKey }
 import ./state { Shared, State }
 import ./strategy
@@ -35,11 +35,9 @@ claim never uses Party.join except [State.join]
 // A move is never thought about on the thread that serves the towns.
 claim never uses strategy.choose except [thinking.decide]
 
-type Seconds = Int where it >= 1
-
 data Options is cli.Cli {
-  listen: net.Address,          // where players connect
-  turn_seconds: Seconds = 180,  // how long a turn may take
+  listen: net.Address,                               // where players connect
+  turn_seconds: Seconds = state.usual_turn_seconds,  // how long a turn may take
 }
 
 // The exit code is 2 for a bad option, and 1 for any other failure.
@@ -47,7 +45,7 @@ fn main() { serve(doors.usual_pace) }
 
 fn serve(arrival_pace: BucketLimit) {
   Options { listen: address, turn_seconds } = cli.read<Options>("town")
-  with Shared = state.new(arrival_pace), HintLine = thinking.new_hint_line() {
+  with Shared = state.new(arrival_pace, turn_seconds), HintLine = thinking.new_hint_line() {
     has_listened = listener.serve(
       address.host,
       address.port,
@@ -56,11 +54,7 @@ fn serve(arrival_pace: BucketLimit) {
       connection => talk.handle_connection(edit connection),
       talk.send_goodbye,
       background: () => {
-        _ = tasks.all(
-          () => turn_clock.run(turn_seconds),
-          thinking.run_computers,
-          state.keep_forgetting_old_guesses,
-        )
+        _ = tasks.all(turn_clock.run, thinking.run_computers, state.keep_forgetting_old_guesses)
       },
     )
     if not has_listened { tasks.quit(1) }

@@ -608,7 +608,7 @@ fn with_quick_game(scenario: fn(Text, Text)) {
 }
 
 // Waits for the connection to be told that the mover has run out of time, and returns all its news.
-// That may be a little less than `limit` after `began`, since the clock counts whole seconds.
+// That may be a little less than `limit` after `began`, since a turn may be a second short.
 fn receive_timeout(connection: Str, began: Checkpoint, limit: Duration = 10s) -> Text {
   wait(Duration.from_ms(began.at - checkpoint().at) + limit - 1.5s)
   expect not write_bytes(connection, "", 100ms).bytes().contains("runs out of time")
@@ -708,7 +708,9 @@ test "a turn whose time passes in a pause runs out as the server resumes" with s
   with_five_second_turns((_, _) => {
     scenarios.main_host().pause(10s)
     if each(false, true) { _ = write_bytes("ann", "room d4 e4\n", 10ms) }
-    wait(10s)
+
+    // Her line and the clock are both ready as it resumes, and either may be served first.
+    simulate(only: [], () => wait(10s))
     for player in ["ann", "bob"] {
       expect moves_in(glance(player)) == ["ann runs out of time, and passes."]
     }
@@ -734,8 +736,6 @@ test "a turn that begins as the server resumes isn't charged for the pause" with
     wait_until(server_began, 1.4s)
     scenarios.main_host().pause(1.4s)
     _ = write_bytes("ann", "pass\n", 10ms)
-
-    // Her line and the clock are both ready as it resumes, and either may be served first.
     simulate(only: [], () => wait_until(server_began, 2.85s))
     began = checkpoint()
     expect glance("bob").ends_with("Your turn.\n")

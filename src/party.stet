@@ -14,7 +14,13 @@ import ./strategy { Decision, Level, Position }
 import ./town { Move }
 import ./town_word { TownWord }
 
+pub type Seconds = Int where it >= 1
+
 const warning_seconds = 20
+
+// A turn is up this long before its limit, so that a tick that's a little late still ends it in
+// time.
+const early_by = 500ms
 
 // Whoever leaves a game that has started keeps their seat, their houses and their score.
 type Presence =
@@ -34,7 +40,8 @@ pub type Party {
   doors: Doors,
   players: List<Player> = [],
   game: Game? = none,
-  seconds_used: Size = 0,  // of the current turn
+  turn_began: MonotonicTime = MonotonicTime.distant_past(),
+  is_warned: Bool = false,  // in this turn
 }
   claim @players.size <= max_players
   // Every person has a key, and no computer has.
@@ -42,10 +49,21 @@ pub type Party {
   claim if @game is some(game) {
     game.players == @players.size
   } else {
-    @seconds_used == 0 and every player in @players { player.presence is :here(_) | :computer(_) }
+    every player in @players { player.presence is :here(_) | :computer(_) }
   }
   claim every pub method { @word == old @word }
-  claim every pub method { keeps_time(old self, self) }
+  // A game never goes back.
+  claim every pub method {
+    @turns_taken() >= old @turns_taken() and (@has_started() or not old @has_started())
+  }
+  // Nothing buys a turn more time. A new one is timed from a reading that's taken as it begins.
+  claim every pub method {
+    if @game?.turns_taken == (old @game)?.turns_taken {
+      @turn_began == old @turn_began
+    } else {
+      last Clock.monotonic returned began and @turn_began == began
+    }
+  }
   claim every pub method {
     if not waits_for_leaver(old self) { not waits_for_leaver(self) }
   }
@@ -77,17 +95,6 @@ pub type Party {
   claim every pub method {
     if fails { self == old self }
   }
-
-// A game never goes back, and nothing buys a turn more time. The next turn has all of its own.
-spec fn keeps_time(before: Party, after: Party) -> Bool {
-  was = before.game else return after.seconds_used == 0
-  after.game is some(now)
-    and if now.turns_taken == was.turns_taken {
-      after.seconds_used >= before.seconds_used
-    } else {
-      now.turns_taken > was.turns_taken and after.seconds_used == 0
-    }
-}
 
 // The players as they would be if one seat's presence changed, and nothing else did.
 spec fn Party.players_with(self, seat: Seat, presence: Presence) -> [Player] {
@@ -322,6 +329,7 @@ pub fn Party.start(edit self, client: Client) -> Text {
   if @has_started() { fail Refusal.has_started }
   game = Game(PlayerCount.of(@players.size) else fail Refusal.too_few_players)
   @game = game
+  @start_clock(Clock.monotonic())
   "{@players[@seat_of(client)].name} starts the game.\n{reports.overview(game, @names())}"
 }
 
@@ -339,7 +347,11 @@ fn Party.play_as(edit self, seat: Seat, move: Move) -> Text {
   edit playing = @game else fail Refusal.not_started
   playing.play(seat, move)
   news = "{reports.move_news(@players[seat].name, move)}\n{drawing.map(playing.town.layout)}"
-  if game.ends_turn(move) { @begin_next_turn(news) } else { "{news}\n{@status()}" }
+  if game.ends_turn(move) {
+    @begin_next_turn(news, Clock.monotonic())
+  } else {
+    "{news}\n{@status()}"
+  }
 }
 
 pub fn Party.pass(edit self, client: Client) -> Text {
@@ -352,7 +364,7 @@ pub fn Party.pass(edit self, client: Client) -> Text {
 fn Party.pass_as(edit self, seat: Seat) -> Text {
   edit playing = @game else fail Refusal.not_started
   playing.end_turn(seat)
-  @begin_next_turn("{@players[seat].name} passes.")
+  @begin_next_turn("{@players[seat].name} passes.", Clock.monotonic())
 }
 
 // Returns what a computer has to think about, if it's the turn of one.
@@ -407,16 +419,26 @@ pub fn Party.play_for_computer(edit self, decision: Decision) -> Text? {
   }
 }
 
-// Counts the seconds since the last tick toward the current turn. A turn's first tick counts as one
-// at most, since it may only just have begun. A player who takes too long is warned, and then
-// passes.
-pub fn Party.tick(edit self, turn_seconds: Int, seconds: Size) -> Text? {
+fn Party.seconds_left(self, turn_seconds: Seconds, now: MonotonicTime) -> Int {
+  turn_seconds - (now - @turn_began + early_by).seconds()
+}
+
+// Whether it's time to warn the mover, or to pass for them.
+pub fn Party.is_due(self, turn_seconds: Seconds, now: MonotonicTime) -> Bool {
+  if @game?.mover() is none { return false }
+  left = @seconds_left(turn_seconds, now)
+  left <= 0 or (left <= warning_seconds < turn_seconds and not @is_warned)
+}
+
+// A player who takes too long is warned, and then passes.
+pub fn Party.tick(edit self, turn_seconds: Seconds, now: MonotonicTime) -> Text? {
+  // A turn is never ended more than a second short, and never outlasts a tick once its time is up.
   claim if old @mover() is not none {
-    used = if old @seconds_used == 0 { min(seconds, 1) } else { old @seconds_used + seconds }
-    if used >= turn_seconds {
-      @turns_taken() > old @turns_taken()
+    micros_left = 1_000_000 * turn_seconds - (now - old @turn_began).micros()
+    if @turns_taken() > old @turns_taken() {
+      micros_left < 1_000_000
     } else {
-      @game == old @game and @seconds_used == used
+      micros_left > 0 and @game == old @game
     }
   }
 
@@ -427,16 +449,15 @@ pub fn Party.tick(edit self, turn_seconds: Int, seconds: Size) -> Text? {
     @players == old @players
   }
 
+  if not @is_due(turn_seconds, now) { return none }
   mover = try (try @game).mover()
   name = @players[mover].name
-  was_left = turn_seconds - @seconds_used
-  @seconds_used += if @seconds_used == 0 { min(seconds, 1) } else { seconds }
-  seconds_left = turn_seconds - @seconds_used
-  if 0 < seconds_left <= warning_seconds < was_left {
+  seconds_left = @seconds_left(turn_seconds, now)
+  if seconds_left > 0 {
+    @is_warned = true
     return "{name} has {seconds_left.with_noun("second", "seconds")} left."
   }
 
-  if seconds_left > 0 { return none }
   if @players[mover].presence is :away(lost_in_turn)
       and lost_in_turn < @game_in_play().turns_taken {
     @players[mover].presence = :gone
@@ -447,7 +468,7 @@ pub fn Party.tick(edit self, turn_seconds: Int, seconds: Size) -> Text? {
 
 fn Party.force_pass(edit self, news: Str) -> Text {
   @pass_for_mover()
-  @begin_next_turn(news)
+  @begin_next_turn(news, Clock.monotonic())
 }
 
 fn Party.pass_for_mover(edit self) {
@@ -457,13 +478,13 @@ fn Party.pass_for_mover(edit self) {
 }
 
 // Follows the news of a turn's end with what comes of it. Players who have gone are passed over.
-fn Party.begin_next_turn(edit self, news: Str) -> Text {
-  claim @seconds_used == 0 and not waits_for_leaver(self)
+fn Party.begin_next_turn(edit self, news: Str, now: MonotonicTime) -> Text {
+  claim @turn_began == now and not waits_for_leaver(self)
   claim @turns_taken() >= old @turns_taken() and @skips_only_leavers(old @turns_taken())
   claim @game?.town == (old @game)?.town
   claim terminates
 
-  @seconds_used = 0
+  @start_clock(now)
   names = @names()
   var lines: List<Text> = [news]
   loop {
@@ -479,6 +500,11 @@ fn Party.begin_next_turn(edit self, news: Str) -> Text {
 
   lines.push(@status())
   lines.join("\n")
+}
+
+fn Party.start_clock(edit self, now: MonotonicTime) {
+  @turn_began = now
+  @is_warned = false
 }
 
 fn Party.status(self) -> Text { reports.status(@game_in_play(), @names()) }

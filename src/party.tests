@@ -1,9 +1,15 @@
 import random
 import rate_limit { BucketLimit }
+import tasks
 
 const turn_seconds = 3
 
 fn client_for(seat: Int) -> Client { Client { number: seat, address: 1 } }
+
+fn Party.tick_after(edit self, time: Duration, limit: Seconds) -> Text? {
+  _ = tasks.sleep(time)
+  @tick(limit, Clock.monotonic())
+}
 
 // A plain account of whose turn it is, from what each player has done.
 type Turns {
@@ -80,7 +86,7 @@ test "whoever comes and goes, a player is waited for until they leave or miss a 
         turns.next()
       }
       else => {
-        _ = party.tick(turn_seconds, 1)
+        _ = party.tick_after(1s, turn_seconds)
         turns.tick()
       }
     }
@@ -150,7 +156,7 @@ test "whoever comes and goes, a computer plays just its own seat and those that 
         if decision.move is not some(:ladder(_, _)) { turns.next() }
       }
       else => {
-        _ = party.tick(turn_seconds, 1)
+        _ = party.tick_after(1s, turn_seconds)
         turns.tick()
       }
     }
@@ -166,10 +172,12 @@ test "a late tick doesn't charge a turn for the time before it began" {
     _ = party.join(client_for(number), "p{number}", SeatKey.random(), none)
   }
 
+  _ = tasks.sleep(100s)
   _ = party.start(client_for(0))
 
-  expect party.tick(30, 100) is none
-  expect party.tick(30, 28) == "p0 has 1 second left."
-  expect party.tick(30, 100) is not none and party.started_game().turns_taken == 1
-  expect party.tick(30, 100) is none
+  expect party.tick_after(0s, 30) is none
+  expect party.tick_after(29s, 30) == "p0 has 1 second left."
+  expect party.tick_after(0s, 30) is none
+  expect party.tick_after(100s, 30) is not none and party.started_game().turns_taken == 1
+  expect party.tick_after(0s, 30) is none
 }

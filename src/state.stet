@@ -10,7 +10,7 @@ import ./guesses { Guesses }
 import ./help
 import ./layout { Seat }
 import ./outboxes { Address, Client, Outboxes }
-import ./party { Party }
+import ./party { Party, Seconds }
 import ./protocol { Command, Name }
 import ./refusal { Refusal }
 import ./reports
@@ -19,6 +19,8 @@ import ./strategy { Decision, Position }
 import ./town_word { TownWord }
 
 const max_towns_listed = 50
+
+pub const usual_turn_seconds: Seconds = 180
 
 pub const computer_to_move: tasks.Notify = tasks.Notify.new()
 
@@ -32,6 +34,7 @@ pub type State {
   desertions: Desertions = Desertions(),
   guesses: Guesses = Guesses(),
   arrival_pace: BucketLimit = doors.usual_pace,
+  turn_seconds: Seconds = usual_turn_seconds,
 }
 
 fn State.visit_tables(edit self, edit visitor: Visitor) {
@@ -43,8 +46,8 @@ fn State.visit_tables(edit self, edit visitor: Visitor) {
   @guesses.visit_tables(edit visitor)
 }
 
-pub fn new(arrival_pace: BucketLimit) -> SharedState<State> {
-  shared_state.new(State { arrival_pace }, State.visit_tables)
+pub fn new(arrival_pace: BucketLimit, turn_seconds: Seconds) -> SharedState<State> {
+  shared_state.new(State { arrival_pace, turn_seconds }, State.visit_tables)
 }
 
 pub fn keep_forgetting_old_guesses() {
@@ -156,13 +159,20 @@ pub fn State.is_playing(self, client: Client) -> Bool {
   @town_of.get(client) is some(town) and @parties.at(town).has_started()
 }
 
-pub fn State.towns_in_play(self) -> List<Name> {
-  @parties.keys_where((_, party) => party.has_started())
+pub fn State.towns_due(self) -> List<Name> {
+  now = Clock.monotonic()
+  @parties.keys_where((_, party) => party.is_due(@turn_seconds, now))
 }
 
-pub fn State.tick(edit self, edit tx: Tx, town: Name, turn_seconds: Int, seconds: Size) {
+// Returns the client's town, if that's due for a tick.
+pub fn State.town_due_for(self, client: Client) -> Name? {
+  town = try @town_of.get(client)
+  if @parties.at(town).is_due(@turn_seconds, Clock.monotonic()) { town } else { none }
+}
+
+pub fn State.tick(edit self, edit tx: Tx, town: Name) {
   edit party = @parties.get_to_edit(town) else return  // It may have closed since it was listed.
-  if party.tick(turn_seconds, seconds) is some(news) { @announce(edit tx, town, news) }
+  if party.tick(@turn_seconds, Clock.monotonic()) is some(news) { @announce(edit tx, town, news) }
 }
 
 pub fn State.next_town_to_think_for(edit self) -> Name? { @waiting_for_computers.pop_front() }
@@ -178,6 +188,7 @@ pub fn State.play_for_computer(edit self, edit tx: Tx, town: Name, decision: Dec
     other == town or @parties.get(other) == old @parties.get(other)
   }
 
+  @tick(edit tx, town)
   edit party = @parties.get_to_edit(town) else return
   if party.play_for_computer(decision) is some(news) { @announce(edit tx, town, news) }
 }

@@ -145,6 +145,12 @@ fn random_line(edit rng: random.Rng, keys: [Text]) -> Text {
   }
 }
 
+// Lets time pass, and then does what the server's clock does.
+fn State.tick_after(edit self, edit tx: Tx, time: Duration) {
+  _ = tasks.sleep(time)
+  for town in @towns_due() { @tick(edit tx, town) }
+}
+
 // Does what the server does for the first town that's waiting for a computer, if there is one.
 fn State.serve_next_in_line(edit self, edit tx: Tx) -> Bool {
   town = @next_town_to_think_for() else return false
@@ -156,7 +162,10 @@ fn State.serve_next_in_line(edit self, edit tx: Tx) -> Bool {
 }
 
 test "whatever a crowd does, every client has one seat at most, and no game is stuck" (seed: u64) {
-  var rng = random.new(seed), state = State {}, tx = Tx.for_test(), keys = List<Text>()
+  var rng = random.new(seed)
+  var state = State { turn_seconds: 10 }
+  var tx = Tx.for_test()
+  var keys = List<Text>()
   var clients = List.filled_by(6, _ => state.connect(edit tx, club))
   for _ in 0..300 {
     at = rng.below(6)
@@ -170,7 +179,7 @@ test "whatever a crowd does, every client has one seat at most, and no game is s
     var draft = copy state
     draft.run(edit tx, clients[at], command) catch _ { continue }
     state = take draft
-    for town in state.towns_in_play() { state.tick(edit tx, town, 10, 1) }
+    state.tick_after(edit tx, 1s)
 
     if rng.below(4) == 0 { _ = state.serve_next_in_line(edit tx) }
 
@@ -194,7 +203,7 @@ test "whatever a crowd does, every client has one seat at most, and no game is s
   // The turn in which they dropped runs out, and then a whole one for each of five people.
   for _ in 0..6 * 10 {
     while state.serve_next_in_line(edit tx) {}
-    for town in state.towns_in_play() { state.tick(edit tx, town, 10, 1) }
+    state.tick_after(edit tx, 1s)
   }
 
   expect state.parties.is_empty() and state.town_of.is_empty() and state.outboxes.is_empty()
@@ -282,12 +291,12 @@ fn State.think(edit self) -> Decision {
 }
 
 test "a computer that runs out of time passes, and plays its next turn" {
-  var state = State {}, tx = Tx.for_test()
+  var state = State { turn_seconds: 5 }, tx = Tx.for_test()
   ann = state.client_in(edit tx, "tell", "ann")
   state.run_lines(edit tx, ann, ["computer enki hard", "computer utu hard", "start", "pass"])
   late = state.think()
   _ = state.outboxes.take_output(ann)
-  for _ in 0..5 { state.tick(edit tx, "tell", 5, 1) }
+  state.tick_after(edit tx, 5s)
   expect state.outboxes.take_output(ann).text.starts_with("enki runs out of time, and passes.\n")
 
   state.play_for_computer(edit tx, "tell", late)
@@ -298,6 +307,18 @@ test "a computer that runs out of time passes, and plays its next turn" {
   }
 
   expect state.outboxes.take_output(ann).text.contains("\nenki adds a room")
+}
+
+test "a decision that comes after its turn's time isn't played, even before the next tick" {
+  var state = State { turn_seconds: 5 }, tx = Tx.for_test()
+  ann = state.client_in(edit tx, "tell", "ann")
+  state.run_lines(edit tx, ann, ["computer enki hard", "computer utu hard", "start", "pass"])
+  late = state.think()
+  _ = (state.outboxes.take_output(ann), tasks.sleep(10s))
+
+  state.play_for_computer(edit tx, "tell", late)
+  news = state.outboxes.take_output(ann).text
+  expect news.starts_with("enki runs out of time, and passes.\n") and not news.contains("adds")
 }
 
 test "a decision isn't played in another game that has taken its town's name" {
@@ -316,7 +337,7 @@ test "a decision isn't played in another game that has taken its town's name" {
 }
 
 test "a key takes a seat back while its stand-in is thinking, and the clock runs on" {
-  var state = State {}, tx = Tx.for_test()
+  var state = State { turn_seconds: 5 }, tx = Tx.for_test()
   ann = state.client_in(edit tx, "tell", "ann")
   bob = state.client_in(edit tx, "tell", "bob")
   key = state.parties.at("tell").key_of(bob)
@@ -324,23 +345,23 @@ test "a key takes a seat back while its stand-in is thinking, and the clock runs
   state.run_lines(edit tx, bob, ["leave"])
   state.run_lines(edit tx, ann, ["standin bob", "pass"])
   late = state.think()
-  for _ in 0..4 { state.tick(edit tx, "tell", 5, 1) }
+  state.tick_after(edit tx, 4s)
 
   state.run(edit tx, bob, :rejoin("tell", key))
   expect state.outboxes.take_output(bob).text.ends_with("Your turn.\n")
   if each(false, true) { state.disconnect(edit tx, bob) }
   _ = state.outboxes.take_output(ann)
   state.play_for_computer(edit tx, "tell", late)
-  state.tick(edit tx, "tell", 5, 1)
+  state.tick_after(edit tx, 1s)
   expect state.outboxes.take_output(ann).text.starts_with("bob runs out of time, and passes.\n")
 }
 
 test "a hint isn't given once its turn has run out, or for a town that has changed since" {
-  var state = State {}, tx = Tx.for_test()
+  var state = State { turn_seconds: 5 }, tx = Tx.for_test()
   ann = state.client_in(edit tx, "tell", "ann")
   state.run_lines(edit tx, ann, ["computer enki hard", "start"])
   late = Decision(state.hint_position(ann))
-  for _ in 0..5 { state.tick(edit tx, "tell", 5, 1) }
+  state.tick_after(edit tx, 5s)
   expect state.run(edit tx, ann, :hint) fails game.OutOfTurn {}
   expect state.tell_hint(edit tx, ann, late) fails game.OutOfTurn {}
 
@@ -353,12 +374,12 @@ test "a hint isn't given once its turn has run out, or for a town that has chang
 }
 
 test "a town has one place in line at most, and none once it has closed" {
-  var state = State {}, tx = Tx.for_test()
+  var state = State { turn_seconds: 21 }, tx = Tx.for_test()
   ann = state.client_in(edit tx, "tell", "ann")
   bob = state.client_in(edit tx, "tell", "bob")
   state.run_lines(edit tx, ann, ["computer enki hard", "start", "pass", "leave"])
   state.run_lines(edit tx, bob, ["pass"])
-  state.tick(edit tx, "tell", 21, 1)
+  state.tick_after(edit tx, 1s)
   expect state.waiting_for_computers.keys() == ["tell"]
 
   state.run_lines(edit tx, bob, ["leave"])
