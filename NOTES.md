@@ -1,7 +1,8 @@
 # Notes
 
 ## Open questions
-None.
+- Should a pause use up the turn that a dropped player has to come back in (rule 13)? Rule 14 has that turn run out as the server resumes, so it does. If no other person is in the game, it then closes, and a key that was sent during the pause may come too late.
+- Should a game count against its founder's address if the founder left before the start? It does, since the limit goes by who founded the town. So a stranger who took over 1,000 open towns that one address had founded and left could desert them in that address's name, despite rule 21.
 
 ## Rules that must always hold
 1. No building move, including `lift`, leaves any household without a way to the well.

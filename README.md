@@ -45,7 +45,7 @@ The grid runs from a1 to i7. The well is at e4, the fields are columns a and i, 
 **Building.** On your turn, add a room, raise a floor or pass.
 - A room goes on mud, and shares a wall with a house or the well. You can raise your own house to three floors.
 - You have three ladders, which you place with your move or before it. A ladder climbs exactly one floor, and anyone may use it. Building on a plot sends the ladders that touch it back to their owners.
-- In your turn, you may take up a ladder of your own, and place it again at once. You may take up three in a turn. Routes may get longer for it, or the fields be out of reach.
+- In your turn, you may take up a ladder of your own, and place it again at once. Routes may get longer for it, or the fields be out of reach. You may take up three ladders in a turn.
 - No move may leave any household without a way to the well.
 
 **Walking.** After each round, every household goes to the well, and to the fields if it can.
