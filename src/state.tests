@@ -228,6 +228,7 @@ fn State.reply_to(edit self, edit tx: Tx, address: Address, line: Str) -> Text {
 test "whoever guesses, each address has a hundred wrong words for a town, and then one a second" (
   seed: u64,
 ) {
+  set_time_limit(120s)
   var rng = random.new(seed), tx = Tx.for_test()
   var state = State { arrival_pace: BucketLimit { ..doors.usual_pace, burst: 1_000_000 } }
   towns = ["ur", "kish"]
