@@ -134,7 +134,7 @@ A refusal is one line that begins with `error: `. The line `Your turn.` says tha
 - A word is only tried once the server has found that the sender's address has a guess left for that town, and just the wrong ones are counted. That the count allows 100 and then one a second is only tested.
 
 ### Where the proofs stop
-The rules of building, turns and seats are proved for a game, given what the server tells it. It's only tested that the server passes on each move, lost connection and second as it should, and that a `join` never replaces a game that has the same town name.
+The rules of building, turns and seats are proved for a game, given what the server tells it. It's only tested that the server passes on each move, each lost connection and the time as it should, and that a `join` never replaces a game that has the same town name.
 
 The proofs are about work that finishes without a panic (an internal error). The search for a route and the check of a move are also proved not to panic, given stack for a route of 252 steps. Scoring, a computer's choice and the server aren't. A panic in a command would undo it and close its connection.
 
@@ -151,7 +151,7 @@ These are only tested too:
 
 ## The code
 - **The game** uses no ports. In src/, each of grid, layout, routes, town, journeys, scoring, game and strategy (a computer's choice) builds on those before it.
-- **The rules that the claims use** are in building_rules, scoring_rules and strategy_rules, and in the spec functions of grid, layout and routes. They repeat the game's numbers on purpose, so change a rule in both places.
+- **The rules that the claims use** are in building_rules, scoring_rules and strategy_rules, and in the spec functions of grid, layout, routes and game. They repeat the game's numbers on purpose, so change a rule in both places.
 - **What players read** is in drawing, reports, refusal and help.
 - **The server** is main, talk (one connection), protocol, state (all the towns), party (one town's players), doors, desertions, guesses, seat_key, town_word, outboxes, turn_clock and thinking (which runs computers and hints).
 - src/main.tests plays against the server on a simulated network. On the built one, test/run.stet plays fifty full games, test/computers.stet times a game beside twenty against computers, test/strangers.stet reaches the limits on an address, and test/lifts.stet floods a rival with lifts.
