@@ -25,16 +25,18 @@ $ bob         8           0          1           1       8      8
 ```
 Ann has the ladder (`=`) to the well and bob the one toward the fields, so each pays the other a favor.
 
-One server holds many towns, in memory. A turn may take three minutes, unless you set `--turn-seconds`, and may run out up to a second early. There are no accounts and no encryption, so anyone who can connect may join an open town that hasn't started.
+One server holds many towns, in memory. A turn may take three minutes, unless you set `--turn-seconds`, and may run out up to a second early. Time in which the server is paused counts toward the turn that's under way, even one that a dropped player has to come back in, and never toward the next. A player is warned with 20 seconds left, if turns are longer than that. There are no accounts and no encryption, so anyone who can connect may join an open town that hasn't started.
 
 To play by yourself, send `join tell ann`, `computer enki easy` and `start`. In your turn, `hint` suggests a move.
 
 To play with friends alone, found a private town with a word, as in `join ur ann barley`, and tell them the word. `towns` doesn't show it. Guesses are only slowed, as below, so choose a word that's hard to guess. It can have up to 16 letters or digits.
 
+After `leave` or `quit`, your turns are passed at once. After a lost connection, that begins once a turn of yours runs out that you were disconnected for from start to end. Either way, `rejoin` brings you back, and needs only your key.
+
 ## Limits on an address
 One address is one IPv4 address or one IPv6 /48. **A club that shares an address, or callers behind one proxy, share its limits,** so one of them can use those up for the rest.
 
-- **Deserted games.** A game with no person connected counts against the address that founded its town. An address that has 1,000 or more can't found another town. Nobody can while there are 10,000 in all, counting at most 1,000 for each address. Joining a town that exists, `start` and `rejoin` still work then, and no game is closed.
+- **Deserted games.** A game with no person connected counts against the address that founded its town, even if the founder left before the start and a stranger deserted it. An address that has 1,000 or more can't found another town. Nobody can while there are 10,000 in all, counting at most 1,000 for each address. Joining a town that exists, `start` and `rejoin` still work then, and no game is closed.
 - **Wrong words.** For each private town, an address may send 100 wrong words at once, and then one a second, however many connections it uses. A missing word counts as wrong, and a right one doesn't count. While it has none left, its every `join` to that town is refused, even with the right word, and that uses nothing up. Other addresses, other towns and `rejoin` aren't affected.
 
 An address's open connections aren't limited, since a club may share one. A public server needs such a limit in front of it, or one caller can hold every connection and keep dropped players from coming back. Choose one that keeps callers' addresses, as a firewall does.
