@@ -5,8 +5,13 @@ import sim
 import tasks
 import server/scenarios { Checkpoint, checkpoint, close, send_sigterm, wait, write_bytes }
 
-fn with_server(scenario: fn()) {
-  scenarios.run(main, settings: ["--listen", "127.0.0.1:8090"], scenario)
+// With no `turn_seconds`, the server is left to its usual time. Only a public one can be reached
+// from another machine.
+fn with_server(turn_seconds: Int? = none, is_public: Bool = false, scenario: fn()) {
+  address = if is_public { "0.0.0.0:8090" } else { "127.0.0.1:8090" }
+  var arguments: List<Text> = ["--listen", address]
+  if turn_seconds is some(seconds) { arguments += ["--turn-seconds", "{seconds}"] }
+  scenarios.run(main, settings: arguments, scenario)
 }
 
 // This lets a seat be taken as often as anyone likes, which is the quick way to fill an outbox.
@@ -42,6 +47,11 @@ fn start_game(players: [Str]) {
 // Starts a game between ann and bob, and returns the line that each may come back with.
 fn start_with_keys() -> (Text, Text) {
   for player in ["ann", "bob"] { _ = join("tell", player) }
+  send_start()
+}
+
+// The same, once they've both joined.
+fn send_start() -> (Text, Text) {
   (rejoin_line(send("ann", "start\n")), rejoin_line(receive("bob")))
 }
 
@@ -332,7 +342,7 @@ test "a turn lasts no longer when the server is busy" with scenarios {
 }
 
 test "whenever a turn begins and however late the clock has run, it ends on time" with scenarios {
-  scenarios.run(main, settings: ["--listen", "127.0.0.1:8090", "--turn-seconds", "60"], () => {
+  with_server(turn_seconds: 60, () => {
     start_game(["ann", "bob"])
     wait(each(0ms, 350ms, 700ms))
     began = checkpoint()
@@ -376,7 +386,7 @@ test "a mover who doesn't read runs out of time like any other" with scenarios {
 }
 
 test "an hour's silence closes a connection, except in a game" with scenarios {
-  scenarios.run(main, settings: ["--listen", "127.0.0.1:8090", "--turn-seconds", "4000"], () => {
+  with_server(turn_seconds: 4000, () => {
     start_game(["ann", "bob"])
     _ = join("mound", "cy")
     wait(59m)
@@ -390,7 +400,7 @@ test "an hour's silence closes a connection, except in a game" with scenarios {
 
 // Plays a slow game up to its last turn, which is ann's.
 fn with_last_turn(scenario: fn()) {
-  scenarios.run(main, settings: ["--listen", "127.0.0.1:8090", "--turn-seconds", "4000"], () => {
+  with_server(turn_seconds: 4000, () => {
     start_game(["ann", "bob"])
     for turn in 0..19 { _ = send(["ann", "bob", "bob", "ann"][turn % 4], "pass\n") }
     for player in ["ann", "bob"] { _ = receive(player) }
@@ -441,7 +451,7 @@ test "however a game ends, it then takes just an hour's silence to be dropped" w
 }
 
 test "a game ends by itself if nobody moves" with scenarios {
-  scenarios.run(main, settings: ["--listen", "127.0.0.1:8090", "--turn-seconds", "5"], () => {
+  with_server(turn_seconds: 5, () => {
     start_game(["ann", "bob"])
     wait(100s)
     expect receive("bob").ends_with("The game is over: ann and bob share the win.\n")
@@ -598,21 +608,30 @@ test "the first move that the rules suggest is allowed" with scenarios {
 
 // ## Lost connections
 
-// The turns go ann, bob, then bob, ann, then ann, bob, and each may take ten seconds. The scenario
-// starts early in the first, and is given the lines that ann and bob may come back with.
-fn with_quick_game(scenario: fn(Text, Text)) {
-  scenarios.run(main, settings: ["--listen", "127.0.0.1:8090", "--turn-seconds", "10"], () => {
-    (as_ann, as_bob) = start_with_keys()
-    scenario(as_ann, as_bob)
+// `as_ann` and `as_bob` are the lines that those players may come back with.
+data TimedGame { server_began: Checkpoint, began: Checkpoint, as_ann: Text, as_bob: Text }
+
+// The turns go ann, bob, then bob, ann, then ann, bob. The scenario starts early in the first.
+fn with_timed_game(turn_seconds: Int, scenario: fn(TimedGame)) {
+  with_server(turn_seconds: turn_seconds, () => {
+    server_began = checkpoint()
+    for player in ["ann", "bob"] { _ = join("tell", player) }
+    began = checkpoint()
+    (as_ann, as_bob) = send_start()
+    scenario(TimedGame { server_began, began, as_ann, as_bob })
   })
+}
+
+fn wait_until(since: Checkpoint, time: Duration) {
+  wait(Duration.from_ms(since.at - checkpoint().at) + time)
 }
 
 // Waits for the connection to be told that the mover has run out of time, and returns all its news.
 // That may be a little less than `limit` after `began`, since a turn may be a second short.
 fn receive_timeout(connection: Str, began: Checkpoint, limit: Duration = 10s) -> Text {
-  wait(Duration.from_ms(began.at - checkpoint().at) + limit - 1.5s)
+  wait_until(began, limit - 1.5s)
   expect not write_bytes(connection, "", 100ms).bytes().contains("runs out of time")
-  wait(Duration.from_ms(began.at - checkpoint().at) + limit)
+  wait_until(began, limit)
   write_bytes(connection, "", 100ms).bytes().utf8_lossy()
 }
 
@@ -632,16 +651,16 @@ fn drop_late_in_turn() -> Checkpoint {
 }
 
 test "a player who drops late in their turn can come back for the next one" with scenarios {
-  with_quick_game((as_ann, _) => {
+  with_timed_game(turn_seconds: 10, game => {
     _ = drop_late_in_turn()
     wait(5s)
-    expect send("ann", as_ann).ends_with("Your turn.\n")
+    expect send("ann", game.as_ann).ends_with("Your turn.\n")
     expect send("ann", "room d4 e4\n").starts_with("ann adds a room at d4")
   })
 }
 
 test "a player who drops in their turn has left once they miss all of the next" with scenarios {
-  with_quick_game((_, _) => {
+  with_timed_game(turn_seconds: 10, _ => {
     news = receive_timeout("bob", drop_late_in_turn())
     expect news.starts_with("ann runs out of time, and passes.\nRound 2 ends")
     expect news.ends_with(
@@ -660,7 +679,7 @@ fn drop_out_of_turn() -> Checkpoint {
 }
 
 test "a player who drops in a rival's turn has left once they miss all of theirs" with scenarios {
-  with_quick_game((_, _) => {
+  with_timed_game(turn_seconds: 10, _ => {
     news = receive_timeout("ann", drop_out_of_turn())
     expect news.starts_with("bob runs out of time, and passes.\nRound 1 ends")
     expect news.ends_with(
@@ -670,10 +689,10 @@ test "a player who drops in a rival's turn has left once they miss all of theirs
 }
 
 test "a second drop is judged afresh, and buys that turn no time" with scenarios {
-  with_quick_game((_, as_bob) => {
+  with_timed_game(turn_seconds: 10, game => {
     began = drop_out_of_turn()
     wait(3s)
-    expect send("bob", as_bob).ends_with("Your turn.\n")
+    expect send("bob", game.as_bob).ends_with("Your turn.\n")
     close("bob")
 
     news = receive_timeout("ann", began)
@@ -685,27 +704,11 @@ test "a second drop is judged afresh, and buys that turn no time" with scenarios
 
 // ## Pauses
 
-// Ann has just started a game against bob, and each turn may take five seconds. The scenario is
-// given when the server began, and when her turn did.
-fn with_five_second_turns(scenario: fn(Checkpoint, Checkpoint)) {
-  scenarios.run(main, settings: ["--listen", "127.0.0.1:8090", "--turn-seconds", "5"], () => {
-    server_began = checkpoint()
-    for player in ["ann", "bob"] { _ = join("tell", player) }
-    began = checkpoint()
-    _ = send("ann", "start\n")
-    scenario(server_began, began)
-  })
-}
-
-fn wait_until(since: Checkpoint, time: Duration) {
-  wait(Duration.from_ms(since.at - checkpoint().at) + time)
-}
-
 // Returns what has arrived already, or does within 10 ms. That takes a tenth of a second more.
 fn glance(connection: Str) -> Text { write_bytes(connection, "", 10ms).bytes().utf8_lossy() }
 
 test "a turn whose time passes in a pause runs out as the server resumes" with scenarios {
-  with_five_second_turns((_, _) => {
+  with_timed_game(turn_seconds: 5, _ => {
     scenarios.main_host().pause(10s)
     if each(false, true) { _ = write_bytes("ann", "room d4 e4\n", 10ms) }
 
@@ -721,22 +724,21 @@ test "a turn whose time passes in a pause runs out as the server resumes" with s
 }
 
 test "a pause early in a turn doesn't make it longer" with scenarios {
-  with_five_second_turns((_, began) => {
+  with_timed_game(turn_seconds: 5, game => {
     scenarios.main_host().pause(3s)
-    wait_until(began, 4s)
+    wait_until(game.began, 4s)
     expect not glance("bob").contains("runs out of time")
-    wait_until(began, 5s)
+    wait_until(game.began, 5s)
     expect glance("bob").starts_with("ann runs out of time, and passes.\n")
   })
 }
 
 test "a turn that begins as the server resumes isn't charged for the pause" with scenarios {
-  with_five_second_turns((server_began, _) => {
-    _ = receive("bob")
-    wait_until(server_began, 1.4s)
+  with_timed_game(turn_seconds: 5, game => {
+    wait_until(game.server_began, 1.4s)
     scenarios.main_host().pause(1.4s)
     _ = write_bytes("ann", "pass\n", 10ms)
-    simulate(only: [], () => wait_until(server_began, 2.85s))
+    simulate(only: [], () => wait_until(game.server_began, 2.85s))
     began = checkpoint()
     expect glance("bob").ends_with("Your turn.\n")
 
@@ -768,7 +770,7 @@ test "wherever a pause falls, a turn has four seconds at least, and isn't played
   seed: u64,
 ) with scenarios {
   var rng = random.new(seed)
-  scenarios.run(main, settings: ["--listen", "0.0.0.0:8090", "--turn-seconds", "5"], () => {
+  with_server(turn_seconds: 5, is_public: true, () => {
     _ = join("tell", "ann")
     starts_at = Clock.monotonic() + 100ms + 1ms * rng.below(1000)
     paused_at = starts_at + 100ms + 1ms * rng.below(6000)
@@ -911,10 +913,6 @@ test "help gives the form for a private town" with scenarios {
 
 const too_many_words = "error: too many wrong words. Try again later\n"
 
-fn with_public_server(scenario: fn()) {
-  scenarios.run(main, settings: ["--listen", "0.0.0.0:8090"], scenario)
-}
-
 // A connection from another machine, which closes when it's dropped. Unlike `send`, its methods
 // return as soon as the reply is there, so hardly any time passes.
 type Remote { socket: net.Conn, connection: listener.Connection }
@@ -941,7 +939,7 @@ fn ask_from(machine: Str, line: Str) -> Text {
 }
 
 test "after a hundred wrong words, an address has to wait, and another doesn't" with scenarios {
-  with_public_server(() => {
+  with_server(is_public: true, () => {
     var ann = Remote("b"), bob = Remote("b")
     expect ann.ask("join ur ann barley") == "ann joins ur (ann).\n"
     for i in 0..100 { expect ask_from("a", "join ur eve guess{i}") == wrong_word }
@@ -1153,14 +1151,14 @@ test "a computer in the first seat opens the game" with scenarios {
 }
 
 test "a dropped person is waited for among computers, until they miss a whole turn" with scenarios {
-  scenarios.run(main, settings: ["--listen", "127.0.0.1:8090", "--turn-seconds", "5"], () => {
+  with_server(turn_seconds: 5, () => {
     _ = send("ann", "join tell ann\ncomputer enki hard\n")
     began = checkpoint()
     as_ann = rejoin_line(send("ann", "start\n"))
     close("ann")
     _ = receive("ann")
     seconds = each(7s, 13s)
-    wait(Duration.from_ms(began.at - checkpoint().at) + seconds)
+    wait_until(began, seconds)
 
     reply = send("ann", as_ann)
     if seconds == 7s {
@@ -1483,7 +1481,7 @@ fn read_slowly() {
 
 test "a slow reader gets all her turns, however often a rival tries to move a ladder"
     with scenarios {
-  with_public_server(() => { _ = tasks.all(bury_rival, read_slowly) })
+  with_server(is_public: true, () => { _ = tasks.all(bury_rival, read_slowly) })
 }
 
 const out_of_lifts = "error: you have taken up three ladders in this turn\n"
@@ -1528,7 +1526,7 @@ test "a fourth lift is refused at once, and a new connection gets no more of the
 }
 
 test "moving a ladder buys no time, and a turn that runs out renews the lifts" with scenarios {
-  with_quick_game((_, _) => {
+  with_timed_game(turn_seconds: 10, _ => {
     _ = send("ann", "room d4 e4\n")
     began = checkpoint()
     _ = send("bob", "room c4 b4\n")
@@ -1540,7 +1538,7 @@ test "moving a ladder buys no time, and a turn that runs out renews the lifts" w
   })
 }
 
-test "a shutdown doesn't wait for a long line of lifts" with scenarios {
+test "a shutdown is still prompt after a flood of refused lifts" with scenarios {
   with_two_ladders(() => {
     _ = send("bob", lift_and_replace.repeat(100))
     since = checkpoint()
