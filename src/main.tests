@@ -4,10 +4,15 @@ import random
 import sim
 import tasks
 import server/scenarios { Checkpoint, checkpoint, close, send_sigterm, wait, write_bytes }
+import ./scenes/helpers {
+  Remote, join, lift_and_replace, moves_in, open_with_two_ladders, play, receive, receive_timeout,
+  rejoin_line, send, start_game, start_with_keys, totals_in, wait_until, with_ann,
+  with_private_town, with_timed_game, with_two_ladders,
+}
 
 // With no `turn_seconds`, the server is left to its usual time. Only a public one can be reached
 // from another machine.
-fn with_server(turn_seconds: Int? = none, is_public: Bool = false, scenario: fn()) {
+pub fn with_server(turn_seconds: Int? = none, is_public: Bool = false, scenario: fn()) {
   address = if is_public { "0.0.0.0:8090" } else { "127.0.0.1:8090" }
   var arguments: List<Text> = ["--listen", address]
   if turn_seconds is some(seconds) { arguments += ["--turn-seconds", "{seconds}"] }
@@ -15,49 +20,13 @@ fn with_server(turn_seconds: Int? = none, is_public: Bool = false, scenario: fn(
 }
 
 // This lets a seat be taken as often as anyone likes, which is the quick way to fill an outbox.
-fn with_unpaced_server(scenario: fn()) {
+pub fn with_unpaced_server(scenario: fn()) {
   scenarios.run(unpaced_main, settings: ["--listen", "127.0.0.1:8090"], scenario)
 }
 
 fn unpaced_main() -> u8 {
   serve(BucketLimit { ..doors.usual_pace, burst: 1_000_000 }) catch _ { return 2 }
   0
-}
-
-// Sends text on the named connection, which stays open, and returns what arrives within a second.
-fn send(connection: Str, text: Str) -> Text {
-  write_bytes(connection, text, 1s).bytes().utf8_lossy()
-}
-
-fn receive(connection: Str) -> Text { send(connection, "") }
-
-// Connects, and returns the reply to joining. The connection has the player's name.
-fn join(town: Str, player: Str) -> Text {
-  _ = receive(player)
-  send(player, "join {town} {player}\n")
-}
-
-// Starts a game in the town of tell, and reads what each player has been sent so far.
-fn start_game(players: [Str]) {
-  for player in players { _ = join("tell", player) }
-  _ = send(players[0], "start\n")
-  for player in players { _ = receive(player) }
-}
-
-// Starts a game between ann and bob, and returns the line that each may come back with.
-fn start_with_keys() -> (Text, Text) {
-  for player in ["ann", "bob"] { _ = join("tell", player) }
-  send_start()
-}
-
-// The same, once they've both joined.
-fn send_start() -> (Text, Text) {
-  (rejoin_line(send("ann", "start\n")), rejoin_line(receive("bob")))
-}
-
-fn rejoin_line(received: Str) -> Text {
-  [_, rest] = received.split_text("come back with: ").list() else panic("there isn't just one key")
-  "{rest.cut('\n').0}\n"
 }
 
 test "a client is greeted, may mistype, and can quit" with scenarios {
@@ -608,33 +577,6 @@ test "the first move that the rules suggest is allowed" with scenarios {
 
 // ## Lost connections
 
-// `as_ann` and `as_bob` are the lines that those players may come back with.
-data TimedGame { server_began: Checkpoint, began: Checkpoint, as_ann: Text, as_bob: Text }
-
-// The turns go ann, bob, then bob, ann, then ann, bob. The scenario starts early in the first.
-fn with_timed_game(turn_seconds: Int, scenario: fn(TimedGame)) {
-  with_server(turn_seconds: turn_seconds, () => {
-    server_began = checkpoint()
-    for player in ["ann", "bob"] { _ = join("tell", player) }
-    began = checkpoint()
-    (as_ann, as_bob) = send_start()
-    scenario(TimedGame { server_began, began, as_ann, as_bob })
-  })
-}
-
-fn wait_until(since: Checkpoint, time: Duration) {
-  wait(Duration.from_ms(since.at - checkpoint().at) + time)
-}
-
-// Waits for the connection to be told that the mover has run out of time, and returns all its news.
-// That may be a little less than `limit` after `began`, since a turn may be a second short.
-fn receive_timeout(connection: Str, began: Checkpoint, limit: Duration = 10s) -> Text {
-  wait_until(began, limit - 1.5s)
-  expect not write_bytes(connection, "", 100ms).bytes().contains("runs out of time")
-  wait_until(began, limit)
-  write_bytes(connection, "", 100ms).bytes().utf8_lossy()
-}
-
 // Ann drops late in her first turn, and bob plays on as far as he can. Returns when her second
 // began.
 fn drop_late_in_turn() -> Checkpoint {
@@ -805,15 +747,6 @@ test "wherever a pause falls, a turn has four seconds at least, and isn't played
 
 const wrong_word = "error: that town is private, and that isn't its word\n"
 
-// Ann founds ur with a word, and bob and eve connect.
-fn with_private_town(scenario: fn()) {
-  with_server(() => {
-    for player in ["ann", "bob", "eve"] { _ = receive(player) }
-    expect send("ann", "join ur ann Barley\n") == "ann joins ur (ann).\n"
-    scenario()
-  })
-}
-
 test "only its word opens a private town, and nobody inside hears of a guess" with scenarios {
   with_private_town(() => {
     expect send("eve", "towns\n").starts_with("No town is waiting")
@@ -913,25 +846,6 @@ test "help gives the form for a private town" with scenarios {
 
 const too_many_words = "error: too many wrong words. Try again later\n"
 
-// A connection from another machine, which closes when it's dropped. Unlike `send`, its methods
-// return as soon as the reply is there, so hardly any time passes.
-type Remote { socket: net.Conn, connection: listener.Connection }
-
-fn Remote.new(machine: Str) -> Remote {
-  socket = scenarios.host(machine).run_function(() => net.connect("server", 8090))
-  var connection = listener.wrap_outgoing(socket.id(), 10m)
-  expect connection.read_line(256).starts_with("Welcome")
-  Remote { socket, connection }
-}
-
-fn Remote.next_line(edit self) -> Text { "{@connection.read_line(256).utf8_lossy()}\n" }
-
-// Sends a line, and returns the next one that arrives.
-fn Remote.ask(edit self, line: Str) -> Text {
-  @connection.send("{line}\n")
-  @next_line()
-}
-
 // Sends a line on a new connection, and returns the reply.
 fn ask_from(machine: Str, line: Str) -> Text {
   var caller = Remote(machine)
@@ -980,14 +894,6 @@ test "connections that guess at once share their address's hundred words" with s
 // ## Seats for computers
 
 const has_started = "error: that town's game has started already\n"
-
-// Ann has founded tell.
-fn with_ann(scenario: fn()) {
-  with_server(() => {
-    _ = join("tell", "ann")
-    scenario()
-  })
-}
 
 test "a computer takes a seat as a person would, and can be dismissed" with scenarios {
   with_ann(() => {
@@ -1062,35 +968,6 @@ test "a game closes once its last person leaves, whatever computers it has" with
 }
 
 // ## Playing against computers
-
-// The lines that tell of moves, without the maps and tables between them.
-fn moves_in(news: Str) -> List<Text> {
-  verbs = [" adds a room ", " raises a floor ", " places a ladder ", " passes."]
-  news.lines().filter(line => verbs.any(verb => line.contains(verb))).map(line => Text(line))
-}
-
-// The totals in the last table of a round's points, by seat.
-fn totals_in(news: Str) -> Text {
-  table = news.split_text("points  total\n").list().last() else panic("there's no table")
-  rows = table.lines().map(line => line.words().list().map(word => Text(word)))
-  rows
-    .filter(row => row.size == 8 and row[7].to_int() is not none and row[0].size == 1)
-    .map(row => row[7])
-    .join(" ")
-}
-
-// Sends a line, and returns the news up to the player's next turn or the end of the game.
-fn play(player: Str, line: Str) -> Text {
-  reply = scenarios.write_bytes_until(
-    player,
-    "{line}\n",
-    1s,
-    arrived => arrived.bytes().ends_with("Your turn.\n")
-      or arrived.bytes().contains("game is over"),
-  )
-
-  reply.bytes().utf8_lossy()
-}
 
 // Returns the news that follows the last pass.
 fn pass_to_the_end(player: Str) -> Text {
@@ -1303,20 +1180,6 @@ test "help explains computers, stand-ins and hints" with scenarios {
 
 // ## Taking up ladders
 
-// Ann and bob have a room, a ladder and 8 points each, and it's his turn in round 2.
-fn open_with_two_ladders() {
-  _ = send("ann", "room d4 e4\n")
-  _ = (send("bob", "room c4 b4\n"), receive("ann"))
-}
-
-fn with_two_ladders(scenario: fn()) {
-  with_server(() => {
-    start_game(["ann", "bob"])
-    open_with_two_ladders()
-    scenario()
-  })
-}
-
 test "a player is told their own ladders, in or out of turn, and nobody else hears" with scenarios {
   with_two_ladders(() => {
     expect send("ann", "ladders\n") == "Your ladders: d4 e4.\n"
@@ -1435,8 +1298,6 @@ test "a hint follows a lift, and neither a hint nor a computer takes up a ladder
     expect news.count("takes up") == 1 and totals_in(news) == "61 521"
   })
 }
-
-const lift_and_replace = "lift b4 c4\nladder b4 c4\n"
 
 // Ann is only a few seconds behind with her reading.
 test "a rival can't flood a player off the server by moving a ladder" with scenarios {
