@@ -4,6 +4,7 @@ import random
 import sim
 import tasks
 import server/scenarios { Checkpoint, checkpoint, close, send_sigterm, wait, write_bytes }
+import ./scenes/errors
 import ./scenes/helpers {
   Remote, join, lift_and_replace, moves_in, open_with_two_ladders, play, receive, receive_timeout,
   rejoin_line, send, start_game, start_with_keys, totals_in, wait_until, with_ann,
@@ -68,11 +69,11 @@ test "players gather in a town, which lasts until they've all gone" with scenari
     expect join("mound", "cy") == "cy joins mound (cy).\n"
     expect receive("ann") == "bob joins tell (ann, bob).\n"
     expect send("cy", "towns\n") == "mound (cy)\ntell (ann, bob)\n"
-    expect send("cy", "join tell cy\n") == "error: you're in a town already. Try 'leave' first\n"
+    expect send("cy", "join tell cy\n") == errors.in_a_town
 
     expect send("cy", "leave\n") == "You have left mound.\n"
-    expect send("cy", "leave\n") == "error: you aren't in a town. Try 'join TOWN NAME'\n"
-    expect send("cy", "join tell ANN\n") == "error: someone in that town has that name\n"
+    expect send("cy", "leave\n") == errors.not_in_a_town
+    expect send("cy", "join tell ANN\n") == errors.name_taken
 
     close("ann")
     expect receive("bob") == "ann leaves.\n"
@@ -83,7 +84,7 @@ test "players gather in a town, which lasts until they've all gone" with scenari
 test "of seven who join at once, five get a seat" with scenarios {
   with_server(() => {
     replies = simulate(only: [], () => tasks.map_index(7, i => join("tell", "p{i}")))
-    expect replies.count(reply => reply == "error: that town has five players already\n") == 2
+    expect replies.count(reply => reply == errors.town_is_full) == 2
   })
 }
 
@@ -98,17 +99,17 @@ test "a long list of towns is cut short" with scenarios {
 test "a game starts once, with at least two players, and takes no latecomer" with scenarios {
   with_server(() => {
     _ = join("tell", "ann")
-    expect send("ann", "start\n") == "error: a game needs at least two players\n"
+    expect send("ann", "start\n") == errors.too_few_players
     command =
       each("room e3 e4", "lift d4 e4", "pass", "map", "score", "ladders", "hint", "standin ann")
-    expect send("ann", "{command}\n") == "error: the game hasn't started. Try 'start'\n"
+    expect send("ann", "{command}\n") == errors.not_started
 
     _ = join("tell", "bob")
     expect send("bob", "start\n")
       .ends_with("Round 1 of 10: @ ann to move, with 3 ladders in hand.\n")
     expect receive("ann").ends_with("in hand.\nYour turn.\n")
-    expect send("ann", "start\n") == "error: that town's game has started already\n"
-    expect join("tell", "cy") == "error: that town's game has started already\n"
+    expect send("ann", "start\n") == errors.has_started
+    expect join("tell", "cy") == errors.has_started
     expect send("cy", "towns\n").starts_with("No town is waiting")
   })
 }
@@ -116,8 +117,8 @@ test "a game starts once, with at least two players, and takes no latecomer" wit
 test "two players build, walk and play to the end" with scenarios {
   with_server(() => {
     start_game(["ann", "bob"])
-    expect send("bob", "room e3 e4\npass\n") == "error: it isn't your turn\n".repeat(2)
-    expect send("ann", "room e3\n") == "error: that would leave e3 with no way to the well\n"
+    expect send("bob", "room e3 e4\npass\n") == errors.out_of_turn.repeat(2)
+    expect send("ann", "room e3\n") == errors.cuts_off("e3")
     expect send("ann", "room e3 e4\n").starts_with("ann adds a room at e3, with a ladder to e4.\n")
     expect receive("bob").contains("[@  ]")
 
@@ -149,28 +150,18 @@ test "a refused move says which rule it breaks" with scenarios {
     _ = send("ann", "room e3 e4\n")
     _ = send("bob", "room e2\nraise e2 e3\n")
     _ = send("ann", "ladder e3 d3\nladder e3 f3\n")
-    moves = [
-      "room e4",
-      "room b7",
-      "raise e2",
-      "ladder e3 e5",
-      "ladder e2 e1",
-      "ladder e4 e3",
-      "room e5 e4",
-      "raise e3",
+    refusals: List<(Text, Text)> = [
+      ("room e4", "error: a room needs open ground, and not the well, a field or a house\n"),
+      ("room b7", "error: a room has to share a wall with a house or the well\n"),
+      ("raise e2", errors.not_your_house),
+      ("ladder e3 e5", errors.not_neighbors),
+      ("ladder e2 e1", "error: a ladder's ends have to be exactly one floor apart\n"),
+      ("ladder e4 e3", "error: there's a ladder there already\n"),
+      ("room e5 e4", errors.no_ladder_left),
+      ("raise e3", errors.cuts_off("e2")),
     ]
 
-    expect send("ann", "{moves.join("\n")}\n") == """
-      error: a room needs open ground, and not the well, a field or a house
-      error: a room has to share a wall with a house or the well
-      error: you have no house there
-      error: a ladder joins two plots that share a side
-      error: a ladder's ends have to be exactly one floor apart
-      error: there's a ladder there already
-      error: you have no ladder left
-      error: that would leave e2 with no way to the well
-
-      """
+    for (move, refusal) in refusals { expect send("ann", "{move}\n") == refusal }
   })
 }
 
@@ -210,8 +201,7 @@ test "a player can try a move out of turn, which nobody else sees and changes no
     _ = receive("ann")
     before = send("ann", "map\n")
 
-    expect send("ann", "try raise e3 e2\n")
-      == "error: that would leave e2 with no way to the well\n"
+    expect send("ann", "try raise e3 e2\n") == errors.cuts_off("e2")
     expect send("ann", "try room e1 d1\n").ends_with("""
       After that move, a round would score:
              journeys  busy roofs  favors in  favors out  points  change
@@ -230,7 +220,7 @@ test "a move is tried as the player who asks" with scenarios {
     start_game(["ann", "bob"])
     _ = send("ann", "room e3 e4\n")
     _ = receive("bob")
-    expect send("bob", "try raise e3\n") == "error: you have no house there\n"
+    expect send("bob", "try raise e3\n") == errors.not_your_house
     expect send("bob", "try room e2\n").contains("[$  ]")
   })
 }
@@ -361,7 +351,7 @@ test "an hour's silence closes a connection, except in a game" with scenarios {
     wait(59m)
     expect receive("cy") == ""
     wait(2m)
-    expect receive("cy") == "error: you were silent for too long\n"
+    expect receive("cy") == errors.silent_too_long
     expect send("ann", "pass\n").starts_with("ann passes.")
     expect receive("bob").ends_with("Your turn.\n")
   })
@@ -415,7 +405,7 @@ test "however a game ends, it then takes just an hour's silence to be dropped" w
     wait(59m)
     expect receive("bob") == ""
     wait(2m)
-    expect receive("bob") == "error: you were silent for too long\n"
+    expect receive("bob") == errors.silent_too_long
   })
 }
 
@@ -466,7 +456,7 @@ test "a seat can be taken ten times at once, and then once a second" with scenar
     wait(1s)
     replies = send("bob", "leave\n{as_bob}".repeat(11))
     expect replies.count("bob is back.") == 10
-    expect replies.ends_with("error: that seat has been taken too often. Try again in a second\n")
+    expect replies.ends_with(errors.too_hasty)
     expect send("new", as_ann).contains("ann is back.")
 
     wait(1s)
@@ -480,7 +470,7 @@ test "a key that's refused for haste leaves the seat with its connection" with s
     _ = receive("new")
     wait(1s)
     _ = send("bob", "leave\n{as_bob}".repeat(10))
-    expect send("new", as_bob).starts_with("error: that seat has been taken too often.")
+    expect send("new", as_bob) == errors.too_hasty
     _ = (send("ann", "pass\n"), receive("bob"))
     expect send("bob", "pass\n").starts_with("bob passes.")
   })
@@ -492,12 +482,12 @@ test "only a player's own key brings them back to their seat" with scenarios {
     expect as_ann != as_bob
     close("ann")
     expect receive("bob") == "ann has lost the connection.\n"
-    expect send("bob", as_ann) == "error: you're in a town already. Try 'leave' first\n"
+    expect send("bob", as_ann) == errors.in_a_town
 
     _ = receive("new")
     guess =
       each("rejoin tell {"0".repeat(32)}\n", as_ann.replace("tell", "mound"), "{as_ann[..20]}\n")
-    expect send("new", guess) == "error: no game in that town has a seat with that key\n"
+    expect send("new", guess) == errors.wrong_key
     expect send("new", as_ann).ends_with("@ ann to move, with 3 ladders in hand.\nYour turn.\n")
     expect send("new", "room e3 e4\n").starts_with("ann adds a room")
   })
@@ -561,7 +551,7 @@ test "a game outlasts everyone's connection for a while, and then frees its name
     _ = start_with_keys()
     for player in ["ann", "bob"] { close(player) }
     wait(530s)
-    expect join("tell", "cy") == "error: that town's game has started already\n"
+    expect join("tell", "cy") == errors.has_started
     wait(15s)
     expect join("tell", "cy") == "cy joins tell (cy).\n"
   })
@@ -588,7 +578,7 @@ fn drop_late_in_turn() -> Checkpoint {
   _ = send("bob", "pass\n")
   second_began = checkpoint()
   expect send("bob", "pass\npass\n")
-    .ends_with("Round 2 of 10: @ ann to move, with 3 ladders in hand.\nerror: it isn't your turn\n")
+    .ends_with("Round 2 of 10: @ ann to move, with 3 ladders in hand.\n{errors.out_of_turn}")
   second_began
 }
 
@@ -661,7 +651,7 @@ test "a turn whose time passes in a pause runs out as the server resumes" with s
     }
 
     wait(3s)
-    expect send("ann", "room d4 e4\n") == "error: it isn't your turn\n"
+    expect send("ann", "room d4 e4\n") == errors.out_of_turn
   })
 }
 
@@ -745,16 +735,14 @@ test "wherever a pause falls, a turn has four seconds at least, and isn't played
 
 // ## Private towns
 
-const wrong_word = "error: that town is private, and that isn't its word\n"
-
 test "only its word opens a private town, and nobody inside hears of a guess" with scenarios {
   with_private_town(() => {
     expect send("eve", "towns\n").starts_with("No town is waiting")
     expect send("eve", "join ur eve\njoin ur eve wheat\njoin ur ann wheat\n")
-      == wrong_word.repeat(3)
+      == errors.wrong_word.repeat(3)
     expect receive("ann") == ""
 
-    expect send("eve", "join ur eve barle\n".repeat(50)) == wrong_word.repeat(50)
+    expect send("eve", "join ur eve barle\n".repeat(50)) == errors.wrong_word.repeat(50)
     expect send("bob", "join ur bob BARLEY\n") == "bob joins ur (ann, bob).\n"
     expect receive("ann") == "bob joins ur (ann, bob).\n"
   })
@@ -764,28 +752,27 @@ test "a town is private until it closes, and an open one takes no word" with sce
   with_private_town(() => {
     _ = send("bob", "join ur bob barley\n")
     _ = send("ann", "leave\n")
-    expect send("eve", "join ur eve\n") == wrong_word
+    expect send("eve", "join ur eve\n") == errors.wrong_word
 
     _ = send("bob", "leave\n")
     expect send("eve", "join ur eve\ntowns\n") == "eve joins ur (eve).\nur (eve)\n"
-    needless_word = "error: that town is open, so it takes no word\n"
-    expect send("ann", "join ur ann barley\n") == needless_word
+    expect send("ann", "join ur ann barley\n") == errors.needless_word
     expect send("ann", "join ur ann\n") == "ann joins ur (eve, ann).\n"
 
     _ = send("ann", "start\n")
-    expect send("bob", "join ur bob barley\n") == needless_word
+    expect send("bob", "join ur bob barley\n") == errors.needless_word
   })
 }
 
 test "a stranger isn't told that a private town is full or has started" with scenarios {
   with_private_town(() => {
     for i in 0..4 { _ = send("p{i}", "join ur p{i} barley\n") }
-    expect send("eve", "join ur eve\njoin ur eve wheat\n") == wrong_word.repeat(2)
-    expect send("bob", "join ur bob barley\n") == "error: that town has five players already\n"
+    expect send("eve", "join ur eve\njoin ur eve wheat\n") == errors.wrong_word.repeat(2)
+    expect send("bob", "join ur bob barley\n") == errors.town_is_full
 
     expect send("p3", "start\n").contains("p3 starts the game.")
-    expect send("eve", "join ur eve\njoin ur eve wheat\n") == wrong_word.repeat(2)
-    expect send("bob", "join ur bob barley\n") == "error: that town's game has started already\n"
+    expect send("eve", "join ur eve\njoin ur eve wheat\n") == errors.wrong_word.repeat(2)
+    expect send("bob", "join ur bob barley\n") == errors.has_started
   })
 }
 
@@ -794,8 +781,7 @@ test "a private town's seat is given back for its key alone" with scenarios {
     _ = send("bob", "join ur bob barley\n")
     as_ann = rejoin_line(send("ann", "start\n"))
     close("ann")
-    expect send("eve", "rejoin ur barley\n")
-      == "error: no game in that town has a seat with that key\n"
+    expect send("eve", "rejoin ur barley\n") == errors.wrong_key
     expect send("ann", as_ann).ends_with("Your turn.\n")
   })
 }
@@ -844,8 +830,6 @@ test "help gives the form for a private town" with scenarios {
 
 // ## Guessing a word
 
-const too_many_words = "error: too many wrong words. Try again later\n"
-
 // Sends a line on a new connection, and returns the reply.
 fn ask_from(machine: Str, line: Str) -> Text {
   var caller = Remote(machine)
@@ -856,9 +840,12 @@ test "after a hundred wrong words, an address has to wait, and another doesn't" 
   with_server(is_public: true, () => {
     var ann = Remote("b"), bob = Remote("b")
     expect ann.ask("join ur ann barley") == "ann joins ur (ann).\n"
-    for i in 0..100 { expect ask_from("a", "join ur eve guess{i}") == wrong_word }
+    for i in 0..100 {
+      expect ask_from("a", "join ur eve guess{i}") == errors.wrong_word
+    }
+
     for word in ["wheat", "", "barley"] {
-      expect ask_from("a", "join ur eve {word}") == too_many_words
+      expect ask_from("a", "join ur eve {word}") == errors.too_many_words
     }
 
     expect bob.ask("join ur bob barley") == "bob joins ur (ann, bob).\n"
@@ -875,10 +862,11 @@ test "wrong words for a town don't hold up a key, or another town's word" with s
     close("bob")
     _ = (send("cat", "join kish cat reed\n"), receive("bob"), receive("dan"))
 
-    expect send("eve", "join ur eve wheat\n".repeat(101)) == wrong_word.repeat(100) + too_many_words
+    expect send("eve", "join ur eve wheat\n".repeat(101))
+      == errors.wrong_word.repeat(100) + errors.too_many_words
     expect send("bob", as_bob).contains("bob is back.")
     expect send("dan", "join kish dan reed\n") == "dan joins kish (cat, dan).\n"
-    expect send("eve", "join ur eve barley\n") == too_many_words
+    expect send("eve", "join ur eve barley\n") == errors.too_many_words
   })
 }
 
@@ -887,33 +875,30 @@ test "connections that guess at once share their address's hundred words" with s
     for i in 0..3 { _ = receive("p{i}") }
     guesses = "join ur eve wheat\n".repeat(40)
     replies = simulate(only: [], () => tasks.map_index(3, i => send("p{i}", guesses))).join("")
-    expect replies.count(wrong_word) == 100 and replies.count(too_many_words) == 20
+    expect replies.count(errors.wrong_word) == 100 and replies.count(errors.too_many_words) == 20
   })
 }
 
 // ## Seats for computers
 
-const has_started = "error: that town's game has started already\n"
-
 test "a computer takes a seat as a person would, and can be dismissed" with scenarios {
   with_ann(() => {
     expect send("ann", "computer enki hard\n") == "enki joins tell (ann, enki [hard]).\n"
     expect send("ann", "towns\n") == "tell (ann, enki [hard])\n"
-    name_taken = "error: someone in that town has that name\n"
-    expect send("ann", "computer enki easy\ncomputer ann easy\n") == name_taken.repeat(2)
+    expect send("ann", "computer enki easy\ncomputer ann easy\n") == errors.name_taken.repeat(2)
     _ = receive("bob")
-    expect send("bob", "join tell enki\n") == name_taken
+    expect send("bob", "join tell enki\n") == errors.name_taken
     expect send("ann", "computer utu clever\n") == "error: a computer is easy or hard\n"
     expect send("ann", "dismiss ann\ndismiss utu\n")
       == "error: no computer here has that name\n".repeat(2)
 
     expect send("ann", "dismiss enki\n") == "enki leaves.\n"
-    expect send("ann", "start\n") == "error: a game needs at least two players\n"
+    expect send("ann", "start\n") == errors.too_few_players
     for i in 0..4 {
       expect send("ann", "computer c{i} easy\n").starts_with("c{i} joins")
     }
 
-    expect send("ann", "computer c4 easy\n") == "error: that town has five players already\n"
+    expect send("ann", "computer c4 easy\n") == errors.town_is_full
 
     _ = send("ann", "leave\n")
     expect send("ann", "towns\n").starts_with("No town is waiting")
@@ -923,8 +908,7 @@ test "a computer takes a seat as a person would, and can be dismissed" with scen
 test "anyone in a town may seat or dismiss a computer, without its word, until the start"
     with scenarios {
   with_private_town(() => {
-    expect send("eve", "computer enki easy\ndismiss enki\n")
-      == "error: you aren't in a town. Try 'join TOWN NAME'\n".repeat(2)
+    expect send("eve", "computer enki easy\ndismiss enki\n") == errors.not_in_a_town.repeat(2)
     _ = send("ann", "computer enki easy\ncomputer utu hard\n")
     expect send("bob", "join ur bob barley\n")
       == "bob joins ur (ann, enki [easy], utu [hard], bob).\n"
@@ -932,17 +916,17 @@ test "anyone in a town may seat or dismiss a computer, without its word, until t
       == "enki leaves.\nanu joins ur (ann, utu [hard], bob, anu [easy]).\n"
 
     expect send("bob", "start\n").count("rejoin ur") == 1
-    expect send("bob", "computer enki easy\ndismiss utu\ndismiss ann\n") == has_started.repeat(3)
+    expect send("bob", "computer enki easy\ndismiss utu\ndismiss ann\n")
+      == errors.has_started.repeat(3)
   })
 }
 
 test "computers count toward the limit on taking a seat" with scenarios {
   with_ann(() => {
-    too_hasty = "error: that seat has been taken too often. Try again in a second\n"
     _ = receive("bob")
     replies = send("ann", "computer enki easy\ndismiss enki\n".repeat(10) + "computer enki easy\n")
-    expect replies.count("enki joins") == 10 and replies.ends_with(too_hasty)
-    expect send("bob", "join tell bob\n") == too_hasty
+    expect replies.count("enki joins") == 10 and replies.ends_with(errors.too_hasty)
+    expect send("bob", "join tell bob\n") == errors.too_hasty
   })
 }
 
@@ -1042,25 +1026,23 @@ test "a dropped person is waited for among computers, until they miss a whole tu
       expect reply.count("[$  ]") == 2
       expect reply.ends_with("Round 2 of 10: @ ann to move, with 3 ladders in hand.\nYour turn.\n")
     } else {
-      expect reply == "error: no game in that town has a seat with that key\n"
+      expect reply == errors.wrong_key
     }
   })
 }
 
 // ## Standing in
 
-const not_passed_over = "error: that isn't a player whose turns are being passed\n"
-
 test "a computer stands in for a player who has left, until they come back" with scenarios {
   with_server(() => {
     (_, as_bob) = start_with_keys()
     _ = send("ann", "room d4 e4\n")
-    expect send("ann", "standin bob\n") == not_passed_over
+    expect send("ann", "standin bob\n") == errors.not_passed_over
     _ = send("bob", "leave\n")
     expect receive("ann").contains("bob has left, and passes.")
     expect send("ann", "standin bob\n") == "A computer stands in for bob.\nYour turn.\n"
-    expect send("ann", "standin bob\n") == not_passed_over
-    expect send("ann", "hint\n") == no_hints
+    expect send("ann", "standin bob\n") == errors.not_passed_over
+    expect send("ann", "hint\n") == errors.no_hints
 
     expect moves_in(play("ann", "pass") + play("ann", "pass")) == [
       "ann passes.",
@@ -1083,11 +1065,11 @@ test "nobody stands in before the start, or for a computer, a stranger or a drop
     with scenarios {
   with_ann(() => {
     _ = (join("tell", "bob"), send("ann", "computer enki easy\n"))
-    expect send("ann", "standin bob\n") == "error: the game hasn't started. Try 'start'\n"
+    expect send("ann", "standin bob\n") == errors.not_started
     _ = send("ann", "start\n")
     close("bob")
     _ = receive("ann")
-    expect send("ann", "standin {each("ann", "bob", "enki", "cy")}\n") == not_passed_over
+    expect send("ann", "standin {each("ann", "bob", "enki", "cy")}\n") == errors.not_passed_over
   })
 }
 
@@ -1099,7 +1081,7 @@ test "of two who ask for a stand-in at once, one gets it, and it keeps no town o
     replies =
       simulate(only: [], () => tasks.map(["ann", "bob"], player => send(player, "standin cy\n")))
     expect replies.all(reply => reply.count("A computer stands in for cy.") == 1)
-    expect replies.count(reply => reply.contains(not_passed_over)) == 1
+    expect replies.count(reply => reply.contains(errors.not_passed_over)) == 1
 
     for player in ["ann", "bob"] { _ = send(player, "leave\n") }
     expect join("tell", "dee") == "dee joins tell (dee).\n"
@@ -1107,8 +1089,6 @@ test "of two who ask for a stand-in at once, one gets it, and it keeps no town o
 }
 
 // ## Hints
-
-const no_hints = "error: hints are for games against computers alone\n"
 
 fn hint(player: Str) -> Text {
   reply = send(player, "hint\n")
@@ -1149,10 +1129,10 @@ test "there are no hints in a game that began with another person, in anyone's t
     with scenarios {
   with_ann(() => {
     _ = (join("tell", "bob"), send("ann", "computer enki hard\nstart\n"), receive("bob"))
-    expect send(each("ann", "bob"), "hint\n") == no_hints
+    expect send(each("ann", "bob"), "hint\n") == errors.no_hints
     _ = (send("bob", "leave\n"), receive("ann"))
-    expect send("ann", "hint\n") == no_hints
-    expect send("bob", "hint\n") == "error: you aren't in a town. Try 'join TOWN NAME'\n"
+    expect send("ann", "hint\n") == errors.no_hints
+    expect send("bob", "hint\n") == errors.not_in_a_town
   })
 }
 
@@ -1223,8 +1203,8 @@ test "a ladder can be taken up by its other end, and placed again at once" with 
 test "a refused lift says why, changes nothing, and isn't heard of" with scenarios {
   with_two_ladders(() => {
     map = send("bob", "map\n")
-    expect send("bob", "lift d4 e4\nlift c4 c3\n") == "error: you have no ladder there\n".repeat(2)
-    expect send("bob", "lift c4 e4\n") == "error: a ladder joins two plots that share a side\n"
+    expect send("bob", "lift d4 e4\nlift c4 c3\n") == errors.not_your_ladder.repeat(2)
+    expect send("bob", "lift c4 e4\n") == errors.not_neighbors
     plots = each("", "c4", "c4 j9", "c4 b4 a4")
     expect send("bob", "lift {plots}\n") == send("bob", "ladder {plots}\n")
     expect receive("ann") == "" and send("bob", "map\n") == map
@@ -1234,7 +1214,7 @@ test "a refused lift says why, changes nothing, and isn't heard of" with scenari
 test "out of turn, a lift can only be tried" with scenarios {
   with_two_ladders(() => {
     _ = (send("bob", "pass\n"), receive("ann"))
-    expect send("bob", "lift b4 c4\n") == "error: it isn't your turn\n"
+    expect send("bob", "lift b4 c4\n") == errors.out_of_turn
     expect send("bob", "try lift b4 c4\n").contains("""
              journeys  busy roofs  favors in  favors out  points  change
       @ ann         6           0          2           0       8       0
@@ -1249,7 +1229,7 @@ test "a player with no ladder left can take one up for a new room" with scenario
   with_two_ladders(() => {
     _ = send("bob", "ladder c5 c4\nladder c4 c3\n")
     expect send("bob", "ladders\n") == "Your ladders: c3 c4, b4 c4, c4 c5.\n"
-    expect send("bob", "room d3 e3\n") == "error: you have no ladder left\n"
+    expect send("bob", "room d3 e3\n") == errors.no_ladder_left
     _ = send("bob", "lift c3 c4\n")
     expect send("bob", "room d3 e3\n").starts_with("bob adds a room at d3, with a ladder to e3.\n")
     expect totals_in(send("ann", "pass\n")) == "{8 + 10} {8 + 12}"
@@ -1271,8 +1251,7 @@ test "a lift may put the fields out of reach" with scenarios {
 test "the last ladder to the well can only be taken up once there's another way" with scenarios {
   with_two_ladders(() => {
     _ = (send("bob", "lift b4 c4\npass\n"), receive("ann"))
-    expect send("ann", "try lift d4 e4\nlift d4 e4\n")
-      == "error: that would leave c4 with no way to the well\n".repeat(2)
+    expect send("ann", "try lift d4 e4\nlift d4 e4\n") == errors.cuts_off("c4").repeat(2)
     expect send("ann", "ladder d4 d3\nlift d4 e4\nladders\n").ends_with("Your ladders: d3 d4.\n")
   })
 }
@@ -1345,8 +1324,6 @@ test "a slow reader gets all her turns, however often a rival tries to move a la
   with_server(is_public: true, () => { _ = tasks.all(bury_rival, read_slowly) })
 }
 
-const out_of_lifts = "error: you have taken up three ladders in this turn\n"
-
 test "a player may take up three ladders in a turn, and only a new turn renews them"
     with scenarios {
   with_server(() => {
@@ -1357,15 +1334,15 @@ test "a player may take up three ladders in a turn, and only a new turn renews t
     expect replies.count("bob takes up") == 3 and not replies.contains("error")
 
     _ = receive("ann")
-    expect send("bob", "lift b4 c4\n") == out_of_lifts
-    expect send("bob", "lift d4 e4\n") == "error: you have no ladder there\n"
+    expect send("bob", "lift b4 c4\n") == errors.out_of_lifts
+    expect send("bob", "lift d4 e4\n") == errors.not_your_ladder
     expect send("bob", "try lift b4 c4\n")
       .contains("$ bob         5           0          0           2       3      -5\n")
     expect receive("ann") == ""
 
     close("bob")
     _ = (receive("bob"), send("bob", as_bob))
-    expect send("bob", "lift b4 c4\n") == out_of_lifts
+    expect send("bob", "lift b4 c4\n") == errors.out_of_lifts
     _ = (send("bob", "pass\n"), send("ann", "pass\npass\n"), receive("bob"))
     expect send("bob", "lift b4 c4\n").starts_with("bob takes up the ladder from b4 to c4.\n")
   })
@@ -1375,14 +1352,14 @@ test "a fourth lift is refused at once, and a new connection gets no more of the
   with_server(() => {
     (_, as_bob) = start_with_keys()
     open_with_two_ladders()
-    expect send("bob", lift_and_replace.repeat(3) + "lift b4 c4\n").ends_with(out_of_lifts)
-    expect send("new", as_bob + "lift b4 c4\n").ends_with(out_of_lifts)
+    expect send("bob", lift_and_replace.repeat(3) + "lift b4 c4\n").ends_with(errors.out_of_lifts)
+    expect send("new", as_bob + "lift b4 c4\n").ends_with(errors.out_of_lifts)
 
     // Her two turns in a row have three lifts each.
     _ = (send("new", "pass\n"), receive("ann"))
     turn = "lift d4 e4\nladder d4 e4\n".repeat(4) + "pass\n"
     replies = send("ann", turn.repeat(2))
-    expect replies.count("ann takes up") == 6 and replies.count(out_of_lifts) == 2
+    expect replies.count("ann takes up") == 6 and replies.count(errors.out_of_lifts) == 2
   })
 }
 
@@ -1394,7 +1371,7 @@ test "moving a ladder buys no time, and a turn that runs out renews the lifts" w
     wait(5s)
     _ = send("bob", lift_and_replace.repeat(30))
     expect receive_timeout("ann", began).contains("bob runs out of time")
-    expect send("bob", "lift b4 c4\n").ends_with("error: it isn't your turn\n")
+    expect send("bob", "lift b4 c4\n").ends_with(errors.out_of_turn)
     expect send("ann", "lift d4 e4\n").starts_with("ann takes up")
   })
 }
