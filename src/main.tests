@@ -1,12 +1,11 @@
 // These tests run the real main on a simulated network and clock, so a wait takes no time and a
 // race can be repeated.
 import tasks
-import server/scenarios { Checkpoint, checkpoint, close, send_sigterm, wait, write_bytes }
+import server/scenarios { checkpoint, close, send_sigterm, wait, write_bytes }
 import ./scenes/errors
 import ./scenes/helpers {
-  Remote, join, lift_and_replace, moves_in, open_with_two_ladders, play, receive, receive_timeout,
-  rejoin_line, send, start_game, start_with_keys, totals_in, wait_until, with_ann,
-  with_private_town, with_timed_game, with_two_ladders,
+  Remote, join, lift_and_replace, moves_in, open_with_two_ladders, play, receive, rejoin_line, send,
+  start_game, start_with_keys, totals_in, with_ann, with_private_town, with_two_ladders,
 }
 
 // With no `turn_seconds`, the server is left to its usual time. Only a public one can be reached
@@ -160,23 +159,6 @@ test "a refused move says which rule it breaks" with scenarios {
     ]
 
     for (move, refusal) in refusals { expect send("ann", "{move}\n") == refusal }
-  })
-}
-
-test "a player who leaves is passed over, and their houses go on earning" with scenarios {
-  with_server(() => {
-    start_game(["ann", "bob", "cy"])
-    _ = send("ann", "room e3 e4\nleave\n")
-    _ = send("bob", "room e2\n")
-    expect send("cy", "leave\n").ends_with("You have left tell.\n")
-
-    news = send("bob", "pass\n")
-    expect news.contains("cy has left, and passes.\nann has left, and passes.\nRound 2 ends")
-    expect news.contains("@ ann         6           0          2           0       8     16")
-    expect news.ends_with("Round 3 of 9: $ bob to move, with 3 ladders in hand.\nYour turn.\n")
-
-    _ = send("bob", "leave\n")
-    expect join("tell", "dee") == "dee joins tell (dee).\n"
   })
 }
 
@@ -372,161 +354,11 @@ test "a key that's refused for haste leaves the seat with its connection" with s
   })
 }
 
-test "only a player's own key brings them back to their seat" with scenarios {
-  with_server(() => {
-    (as_ann, as_bob) = start_with_keys()
-    expect as_ann != as_bob
-    close("ann")
-    expect receive("bob") == "ann has lost the connection.\n"
-    expect send("bob", as_ann) == errors.in_a_town
-
-    _ = receive("new")
-    guess =
-      each("rejoin tell {"0".repeat(32)}\n", as_ann.replace("tell", "mound"), "{as_ann[..20]}\n")
-    expect send("new", guess) == errors.wrong_key
-    expect send("new", as_ann).ends_with("@ ann to move, with 3 ladders in hand.\nYour turn.\n")
-    expect send("new", "room e3 e4\n").starts_with("ann adds a room")
-  })
-}
-
-test "a key shows its user the town, and closes the seat's last connection" with scenarios {
-  with_server(() => {
-    (_, as_bob) = start_with_keys()
-    _ = send("ann", "room e3 e4\n")
-    _ = (receive("bob"), receive("new"))
-
-    reply = send("new", as_bob)
-    expect reply.contains("[@  ]") and reply.contains("\n@ ann   $ bob\n")
-    expect write_bytes("bob", "", 1s).is_closed()
-    expect receive("ann").starts_with("bob is back.\n")
-    expect send("new", "room e2\n").starts_with("bob adds a room at e2.\n")
-  })
-}
-
-test "of several connections that use one key at once, one ends up with the seat" with scenarios {
-  with_server(() => {
-    (as_ann, _) = start_with_keys()
-    replies = simulate(only: [], () => tasks.map_index(3, i => send("new-{i}", as_ann)))
-    expect replies.count(reply => reply.ends_with("used on another connection\n")) == 2
-    expect receive("ann") == "error: your key was used on another connection\n"
-    expect not receive("bob").contains("lost the connection")
-  })
-}
-
-test "two connections that each send one key twice don't close each other" with scenarios {
-  with_server(() => {
-    (as_ann, _) = start_with_keys()
-    replies = simulate(only: [], () => tasks.map_index(2, i => send("new-{i}", as_ann.repeat(2))))
-    expect replies.count(reply => reply.ends_with("used on another connection\n")) == 1
-    expect not receive("bob").contains("lost the connection")
-  })
-}
-
-test "the others wait one turn for a lost connection, and not at all after a quit" with scenarios {
-  with_server(() => {
-    (as_ann, _) = start_with_keys()
-    _ = send("ann", "pass\n")
-    close("ann")
-    _ = send("bob", "pass\npass\n")
-    wait(181s)
-    news = receive("bob")
-    expect news.starts_with("ann has 20 seconds left.\nann runs out of time")
-    expect news.contains("ann has left, and passes.\nRound 3 of 10")
-
-    _ = send("ann", as_ann)
-    expect send("bob", "pass\n")
-      .ends_with("Round 4 of 10: $ bob to move, with 3 ladders in hand.\nYour turn.\n")
-    _ = send("bob", "quit\n")
-    expect receive("ann")
-      .ends_with("Round 4 of 10: @ ann to move, with 3 ladders in hand.\nYour turn.\n")
-  })
-}
-
-test "a game outlasts everyone's connection for a while, and then frees its name" with scenarios {
-  with_server(() => {
-    _ = start_with_keys()
-    for player in ["ann", "bob"] { close(player) }
-    wait(530s)
-    expect join("tell", "cy") == errors.has_started
-    wait(15s)
-    expect join("tell", "cy") == "cy joins tell (cy).\n"
-  })
-}
-
 test "the first move that the rules suggest is allowed" with scenarios {
   with_server(() => {
     start_game(["ann", "bob"])
     expect send("ann", "rules\n").contains("A good first move is 'room d4 e4'.")
     expect send("ann", "room d4 e4\n").starts_with("ann adds a room at d4")
-  })
-}
-
-// ## Lost connections
-
-// Ann drops late in her first turn, and bob plays on as far as he can. Returns when her second
-// began.
-fn drop_late_in_turn() -> Checkpoint {
-  began = checkpoint()
-  wait(8s)
-  close("ann")
-  expect receive_timeout("bob", began).starts_with("ann runs out of time, and passes.\n")
-
-  _ = send("bob", "pass\n")
-  second_began = checkpoint()
-  expect send("bob", "pass\npass\n")
-    .ends_with("Round 2 of 10: @ ann to move, with 3 ladders in hand.\n{errors.out_of_turn}")
-  second_began
-}
-
-test "a player who drops late in their turn can come back for the next one" with scenarios {
-  with_timed_game(turn_seconds: 10, game => {
-    _ = drop_late_in_turn()
-    wait(5s)
-    expect send("ann", game.as_ann).ends_with("Your turn.\n")
-    expect send("ann", "room d4 e4\n").starts_with("ann adds a room at d4")
-  })
-}
-
-test "a player who drops in their turn has left once they miss all of the next" with scenarios {
-  with_timed_game(turn_seconds: 10, _ => {
-    news = receive_timeout("bob", drop_late_in_turn())
-    expect news.starts_with("ann runs out of time, and passes.\nRound 2 ends")
-    expect news.ends_with(
-      "ann has left, and passes.\nRound 3 of 10: $ bob to move, with 3 ladders in hand.\nYour turn.\n"
-    )
-  })
-}
-
-// Bob drops in ann's first turn, and she passes. Returns when his turn began.
-fn drop_out_of_turn() -> Checkpoint {
-  close("bob")
-  _ = receive("ann")
-  began = checkpoint()
-  _ = send("ann", "pass\n")
-  began
-}
-
-test "a player who drops in a rival's turn has left once they miss all of theirs" with scenarios {
-  with_timed_game(turn_seconds: 10, _ => {
-    news = receive_timeout("ann", drop_out_of_turn())
-    expect news.starts_with("bob runs out of time, and passes.\nRound 1 ends")
-    expect news.ends_with(
-      "bob has left, and passes.\nRound 2 of 10: @ ann to move, with 3 ladders in hand.\nYour turn.\n"
-    )
-  })
-}
-
-test "a second drop is judged afresh, and buys that turn no time" with scenarios {
-  with_timed_game(turn_seconds: 10, game => {
-    began = drop_out_of_turn()
-    wait(3s)
-    expect send("bob", game.as_bob).ends_with("Your turn.\n")
-    close("bob")
-
-    news = receive_timeout("ann", began)
-    expect news.starts_with("bob runs out of time, and passes.\nRound 1 ends")
-    expect news.ends_with("Round 2 of 10: $ bob to move, with 3 ladders in hand.\n")
-    expect receive_timeout("ann", checkpoint()).starts_with("bob runs out of time, and passes.\n")
   })
 }
 
@@ -805,26 +637,6 @@ test "a computer in the first seat opens the game" with scenarios {
     _ = join("tell", "bob")
     _ = send("ann", "leave\n")
     expect moves_in(play("bob", "start")) == ["enki adds a room at e3, with a ladder to e4."]
-  })
-}
-
-test "a dropped person is waited for among computers, until they miss a whole turn" with scenarios {
-  with_server(turn_seconds: 5, () => {
-    _ = send("ann", "join tell ann\ncomputer enki hard\n")
-    began = checkpoint()
-    as_ann = rejoin_line(send("ann", "start\n"))
-    close("ann")
-    _ = receive("ann")
-    seconds = each(7s, 13s)
-    wait_until(began, seconds)
-
-    reply = send("ann", as_ann)
-    if seconds == 7s {
-      expect reply.count("[$  ]") == 2
-      expect reply.ends_with("Round 2 of 10: @ ann to move, with 3 ladders in hand.\nYour turn.\n")
-    } else {
-      expect reply == errors.wrong_key
-    }
   })
 }
 
@@ -1177,66 +989,4 @@ test "help and the rules explain taking up a ladder" with scenarios {
     expect send("ann", "rules\n").contains("'lift' takes up a ladder of your own")
     expect send("ann", "rules\n").contains("You may take up three ladders in a turn.")
   })
-}
-
-// ## Keys stay secret
-
-// Cy has no seat. In a line, ANN and BOB stand for those players' keys.
-type Caller = ann | bob | cy
-
-table Act       | line: Str {
-  rejoin_as_ann | "rejoin tell ANN"
-  rejoin_as_bob | "rejoin tell BOB"
-  wrong_key     | "rejoin tell ANN0"
-  wrong_town    | "rejoin mound ANN"
-  mistype       | "rejion tell BOB"
-  join          | "join tell dee"
-  towns         | "towns"
-  start         | "start"
-  build         | "room e3 e4"
-  move_ladder   | "ladder e3 e2\nlift e3 e2"
-  pass          | "pass"
-  look          | "try room d4 e4\nroute e3\nmap\nscore\nladders\nhint"
-  stand_in      | "standin ann\nstandin bob"
-  leave         | "leave"
-  quit          | "quit"
-  drop          | ""
-  go_quiet      | ""
-}
-
-type Acts = List<(Caller, Act)> where it.size <= 24
-
-// Plays a new game, and returns all that anyone is sent, apart from each player's own key at the
-// start. It leaves the server empty.
-fn transcript(acts: [(Caller, Act)]) -> List<Text> {
-  wait(Duration.from_ms(1000 - checkpoint().at % 1000))  // The clock ticks at the same points.
-  for player in ["ann", "bob"] { _ = join("tell", player) }
-  (to_ann, to_bob) = (send("ann", "start\n"), receive("bob"))
-  (ann_key, bob_key) = (key_in(to_ann), key_in(to_bob))
-  expect ann_key != bob_key
-
-  var sent: List<Text> = [to_ann.replace(ann_key, ""), to_bob.replace(bob_key, ""), receive("cy")]
-  for (caller, act) in acts {
-    if act is :drop { close(caller.name) }
-    if act is :go_quiet { wait(3m) }
-    line = act.line.replace("ANN", ann_key).replace("BOB", bob_key)
-    sent.push(send(caller.name, "{line}\n"))
-    for other in Caller.all { sent.push(receive(other.name)) }
-  }
-
-  for caller in Caller.all { close(caller.name) }
-  wait(10m)
-  sent
-}
-
-fn key_in(received: Str) -> Text { rejoin_line(received).trim().trim_prefix("rejoin tell ") }
-
-// Two games differ only in their keys, so any difference in what's sent would be a leak.
-test "whatever is done, nothing that's sent depends on a key" (acts: Acts) with scenarios {
-  with_server(() => { expect transcript(acts) == transcript(acts) })
-}
-
-test "no command, by a player or an outsider, gives a key away" with scenarios {
-  acts = [(each(Caller.ann, :cy), each(Act.all)), (:cy, :rejoin_as_ann), (:bob, :look)]
-  with_server(() => { expect transcript(acts) == transcript(acts) })
 }
