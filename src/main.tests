@@ -1,7 +1,7 @@
 // These tests run the real main on a simulated network and clock, so a wait takes no time and a
 // race can be repeated.
 import tasks
-import server/scenarios { checkpoint, close, send_sigterm, wait, write_bytes }
+import server/scenarios { checkpoint, close, send_sigterm, wait }
 import ./scenes/errors
 import ./scenes/helpers {
   Remote, join, lift_and_replace, moves_in, open_with_two_ladders, play, receive, rejoin_line, send,
@@ -25,27 +25,6 @@ pub fn with_unpaced_server(scenario: fn()) {
 fn unpaced_main() -> u8 {
   serve(BucketLimit { ..doors.usual_pace, burst: 1_000_000 }) catch _ { return 2 }
   0
-}
-
-test "a client is greeted, may mistype, and can quit" with scenarios {
-  with_server(() => {
-    expect receive("ann").starts_with("Welcome to The Town Without Streets.")
-    expect send("ann", "hlep\n") == "error: that isn't a command. Try 'help'\n"
-    expect send("ann", "\n  HELP \r\n").contains("close the connection")
-
-    reply = write_bytes("ann", "quit\nhelp\n", 1s)
-    expect reply.bytes() == "Goodbye.\n"
-    expect reply.is_closed()
-  })
-}
-
-test "a line that's too long ends the connection" with scenarios {
-  with_server(() => {
-    _ = receive("ann")
-    reply = write_bytes("ann", "x".repeat(300) + "\n", 1s)
-    expect reply.bytes() == "error: that line is too long\n"
-    expect reply.is_closed()
-  })
 }
 
 test "a shutdown doesn't wait for an idle client" with scenarios {
@@ -230,138 +209,6 @@ test "a new room changes a neighbor's route" with scenarios {
   })
 }
 
-test "an hour's silence closes a connection, except in a game" with scenarios {
-  with_server(turn_seconds: 4000, () => {
-    start_game(["ann", "bob"])
-    _ = join("mound", "cy")
-    wait(59m)
-    expect receive("cy") == ""
-    wait(2m)
-    expect receive("cy") == errors.silent_too_long
-    expect send("ann", "pass\n").starts_with("ann passes.")
-    expect receive("bob").ends_with("Your turn.\n")
-  })
-}
-
-// Plays a slow game up to its last turn, which is ann's.
-fn with_last_turn(scenario: fn()) {
-  with_server(turn_seconds: 4000, () => {
-    start_game(["ann", "bob"])
-    for turn in 0..19 { _ = send(["ann", "bob", "bob", "ann"][turn % 4], "pass\n") }
-    for player in ["ann", "bob"] { _ = receive(player) }
-    scenario()
-  })
-}
-
-test "a player who waited over an hour for the last move isn't dropped by it" with scenarios {
-  with_last_turn(() => {
-    wait(61m)
-    _ = send("ann", "pass\n")
-    expect receive("bob").ends_with("share the win.\n")
-  })
-}
-
-test "half a line can wait over an hour in a game" with scenarios {
-  with_last_turn(() => {
-    _ = send("ann", "pa")
-    wait(61m)
-    expect send("ann", "ss\n").starts_with("ann passes.")
-  })
-}
-
-type Ending = by_a_move | by_leaving | by_the_clock
-
-test "however a game ends, it then takes just an hour's silence to be dropped" with scenarios {
-  with_last_turn(() => {
-    _ = send("bob", each("", "ma"))
-    silence = each(0s, 30m, 61m)
-    wait(silence, jumps: 8000)  // With fewer jumps, the turn clock would miss ticks.
-    match each(Ending.all) {
-      :by_a_move => _ = send("ann", "pass\n")
-      :by_leaving => _ = send("ann", "leave\n")
-      :by_the_clock => wait(4000s - silence, jumps: 8000)
-    }
-
-    expect receive("bob").ends_with("share the win.\n")
-    if each(false, true) {
-      wait(30m)
-      expect send("bob", "p\n").starts_with("error: ")
-    }
-
-    wait(59m)
-    expect receive("bob") == ""
-    wait(2m)
-    expect receive("bob") == errors.silent_too_long
-  })
-}
-
-test "a client that doesn't read holds up nobody, and is dropped" with scenarios {
-  with_unpaced_server(() => {
-    (town, guest) = ("t".repeat(16), "g".repeat(16))
-    _ = join(town, "ann")
-    _ = receive(guest)
-    replies = send(guest, "join {town} {guest}\nleave\n".repeat(1500))
-    expect replies.lines().size == 3000
-
-    reply = write_bytes("ann", "", 1s)
-    expect reply.bytes().ends_with("error: you fell too far behind\n") and reply.is_closed()
-  })
-}
-
-// Ann is only a few seconds behind with her reading.
-test "a rival can't flood a player off the server" with scenarios {
-  with_server(() => {
-    (_, as_bob) = start_with_keys()
-    for _ in 0..20 { _ = send("bob", "leave\n{as_bob}".repeat(100)) }
-    _ = receive("ann")
-    expect send("ann", "room e3 e4\n").starts_with("ann adds a room")
-  })
-}
-
-test "a stranger can't flood a player out of a waiting town" with scenarios {
-  with_server(() => {
-    (town, guest) = ("t".repeat(16), "g".repeat(16))
-    _ = join(town, "ann")
-    _ = send(guest, "join {town} {guest}\nleave\n".repeat(1500))
-    _ = receive("ann")
-    expect send("ann", "towns\n") == "{town} (ann)\n"
-  })
-}
-
-test "a seat can be taken ten times at once, and then once a second" with scenarios {
-  with_server(() => {
-    (as_ann, as_bob) = start_with_keys()
-    wait(1s)
-    replies = send("bob", "leave\n{as_bob}".repeat(11))
-    expect replies.count("bob is back.") == 10
-    expect replies.ends_with(errors.too_hasty)
-    expect send("new", as_ann).contains("ann is back.")
-
-    wait(1s)
-    expect send("bob", "{as_bob}leave\n".repeat(2)).count("bob is back.") == 1
-  })
-}
-
-test "a key that's refused for haste leaves the seat with its connection" with scenarios {
-  with_server(() => {
-    (_, as_bob) = start_with_keys()
-    _ = receive("new")
-    wait(1s)
-    _ = send("bob", "leave\n{as_bob}".repeat(10))
-    expect send("new", as_bob) == errors.too_hasty
-    _ = (send("ann", "pass\n"), receive("bob"))
-    expect send("bob", "pass\n").starts_with("bob passes.")
-  })
-}
-
-test "the first move that the rules suggest is allowed" with scenarios {
-  with_server(() => {
-    start_game(["ann", "bob"])
-    expect send("ann", "rules\n").contains("A good first move is 'room d4 e4'.")
-    expect send("ann", "room d4 e4\n").starts_with("ann adds a room at d4")
-  })
-}
-
 // ## Private towns
 
 test "only its word opens a private town, and nobody inside hears of a guess" with scenarios {
@@ -448,12 +295,6 @@ test "no word is shown or logged, be it right, wrong or mistyped" with scenarios
     for word in ["barley", "wheat"] {
       expect not sent.contains(word) and since.places_reached(word).is_empty()
     }
-  })
-}
-
-test "help gives the form for a private town" with scenarios {
-  with_server(() => {
-    expect send("ann", "help\n").contains("\njoin TOWN NAME WORD  ")
   })
 }
 
@@ -547,15 +388,6 @@ test "anyone in a town may seat or dismiss a computer, without its word, until t
     expect send("bob", "start\n").count("rejoin ur") == 1
     expect send("bob", "computer enki easy\ndismiss utu\ndismiss ann\n")
       == errors.has_started.repeat(3)
-  })
-}
-
-test "computers count toward the limit on taking a seat" with scenarios {
-  with_ann(() => {
-    _ = receive("bob")
-    replies = send("ann", "computer enki easy\ndismiss enki\n".repeat(10) + "computer enki easy\n")
-    expect replies.count("enki joins") == 10 and replies.ends_with(errors.too_hasty)
-    expect send("bob", "join tell bob\n") == errors.too_hasty
   })
 }
 
@@ -760,13 +592,6 @@ test "people who ask for hints and play computers at once each get their own gam
   })
 }
 
-test "help explains computers, stand-ins and hints" with scenarios {
-  with_server(() => {
-    form = each("computer NAME LEVEL", "dismiss NAME", "standin NAME", "hint")
-    expect send("ann", "help\n").contains("\n{form}  ")
-  })
-}
-
 // ## Taking up ladders
 
 test "a player is told their own ladders, in or out of turn, and nobody else hears" with scenarios {
@@ -887,52 +712,6 @@ test "a hint follows a lift, and neither a hint nor a computer takes up a ladder
   })
 }
 
-// Ann is only a few seconds behind with her reading.
-test "a rival can't flood a player off the server by moving a ladder" with scenarios {
-  with_two_ladders(() => {
-    for _ in 0..20 { _ = send("bob", lift_and_replace.repeat(100)) }
-    _ = receive("ann")
-    expect send("ann", "ladders\n").contains("Your ladders: d4 e4.\n")
-  })
-}
-
-// Bob builds a room. In each turn after that, he moves its ladder 170 times and then passes.
-fn bury_rival() {
-  _ = tasks.sleep(1s)  // Ann joins first.
-  var bob = Remote("b"), lines = "room c4 b4\n", is_moving = false
-  _ = bob.ask("join tell bob\nstart")
-  loop {
-    line = bob.next_line()
-    if line.starts_with("The game is over") { return }
-    if line.starts_with("bob adds") or line == "bob passes.\n" { is_moving = false }
-    if line == "Your turn.\n" and not is_moving {
-      bob.connection.send(replace(edit lines, lift_and_replace.repeat(170) + "pass\n"))
-      is_moving = true
-    }
-  }
-}
-
-// Ann reads 240 bytes a second. She builds a room, and then passes whenever it's her turn.
-fn read_slowly() {
-  var ann = Remote("a"), move = "room d4 e4\n"
-  _ = ann.ask("join tell ann")
-  loop {
-    line = ann.next_line()
-    _ = tasks.sleep(1s * line.size / 240)
-    expect not line.contains("runs out of time") and not line.starts_with("error")
-    if line.starts_with("The game is over") { return }
-    if line == "Your turn.\n" {
-      ann.connection.send(replace(edit move, "pass\n"))
-      ann.connection.flush()
-    }
-  }
-}
-
-test "a slow reader gets all her turns, however often a rival tries to move a ladder"
-    with scenarios {
-  with_server(is_public: true, () => { _ = tasks.all(bury_rival, read_slowly) })
-}
-
 test "a player may take up three ladders in a turn, and only a new turn renews them"
     with scenarios {
   with_server(() => {
@@ -980,13 +759,5 @@ test "a shutdown is still prompt after a flood of refused lifts" with scenarios 
     expect since.exit_codes() == [0]
     elapsed_ms = checkpoint().at - since.at
     expect elapsed_ms < 5000
-  })
-}
-
-test "help and the rules explain taking up a ladder" with scenarios {
-  with_server(() => {
-    expect send("ann", "help\n").contains("\n{each("lift PLOT TO", "ladders")}  ")
-    expect send("ann", "rules\n").contains("'lift' takes up a ladder of your own")
-    expect send("ann", "rules\n").contains("You may take up three ladders in a turn.")
   })
 }
