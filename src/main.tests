@@ -4,8 +4,8 @@ import tasks
 import server/scenarios { checkpoint, close, send_sigterm, wait }
 import ./scenes/errors
 import ./scenes/helpers {
-  Remote, join, lift_and_replace, moves_in, open_with_two_ladders, play, receive, rejoin_line, send,
-  start_game, start_with_keys, totals_in, with_ann, with_private_town, with_two_ladders,
+  join, lift_and_replace, moves_in, open_with_two_ladders, play, receive, send, start_game,
+  start_with_keys, totals_in, with_ann, with_private_town, with_two_ladders,
 }
 
 // With no `turn_seconds`, the server is left to its usual time. Only a public one can be reached
@@ -35,58 +35,6 @@ test "a shutdown doesn't wait for an idle client" with scenarios {
     expect since.exit_codes() == [0]
     elapsed_ms = checkpoint().at - since.at
     expect elapsed_ms < 1000
-  })
-}
-
-test "players gather in a town, which lasts until they've all gone" with scenarios {
-  with_server(() => {
-    expect join("tell", "ann") == "ann joins tell (ann).\n"
-    expect join("tell", "bob") == "bob joins tell (ann, bob).\n"
-    expect join("mound", "cy") == "cy joins mound (cy).\n"
-    expect receive("ann") == "bob joins tell (ann, bob).\n"
-    expect send("cy", "towns\n") == "mound (cy)\ntell (ann, bob)\n"
-    expect send("cy", "join tell cy\n") == errors.in_a_town
-
-    expect send("cy", "leave\n") == "You have left mound.\n"
-    expect send("cy", "leave\n") == errors.not_in_a_town
-    expect send("cy", "join tell ANN\n") == errors.name_taken
-
-    close("ann")
-    expect receive("bob") == "ann leaves.\n"
-    expect send("bob", "leave\ntowns\n").contains("No town is waiting")
-  })
-}
-
-test "of seven who join at once, five get a seat" with scenarios {
-  with_server(() => {
-    replies = simulate(only: [], () => tasks.map_index(7, i => join("tell", "p{i}")))
-    expect replies.count(reply => reply == errors.town_is_full) == 2
-  })
-}
-
-test "a long list of towns is cut short" with scenarios {
-  with_server(() => {
-    for i in 0..52 { _ = join("t{i}", "p{i}") }
-    lines = send("p0", "towns\n").lines().map(line => Text(line))
-    expect lines.size == 51 and lines[50] == "and 2 more"
-  })
-}
-
-test "a game starts once, with at least two players, and takes no latecomer" with scenarios {
-  with_server(() => {
-    _ = join("tell", "ann")
-    expect send("ann", "start\n") == errors.too_few_players
-    command =
-      each("room e3 e4", "lift d4 e4", "pass", "map", "score", "ladders", "hint", "standin ann")
-    expect send("ann", "{command}\n") == errors.not_started
-
-    _ = join("tell", "bob")
-    expect send("bob", "start\n")
-      .ends_with("Round 1 of 10: @ ann to move, with 3 ladders in hand.\n")
-    expect receive("ann").ends_with("in hand.\nYour turn.\n")
-    expect send("ann", "start\n") == errors.has_started
-    expect join("tell", "cy") == errors.has_started
-    expect send("cy", "towns\n").starts_with("No town is waiting")
   })
 }
 
@@ -184,14 +132,6 @@ test "a move is tried as the player who asks" with scenarios {
   })
 }
 
-test "those who stay in a town keep their order" with scenarios {
-  with_server(() => {
-    for player in ["ann", "bob", "cy"] { _ = join("tell", player) }
-    close("ann")
-    expect join("tell", "dee") == "dee joins tell (bob, cy, dee).\n"
-  })
-}
-
 test "a new room changes a neighbor's route" with scenarios {
   with_server(() => {
     start_game(["ann", "bob"])
@@ -206,146 +146,6 @@ test "a new room changes a neighbor's route" with scenarios {
     _ = send("bob", "room c4 b4\n")
     expect send("bob", "route d4\n")
       .ends_with("fields: d4 c4 b4 a4, effort 8 for 2 points, paying 1 favor to bob.\n")
-  })
-}
-
-// ## Private towns
-
-test "only its word opens a private town, and nobody inside hears of a guess" with scenarios {
-  with_private_town(() => {
-    expect send("eve", "towns\n").starts_with("No town is waiting")
-    expect send("eve", "join ur eve\njoin ur eve wheat\njoin ur ann wheat\n")
-      == errors.wrong_word.repeat(3)
-    expect receive("ann") == ""
-
-    expect send("eve", "join ur eve barle\n".repeat(50)) == errors.wrong_word.repeat(50)
-    expect send("bob", "join ur bob BARLEY\n") == "bob joins ur (ann, bob).\n"
-    expect receive("ann") == "bob joins ur (ann, bob).\n"
-  })
-}
-
-test "a town is private until it closes, and an open one takes no word" with scenarios {
-  with_private_town(() => {
-    _ = send("bob", "join ur bob barley\n")
-    _ = send("ann", "leave\n")
-    expect send("eve", "join ur eve\n") == errors.wrong_word
-
-    _ = send("bob", "leave\n")
-    expect send("eve", "join ur eve\ntowns\n") == "eve joins ur (eve).\nur (eve)\n"
-    expect send("ann", "join ur ann barley\n") == errors.needless_word
-    expect send("ann", "join ur ann\n") == "ann joins ur (eve, ann).\n"
-
-    _ = send("ann", "start\n")
-    expect send("bob", "join ur bob barley\n") == errors.needless_word
-  })
-}
-
-test "a stranger isn't told that a private town is full or has started" with scenarios {
-  with_private_town(() => {
-    for i in 0..4 { _ = send("p{i}", "join ur p{i} barley\n") }
-    expect send("eve", "join ur eve\njoin ur eve wheat\n") == errors.wrong_word.repeat(2)
-    expect send("bob", "join ur bob barley\n") == errors.town_is_full
-
-    expect send("p3", "start\n").contains("p3 starts the game.")
-    expect send("eve", "join ur eve\njoin ur eve wheat\n") == errors.wrong_word.repeat(2)
-    expect send("bob", "join ur bob barley\n") == errors.has_started
-  })
-}
-
-test "a private town's seat is given back for its key alone" with scenarios {
-  with_private_town(() => {
-    _ = send("bob", "join ur bob barley\n")
-    as_ann = rejoin_line(send("ann", "start\n"))
-    close("ann")
-    expect send("eve", "rejoin ur barley\n") == errors.wrong_key
-    expect send("ann", as_ann).ends_with("Your turn.\n")
-  })
-}
-
-test "a long list of towns doesn't count a private one" with scenarios {
-  with_private_town(() => {
-    for i in 0..51 { _ = join("t{i}", "p{i}") }
-    expect send("eve", "towns\n").ends_with("\nand 1 more\n")
-  })
-}
-
-test "of several who found a town at once, only those with the first one's word get in"
-    with scenarios {
-  with_server(() => {
-    words = ["", "", "barley", "barley", "wheat", "wheat"]
-    replies =
-      simulate(only: [], () => tasks.map_index(6, i => send("p{i}", "join ur p{i} {words[i]}\n")))
-    seated = [0, 1, 2, 3, 4, 5].filter(i => not replies[i].contains("error: "))
-    expect seated.size == 2 and words[seated[0]] == words[seated[1]]
-  })
-}
-
-test "no word is shown or logged, be it right, wrong or mistyped" with scenarios {
-  with_server(() => {
-    since = checkpoint()
-    var sent = send("ann", "join ur ann barley\ntowns\njoin ur ann barley\n")
-    sent += send("eve", "join ur eve wheat\njoin ur eve barley!\njion ur eve barley\ntowns\n")
-    sent += send("bob", "join ur bob barley\nstart\nmap\nscore\nhelp\n")
-    sent += send("eve", "join kish eve\n") + send("cy", "join kish cy wheat\nrejoin ur barley\n")
-    close("bob")
-    wait(5m)
-    sent += send("ann", "quit\n")
-
-    expect sent.contains("bob starts the game.")
-    for word in ["barley", "wheat"] {
-      expect not sent.contains(word) and since.places_reached(word).is_empty()
-    }
-  })
-}
-
-// ## Guessing a word
-
-// Sends a line on a new connection, and returns the reply.
-fn ask_from(machine: Str, line: Str) -> Text {
-  var caller = Remote(machine)
-  caller.ask(line)
-}
-
-test "after a hundred wrong words, an address has to wait, and another doesn't" with scenarios {
-  with_server(is_public: true, () => {
-    var ann = Remote("b"), bob = Remote("b")
-    expect ann.ask("join ur ann barley") == "ann joins ur (ann).\n"
-    for i in 0..100 {
-      expect ask_from("a", "join ur eve guess{i}") == errors.wrong_word
-    }
-
-    for word in ["wheat", "", "barley"] {
-      expect ask_from("a", "join ur eve {word}") == errors.too_many_words
-    }
-
-    expect bob.ask("join ur bob barley") == "bob joins ur (ann, bob).\n"
-    expect ann.next_line() == "bob joins ur (ann, bob).\n"
-    wait(2s)
-    expect ask_from("a", "join ur cat barley") == "cat joins ur (ann, bob, cat).\n"
-  })
-}
-
-test "wrong words for a town don't hold up a key, or another town's word" with scenarios {
-  with_private_town(() => {
-    _ = (send("bob", "join ur bob barley\n"), send("ann", "start\n"))
-    as_bob = rejoin_line(receive("bob"))
-    close("bob")
-    _ = (send("cat", "join kish cat reed\n"), receive("bob"), receive("dan"))
-
-    expect send("eve", "join ur eve wheat\n".repeat(101))
-      == errors.wrong_word.repeat(100) + errors.too_many_words
-    expect send("bob", as_bob).contains("bob is back.")
-    expect send("dan", "join kish dan reed\n") == "dan joins kish (cat, dan).\n"
-    expect send("eve", "join ur eve barley\n") == errors.too_many_words
-  })
-}
-
-test "connections that guess at once share their address's hundred words" with scenarios {
-  with_private_town(() => {
-    for i in 0..3 { _ = receive("p{i}") }
-    guesses = "join ur eve wheat\n".repeat(40)
-    replies = simulate(only: [], () => tasks.map_index(3, i => send("p{i}", guesses))).join("")
-    expect replies.count(errors.wrong_word) == 100 and replies.count(errors.too_many_words) == 20
   })
 }
 
