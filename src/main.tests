@@ -1,8 +1,8 @@
 // A scene runs the real main on a simulated network and clock, so a wait takes no time and a race
 // can be repeated. This file starts the server for one, and tests the process itself. The scenes of
 // what a client sees are in scenes/, with a file for each subject.
-import server/scenarios { checkpoint, send_sigterm }
-import ./scenes/helpers { lift_and_replace, send, with_two_ladders }
+import server/scenarios { checkpoint, send_sigterm, write_bytes }
+import ./scenes/helpers { lift_and_replace, send, start_game, with_two_ladders }
 
 // With no `turn_seconds`, the server is left to its usual time. Only a public one can be reached
 // from another machine.
@@ -21,6 +21,26 @@ pub fn with_unpaced_server(scenario: fn()) {
 fn unpaced_main() -> u8 {
   serve(BucketLimit { ..doors.usual_pace, burst: 1_000_000 }) catch _ { return 2 }
   0
+}
+
+test "a turn time of zero is refused as a bad option" with scenarios {
+  scenarios.run(main, autostart: false, () => {
+    ended = scenarios.run_command("--listen 127.0.0.1:8090 --turn-seconds 0")
+    expect ended.exit_code == 2 and ended.stdout == "" and ended.stderr.contains("--turn-seconds")
+  })
+}
+
+test "a shutdown tells the players, and closes their connections" with scenarios {
+  with_server(() => {
+    start_game(["ann", "bob"])
+    since = checkpoint()
+    send_sigterm()
+    expect since.exit_codes() == [0]
+    for player in ["ann", "bob"] {
+      reply = write_bytes(player, "", 1s)
+      expect reply.bytes() == "error: the server is shutting down\n" and reply.is_closed()
+    }
+  })
 }
 
 test "a shutdown doesn't wait for an idle client" with scenarios {

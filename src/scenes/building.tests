@@ -56,6 +56,21 @@ test "a refused move says which rule it breaks" with scenarios {
   })
 }
 
+test "a house can be raised to three floors, and its journeys then score from 14" with scenarios {
+  with_server(() => {
+    start_game(["ann", "bob"])
+    moves = ["room e3 e4", "room e2", "room e1", "raise e1 e2", "raise e2 e3", "raise e1 e2"]
+    for i, move in moves {
+      expect not send("ann", "{move}\n").contains("error")
+      if i % 2 == 0 { _ = send("bob", "pass\npass\n") }
+    }
+
+    expect send("ann", "raise e1\n") == "error: a house can't have more than three floors\n"
+    expect send("ann", "route e1\n")
+      .starts_with("To the well: e1 e2 e3 e4, effort 8 for 6 points, paying no favors.\n")
+  })
+}
+
 test "of players who build on one plot at once, only the mover gets it" with scenarios {
   with_server(() => {
     players = ["ann", "bob", "cy"]

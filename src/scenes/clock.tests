@@ -26,6 +26,15 @@ test "a quiet player is warned and then passes, and a ladder buys no time" with 
   })
 }
 
+test "there's only a warning if a turn is longer than 20 seconds" with scenarios {
+  (seconds, next_line) =
+    each((20, "ann runs out of time, and passes.\n"), (21, "ann has 20 seconds left.\n"))
+  with_timed_game(turn_seconds: seconds, _ => {
+    wait(22s)
+    expect receive("bob").starts_with(next_line)
+  })
+}
+
 test "every town has a clock of its own" with scenarios {
   with_server(() => {
     start_game(["ann", "bob"])

@@ -161,6 +161,18 @@ test "a computer stands in for a player who has left, until they come back" with
   })
 }
 
+test "a ladder that a stand-in placed belongs to the player who comes back" with scenarios {
+  with_server(() => {
+    (_, as_bob) = start_with_keys()
+    _ = (send("ann", "room d4 e4\n"), send("bob", "leave\n"))
+    _ = send("ann", "standin bob\npass\npass\n")
+    _ = send("bob", as_bob)
+    expect send("bob", "ladders\n") == "Your ladders: d2 d3, e3 e4.\n"
+    _ = (send("ann", "pass\npass\n"), receive("bob"))
+    expect send("bob", "lift d2 d3\n").starts_with("bob takes up the ladder from d2 to d3.\n")
+  })
+}
+
 test "nobody stands in before the start, or for a computer, a stranger or a dropped player"
     with scenarios {
   with_ann(() => {

@@ -16,10 +16,12 @@ test "a client is greeted, may mistype, and can quit" with scenarios {
   })
 }
 
-test "a line that's too long ends the connection" with scenarios {
+test "a line of over 256 bytes ends the connection" with scenarios {
   with_server(() => {
     _ = receive("ann")
-    reply = write_bytes("ann", "x".repeat(300) + "\n", 1s)
+    expect send("ann", "towns".pad_end(256) + "\n").starts_with("No town is waiting")
+    too_long = each("towns".pad_end(257), "x".repeat(300))
+    reply = write_bytes("ann", "{too_long}\n", 1s)
     expect reply.bytes() == "error: that line is too long\n"
     expect reply.is_closed()
   })

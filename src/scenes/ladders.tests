@@ -155,3 +155,15 @@ test "a fourth lift is refused at once, and a new connection gets no more of the
     expect replies.count("ann takes up") == 6 and replies.count(errors.out_of_lifts) == 2
   })
 }
+
+test "a lift is checked for the well before the turn's limit" with scenarios {
+  with_server(() => {
+    start_game(["ann", "bob"])
+    _ = (send("ann", "room d4 e4\n"), send("bob", "pass\npass\n"))
+    replies = send("ann", "ladder d4 c4\nlift d4 c4\n".repeat(3))
+    expect replies.count("ann takes up") == 3 and not replies.contains("error")
+    expect send("ann", "lift d4 e4\n") == errors.cuts_off("d4")
+    _ = send("ann", "ladder d4 c4\n")
+    expect send("ann", "lift d4 e4\n") == errors.out_of_lifts
+  })
+}

@@ -134,6 +134,17 @@ test "wrong words for a town don't hold up a key, or another town's word" with s
   })
 }
 
+test "a join that's refused for its form, or for being in a town, uses up no word" with scenarios {
+  with_private_town(() => {
+    _ = (send("eve", "join kish eve\n"), receive("dan"))
+    expect send("eve", "join ur eve wheat\n".repeat(150)) == errors.in_a_town.repeat(150)
+    expect send("dan", "join ur dan wheat!\n".repeat(150))
+      == "error: a name has 1 to 16 letters or digits\n".repeat(150)
+    expect send("dan", "join ur dan wheat\n".repeat(100)) == errors.wrong_word.repeat(100)
+    expect send("eve", "join ur eve barley\n") == errors.too_many_words
+  })
+}
+
 test "connections that guess at once share their address's hundred words" with scenarios {
   with_private_town(() => {
     for i in 0..3 { _ = receive("p{i}") }
