@@ -9,7 +9,7 @@ import tasks
 import server/listener
 import ./doors
 import ./outboxes { Outboxes }
-import ./party { Party, Seconds }
+import ./party { Party }
 import ./seat_key { SeatKey }
 import ./state { Shared, State }
 import ./strategy
@@ -17,6 +17,7 @@ import ./talk
 import ./thinking { HintLine }
 import ./town_word { TownWord }
 import ./turn_clock
+import ./turn_timer { Seconds }
 
 // A key is only read to put it in its owner's outbox, and only a connection empties an outbox.
 claim never uses SeatKey.expose except [state.tell_key]

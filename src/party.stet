@@ -13,14 +13,7 @@ import ./seat_key { SeatKey }
 import ./strategy { Decision, Level, Position }
 import ./town { Move }
 import ./town_word { TownWord }
-
-pub type Seconds = Int where it >= 1
-
-const warning_seconds = 20
-
-// A turn is up this long before its limit, so that a tick that's a little late still ends it in
-// time.
-const early_by = 500ms
+import ./turn_timer { Seconds, TurnTimer }
 
 // Whoever leaves a game that has started keeps their seat, their houses and their score.
 type Presence =
@@ -40,8 +33,7 @@ pub type Party {
   doors: Doors,
   players: List<Player> = [],
   game: Game? = none,
-  turn_began: MonotonicTime = MonotonicTime.distant_past(),
-  is_warned: Bool = false,  // in this turn
+  timer: TurnTimer = TurnTimer(MonotonicTime.distant_past()),
 }
   claim @players.size <= max_players
   // Every person has a key, and no computer has.
@@ -59,9 +51,9 @@ pub type Party {
   // Nothing buys a turn more time. A new one is timed from a reading that's taken as it begins.
   claim every pub method {
     if @game?.turns_taken == (old @game)?.turns_taken {
-      @turn_began == old @turn_began
+      @timer.began == old @timer.began
     } else {
-      last Clock.monotonic returned began and @turn_began == began
+      last Clock.monotonic returned began and @timer.began == began
     }
   }
   claim every pub method {
@@ -329,7 +321,7 @@ pub fn Party.start(edit self, client: Client) -> Text {
   if @has_started() { fail Refusal.has_started }
   game = Game(PlayerCount.of(@players.size) else fail Refusal.too_few_players)
   @game = game
-  @start_clock(Clock.monotonic())
+  @timer = TurnTimer(Clock.monotonic())
   "{@players[@seat_of(client)].name} starts the game.\n{reports.overview(game, @names())}"
 }
 
@@ -419,22 +411,16 @@ pub fn Party.play_for_computer(edit self, decision: Decision) -> Text? {
   }
 }
 
-fn Party.seconds_left(self, turn_seconds: Seconds, now: MonotonicTime) -> Int {
-  turn_seconds - (now - @turn_began + early_by).seconds()
-}
-
-// Whether it's time to warn the mover, or to pass for them.
+// Whether a tick would do anything.
 pub fn Party.is_due(self, turn_seconds: Seconds, now: MonotonicTime) -> Bool {
-  if @game?.mover() is none { return false }
-  left = @seconds_left(turn_seconds, now)
-  left <= 0 or (left <= warning_seconds < turn_seconds and not @is_warned)
+  @game?.mover() is not none and @timer.is_due(turn_seconds, now)
 }
 
 // A player who takes too long is warned, and then passes.
 pub fn Party.tick(edit self, turn_seconds: Seconds, now: MonotonicTime) -> Text? {
   // A turn is never ended more than a second short, and never outlasts a tick once its time is up.
   claim if old @mover() is not none {
-    micros_left = 1_000_000 * turn_seconds - (now - old @turn_began).micros()
+    micros_left = 1_000_000 * turn_seconds - (now - old @timer.began).micros()
     if @turns_taken() > old @turns_taken() {
       micros_left < 1_000_000
     } else {
@@ -452,9 +438,9 @@ pub fn Party.tick(edit self, turn_seconds: Seconds, now: MonotonicTime) -> Text?
   if not @is_due(turn_seconds, now) { return none }
   mover = try (try @game).mover()
   name = @players[mover].name
-  seconds_left = @seconds_left(turn_seconds, now)
+  seconds_left = @timer.seconds_left(turn_seconds, now)
   if seconds_left > 0 {
-    @is_warned = true
+    @timer.mark_warned()
     return "{name} has {seconds_left.with_noun("second", "seconds")} left."
   }
 
@@ -479,12 +465,12 @@ fn Party.pass_for_mover(edit self) {
 
 // Follows the news of a turn's end with what comes of it. Players who have gone are passed over.
 fn Party.begin_next_turn(edit self, news: Str, now: MonotonicTime) -> Text {
-  claim @turn_began == now and not waits_for_leaver(self)
+  claim @timer.began == now and not waits_for_leaver(self)
   claim @turns_taken() >= old @turns_taken() and @skips_only_leavers(old @turns_taken())
   claim @game?.town == (old @game)?.town
   claim terminates
 
-  @start_clock(now)
+  @timer = TurnTimer(now)
   names = @names()
   var lines: List<Text> = [news]
   loop {
@@ -500,11 +486,6 @@ fn Party.begin_next_turn(edit self, news: Str, now: MonotonicTime) -> Text {
 
   lines.push(@status())
   lines.join("\n")
-}
-
-fn Party.start_clock(edit self, now: MonotonicTime) {
-  @turn_began = now
-  @is_warned = false
 }
 
 fn Party.status(self) -> Text { reports.status(@game_in_play(), @names()) }

@@ -10,13 +10,14 @@ import ./guesses { Guesses }
 import ./help
 import ./layout { Seat }
 import ./outboxes { Address, Client, Outboxes }
-import ./party { Party, Seconds }
+import ./party { Party }
 import ./protocol { Command, Name }
 import ./refusal { Refusal }
 import ./reports
 import ./seat_key { SeatKey }
 import ./strategy { Decision, Position }
 import ./town_word { TownWord }
+import ./turn_timer { Seconds }
 
 const max_towns_listed = 50
 

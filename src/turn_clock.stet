@@ -4,9 +4,7 @@ import tasks
 import ./outboxes { Client }
 import ./protocol { Name }
 import ./state { Shared }
-
-// This is less than the time by which a turn may end early, so a tick always comes within that.
-const tick_interval = 250ms
+import ./turn_timer { tick_interval }
 
 pub fn run() {
   while tasks.sleep(tick_interval) is :woke {
