@@ -165,7 +165,8 @@ pub spec fn Party.has_word(self, word: TownWord?) -> Bool { @word == word }
 
 pub fn Party.is_listed(self) -> Bool { @word is none and not @has_started() }
 
-pub fn Party.started_game(self) -> read Game { @game else fail Refusal.not_started }
+// For a command, which may be sent before the start.
+pub fn Party.game_or_refuse(self) -> read Game { @game else fail Refusal.not_started }
 
 pub fn Party.client_to_move(self) -> Client? { @client_at(try (try @game).mover()) }
 
@@ -247,7 +248,7 @@ pub fn Party.leave(edit self, client: Client) -> Text {
   }
 
   @players[seat].presence = :gone
-  if @game?.mover() == seat { @force_pass(news) } else { news }
+  if @game?.mover() == seat { @forfeit_turn(news) } else { news }
 }
 
 pub fn Party.lose_connection(edit self, client: Client) -> Text {
@@ -350,10 +351,10 @@ pub fn Party.pass(edit self, client: Client) -> Text {
   claim succeeds == (old @mover() == old @seat_of(client))
   claim if succeeds { @turns_taken() > old @turns_taken() }
 
-  @pass_as(@seat_of(client))
+  @pass_by_choice(@seat_of(client))
 }
 
-fn Party.pass_as(edit self, seat: Seat) -> Text {
+fn Party.pass_by_choice(edit self, seat: Seat) -> Text {
   edit playing = @game else fail Refusal.not_started
   playing.end_turn(seat)
   @begin_next_turn("{@players[seat].name} passes.", Clock.monotonic())
@@ -378,7 +379,7 @@ pub fn Party.hint_position(self, client: Client) -> Position {
     == (@mover() == @seat_of(client) and @players.count(player => player.key is not none) == 1)
   claim if succeeds { @is_at(result) and result.level is :hard }
 
-  game = @started_game()
+  game = @game_or_refuse()
   if @players.count(player => player.presence is not :computer(_)) > 1 { fail Refusal.no_hints }
   seat = @seat_of(client)
   if game.mover() != seat { fail OutOfTurn {} }
@@ -406,7 +407,7 @@ pub fn Party.play_for_computer(edit self, decision: Decision) -> Text? {
 
   if @computers_position() != decision.position { return none }
   seat = decision.position.seat
-  (if decision.move is some(move) { @play_as(seat, move) } else { @pass_as(seat) }) catch _ {
+  (if decision.move is some(move) { @play_as(seat, move) } else { @pass_by_choice(seat) }) catch _ {
     panic("a computer chooses a move that's allowed")
   }
 }
@@ -445,20 +446,22 @@ pub fn Party.tick(edit self, turn_seconds: Seconds, now: MonotonicTime) -> Text?
   }
 
   if @players[mover].presence is :away(lost_in_turn)
-      and lost_in_turn < @game_in_play().turns_taken {
+      and lost_in_turn < @game_or_panic().turns_taken {
     @players[mover].presence = :gone
   }
 
-  @force_pass("{name} runs out of time, and passes.")
+  @forfeit_turn("{name} runs out of time, and passes.")
 }
 
-fn Party.force_pass(edit self, news: Str) -> Text {
-  @pass_for_mover()
+// Ends the turn of a mover who has left or run out of time, as `news` says, and begins the next.
+fn Party.forfeit_turn(edit self, news: Str) -> Text {
+  @skip_mover()
   @begin_next_turn(news, Clock.monotonic())
 }
 
-fn Party.pass_for_mover(edit self) {
-  edit game = @game_in_play()
+// Only moves the game on by a turn. The news and the timer are left to the caller.
+fn Party.skip_mover(edit self) {
+  edit game = @game_or_panic()
   mover = game.mover() else panic("the game isn't over")
   game.end_turn(mover) catch _ { panic("it's the mover's turn") }
 }
@@ -476,18 +479,19 @@ fn Party.begin_next_turn(edit self, news: Str, now: MonotonicTime) -> Text {
   loop {
     decreases max(@game?.turns_left() else 0, 0)
 
-    game = @game_in_play()
+    game = @game_or_panic()
     if game.is_between_rounds() { lines.push(reports.round_news(game, names)) }
     next = game.mover() else break
     if @players[next].presence is not :gone { break }
     lines.push("{names[next]} has left, and passes.")
-    @pass_for_mover()
+    @skip_mover()
   }
 
   lines.push(@status())
   lines.join("\n")
 }
 
-fn Party.status(self) -> Text { reports.status(@game_in_play(), @names()) }
+fn Party.status(self) -> Text { reports.status(@game_or_panic(), @names()) }
 
-fn Party.game_in_play(self) -> edit Game { @game else panic("the game has started") }
+// For code that only runs once the game has started.
+fn Party.game_or_panic(self) -> edit Game { @game else panic("the game has started") }

@@ -91,7 +91,7 @@ test "whoever comes and goes, a player is waited for until they leave or miss a 
       }
     }
 
-    expect party.started_game().turns_taken == turns.taken
+    expect party.game_or_refuse().turns_taken == turns.taken
     expect party.is_finished() == (turns.mover() is none)
   }
 }
@@ -161,7 +161,7 @@ test "whoever comes and goes, a computer plays just its own seat and those that 
       }
     }
 
-    expect party.started_game().turns_taken == turns.taken
+    expect party.game_or_refuse().turns_taken == turns.taken
     expect party.is_finished() == (turns.mover() is none or turns.has_left.all(left => left))
   }
 }
@@ -178,6 +178,6 @@ test "a late tick doesn't charge a turn for the time before it began" {
   expect party.tick_after(0s, 30) is none
   expect party.tick_after(29s, 30) == "p0 has 1 second left."
   expect party.tick_after(0s, 30) is none
-  expect party.tick_after(100s, 30) is not none and party.started_game().turns_taken == 1
+  expect party.tick_after(100s, 30) is not none and party.game_or_refuse().turns_taken == 1
   expect party.tick_after(0s, 30) is none
 }

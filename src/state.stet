@@ -283,7 +283,7 @@ fn State.rejoin(edit self, edit tx: Tx, client: Client, town: Name, key: SeatKey
   @outboxes.tell(
     edit tx,
     client,
-    reports.map_with_legend(party.started_game().town.layout, party.names()),
+    reports.map_with_legend(party.game_or_refuse().town.layout, party.names()),
   )
   news = party.rejoin(client, seat)
   @town_of.put(client, town)
@@ -309,7 +309,7 @@ fn State.answer<E>(
   @outboxes.tell(
     edit tx,
     client,
-    describe(party.started_game(), party.names(), party.seat_of(client)),
+    describe(party.game_or_refuse(), party.names(), party.seat_of(client)),
   )
 }
 
