@@ -21,9 +21,29 @@ type Presence =
   | away(lost_in_turn: Size)  // The others will wait for one whole turn of theirs after that one.
   | gone                      // Their turns are passed over.
   | stood_in_for              // They have gone, and a hard computer plays until they're back.
-  | computer(Level)           // No person has ever had this seat.
 
-data Player { name: Name, key: SeatKey?, presence: Presence }
+// A person's seat stays a person's, even while a computer stands in.
+type Kind = person(key: SeatKey, presence: Presence) | computer(Level)
+
+data Player { name: Name, kind: Kind }
+
+fn Player.presence(self) -> Presence? {
+  if @kind is :person(_, presence) { presence } else { none }
+}
+
+fn Player.set_presence(edit self, to: Presence) {
+  proved require @kind is :person(_, _)
+
+  if edit @kind is :person(_, presence) { presence = to }
+}
+
+fn Player.client(self) -> Client? {
+  if @presence() is some(:here(client)) { client } else { none }
+}
+
+fn Player.name_with_level(self) -> Text {
+  if @kind is :computer(level) { "{@name} [{level.name}]" } else { @name }
+}
 
 // A player's seat is their position in `players`.
 pub type Party {
@@ -36,12 +56,10 @@ pub type Party {
   timer: TurnTimer = TurnTimer(MonotonicTime.distant_past()),
 }
   claim @players.size <= max_players
-  // Every person has a key, and no computer has.
-  claim every player in @players { (player.key is none) == (player.presence is :computer(_)) }
   claim if @game is some(game) {
     game.players == @players.size
   } else {
-    every player in @players { player.presence is :here(_) | :computer(_) }
+    every player in @players { player.kind is :person(_, :here(_)) | :computer(_) }
   }
   claim every pub method { @word == old @word }
   // A game never goes back.
@@ -88,25 +106,30 @@ pub type Party {
     if fails { self == old self }
   }
 
-// The players as they would be if one seat's presence changed, and nothing else did.
+spec fn Party.presence_at(self, seat: Int) -> Presence? {
+  if @players.get(seat)?.kind is some(:person(_, presence)) { presence } else { none }
+}
+
+// The players as they would be if one person's presence changed, and nothing else did.
 spec fn Party.players_with(self, seat: Seat, presence: Presence) -> [Player] {
   player = @players.get(seat) else return @players
-  @players.with_item_at(seat, Player { ..player, presence })
+  :person(key, _) = player.kind else return @players
+  @players.with_item_at(seat, Player { ..player, kind: :person(key, presence) })
 }
 
 spec fn Party.has_left(self, seat: Seat) -> Bool {
-  @players.get(seat)?.presence is some(:gone | :stood_in_for)
+  @presence_at(seat) is some(:gone | :stood_in_for)
 }
 
 // The seat's person is connected, or is still being waited for.
 spec fn Party.is_attended(self, seat: Seat) -> Bool {
-  @players.get(seat)?.presence is some(:here(_) | :away(_))
+  @presence_at(seat) is some(:here(_) | :away(_))
 }
 
 // A computer of this level has the seat, as its own or as a stand-in.
 spec fn Party.is_played_by(self, seat: Seat, level: Level) -> Bool {
-  presence = @players.get(seat)?.presence
-  presence == :computer(level) or (presence == :stood_in_for and level is :hard)
+  kind = @players.get(seat)?.kind
+  kind == :computer(level) or (kind is some(:person(_, :stood_in_for)) and level is :hard)
 }
 
 // The position is that of the game as it stands, for the seat whose turn it is.
@@ -117,12 +140,12 @@ spec fn Party.is_at(self, position: Position) -> Bool {
     and position.seat == game.mover()
 }
 
-spec fn Party.is_passed_over(self, seat: Seat) -> Bool { @players.get(seat)?.presence == :gone }
+spec fn Party.is_passed_over(self, seat: Seat) -> Bool { @presence_at(seat) == :gone }
 
 // It's this seat's turn, and its player has been disconnected since before that began.
 spec fn Party.has_missed_turn_so_far(self, seat: Seat) -> Bool {
   @mover() == seat
-    and @players.get(seat)?.presence is some(:away(lost_in_turn))
+    and @presence_at(seat) is some(:away(lost_in_turn))
     and lost_in_turn < @turns_taken()
 }
 
@@ -132,9 +155,7 @@ spec fn waits_for_leaver(party: Party) -> Bool {
 
 spec fn Party.skips_only_leavers(self, first_turn: Int) -> Bool {
   game = @game else return true
-  every turn in first_turn..game.turns_taken {
-    @players.get(seat_for(turn, game.players))?.presence == :gone
-  }
+  every turn in first_turn..game.turns_taken { @presence_at(seat_for(turn, game.players)) == :gone }
 }
 
 spec fn Party.mover(self) -> Seat? { try @game?.mover() }
@@ -149,12 +170,8 @@ pub fn Party.names(self) -> List<Text> { @players.map(player => Text(player.name
 
 pub fn Party.clients(self) -> List<Client> { @players.filter_map(player => player.client()) }
 
-fn Player.client(self) -> Client? {
-  if @presence is :here(client) { client } else { none }
-}
-
 pub fn Party.seat_of(self, client: Client) -> Seat {
-  claim @players.get(result)?.presence == :here(client)
+  claim @presence_at(result) == :here(client)
 
   @players.find_where(player => player.client() == client) else panic("the client is in this party")
 }
@@ -175,16 +192,12 @@ pub fn Party.is_finished(self) -> Bool {
   claim result
     == ((@has_started() and @mover() is none) or every seat: Seat { not @is_attended(seat) })
 
-  @players.all(player => player.presence is :gone | :stood_in_for | :computer(_))
+  @players.all(player => player.kind is :person(_, :gone | :stood_in_for) | :computer(_))
     or (@game is some(game) and game.mover() is none)
 }
 
 pub fn Party.summary(self) -> Text {
   "{@town_name} ({@players.map(player => player.name_with_level()).join(", ")})"
-}
-
-fn Player.name_with_level(self) -> Text {
-  if @presence is :computer(level) { "{@name} [{level.name}]" } else { @name }
 }
 
 // ## Coming and going
@@ -195,19 +208,15 @@ pub fn Party.join(edit self, client: Client, name: Name, key: SeatKey, word: Tow
   claim (fails Refusal.needless_word) == (@word is none and word is not none)
 
   @check_word(word)
-  @take_next_seat(Player { name, key, presence: :here(client) })
+  @take_next_seat(Player { name, kind: :person(key, :here(client)) })
 }
 
 pub fn Party.seat_computer(edit self, name: Name, level: Level) -> Text {
-  @take_next_seat(Player { name, key: none, presence: :computer(level) })
+  @take_next_seat(Player { name, kind: :computer(level) })
 }
 
 fn Party.take_next_seat(edit self, newcomer: Player) -> Text {
-  proved require if newcomer.key is none {
-    newcomer.presence is :computer(_)
-  } else {
-    newcomer.presence is :here(_)
-  }
+  proved require newcomer.kind is :person(_, :here(_)) | :computer(_)
 
   if @has_started() { fail Refusal.has_started }
   if @players.any(player => player.name == newcomer.name) { fail Refusal.name_taken }
@@ -219,7 +228,7 @@ fn Party.take_next_seat(edit self, newcomer: Player) -> Text {
 
 pub fn Party.dismiss(edit self, name: Name) -> Text {
   if @has_started() { fail Refusal.has_started }
-  seat = @players.find_where(player => player.name == name and player.presence is :computer(_))
+  seat = @players.find_where(player => player.name == name and player.kind is :computer(_))
     else fail Refusal.not_a_computer
   _ = @players.remove(seat)
   "{name} leaves."
@@ -247,7 +256,7 @@ pub fn Party.leave(edit self, client: Client) -> Text {
     return news
   }
 
-  @players[seat].presence = :gone
+  @players[seat].set_presence(:gone)
   if @game?.mover() == seat { @forfeit_turn(news) } else { news }
 }
 
@@ -258,33 +267,34 @@ pub fn Party.lose_connection(edit self, client: Client) -> Text {
 
   turn = @game?.turns_taken else return @leave(client)
   edit player = @players[@seat_of(client)]
-  player.presence = :away(turn)
+  player.set_presence(:away(turn))
   "{player.name} has lost the connection."
 }
 
 pub spec fn Party.is_key_to(self, seat: Seat, key: SeatKey) -> Bool {
-  @players.get(seat)?.key == key
+  @players.get(seat)?.kind is some(:person(own, _)) and own == key
 }
 
-pub spec fn Party.is_persons(self, seat: Seat) -> Bool { @players.get(seat)?.key is not none }
+pub spec fn Party.is_persons(self, seat: Seat) -> Bool { @presence_at(seat) is not none }
 
 // The key is that of a seat which the client has.
 pub spec fn Party.is_key_of(self, client: Client, key: SeatKey) -> Bool {
-  any player in @players { player.presence == :here(client) and player.key == key }
+  any player in @players { player.kind == :person(key, :here(client)) }
 }
 
 pub fn Party.key_of(self, client: Client) -> SeatKey {
-  @players[@seat_of(client)].key else panic("a person has a key")
+  :person(key, _) = @players[@seat_of(client)].kind else panic("a client is a person")
+  key
 }
 
 pub fn Party.seat_with_key(self, key: SeatKey) -> Seat? {
   claim if result is some(seat) {
     @is_key_to(seat, key)
   } else {
-    every player in @players { player.key != key }
+    every player in @players { not (player.kind is :person(own, _) and own == key) }
   }
 
-  try @players.find_where(player => player.key is some(own) and own.matches(key))
+  try @players.find_where(player => player.kind is :person(own, _) and own.matches(key))
 }
 
 pub fn Party.client_at(self, seat: Seat) -> Client? { @players[seat].client() }
@@ -294,7 +304,7 @@ pub fn Party.rejoin(edit self, client: Client, seat: Seat) -> Text {
   claim if succeeds { @players == (old self).players_with(seat, :here(client)) }
 
   @doors.admit(seat)
-  @players[seat].presence = :here(client)
+  @players[seat].set_presence(:here(client))
   "{@players[seat].name} is back.\n{@status()}"
 }
 
@@ -308,9 +318,9 @@ pub fn Party.stand_in(edit self, name: Name) -> Text {
   }
 
   if not @has_started() { fail Refusal.not_started }
-  seat = @players.find_where(player => player.name == name and player.presence is :gone)
+  seat = @players.find_where(player => player.name == name and player.presence() == :gone)
     else fail Refusal.not_passed_over
-  @players[seat].presence = :stood_in_for
+  @players[seat].set_presence(:stood_in_for)
   "A computer stands in for {name}."
 }
 
@@ -364,10 +374,10 @@ fn Party.pass_by_choice(edit self, seat: Seat) -> Text {
 pub fn Party.computers_position(self) -> Position? {
   game = try @game
   seat = try game.mover()
-  level: Level = match @players[seat].presence {
+  level: Level = match @players[seat].kind {
     :computer(own) => own
-    :stood_in_for => :hard
-    :here(_) | :away(_) | :gone => return none
+    :person(_, :stood_in_for) => :hard
+    :person(_, :here(_) | :away(_) | :gone) => return none
   }
 
   Position { town: game.town, players: game.players, seat, level }
@@ -376,11 +386,12 @@ pub fn Party.computers_position(self) -> Position? {
 // Returns what a hard computer would have to think about in the client's place.
 pub fn Party.hint_position(self, client: Client) -> Position {
   claim succeeds
-    == (@mover() == @seat_of(client) and @players.count(player => player.key is not none) == 1)
+    == (@mover() == @seat_of(client)
+      and @players.count(player => player.kind is :person(_, _)) == 1)
   claim if succeeds { @is_at(result) and result.level is :hard }
 
   game = @game_or_refuse()
-  if @players.count(player => player.presence is not :computer(_)) > 1 { fail Refusal.no_hints }
+  if @players.count(player => player.kind is :person(_, _)) > 1 { fail Refusal.no_hints }
   seat = @seat_of(client)
   if game.mover() != seat { fail OutOfTurn {} }
   Position { town: game.town, players: game.players, seat, level: :hard }
@@ -445,9 +456,9 @@ pub fn Party.tick(edit self, turn_seconds: Seconds, now: MonotonicTime) -> Text?
     return "{name} has {seconds_left.with_noun("second", "seconds")} left."
   }
 
-  if @players[mover].presence is :away(lost_in_turn)
+  if @players[mover].presence() is some(:away(lost_in_turn))
       and lost_in_turn < @game_or_panic().turns_taken {
-    @players[mover].presence = :gone
+    @players[mover].set_presence(:gone)
   }
 
   @forfeit_turn("{name} runs out of time, and passes.")
@@ -482,7 +493,7 @@ fn Party.begin_next_turn(edit self, news: Str, now: MonotonicTime) -> Text {
     game = @game_or_panic()
     if game.is_between_rounds() { lines.push(reports.round_news(game, names)) }
     next = game.mover() else break
-    if @players[next].presence is not :gone { break }
+    if @players[next].presence() != :gone { break }
     lines.push("{names[next]} has left, and passes.")
     @skip_mover()
   }
