@@ -33,6 +33,9 @@ claim never uses State.rejoin except [State.run]
 claim never uses TownWord.matches except [Party.join]
 claim never uses Party.join except [State.join]
 
+// Only the clock ends a turn that's overdue.
+claim never uses Party.tick except [turn_clock.tick]
+
 // A move is never thought about on the thread that serves the towns.
 claim never uses strategy.choose except [thinking.decide]
 

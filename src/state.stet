@@ -189,7 +189,6 @@ pub fn State.play_for_computer(edit self, edit tx: Tx, town: Name, decision: Dec
     other == town or @parties.get(other) == old @parties.get(other)
   }
 
-  @tick(edit tx, town)
   edit party = @parties.get_to_edit(town) else return
   if party.play_for_computer(decision) is some(news) { @announce(edit tx, town, news) }
 }

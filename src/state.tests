@@ -310,18 +310,6 @@ test "a computer that runs out of time passes, and plays its next turn" {
   expect state.outboxes.take_output(ann).text.contains("\nenki adds a room")
 }
 
-test "a decision that comes after its turn's time isn't played, even before the next tick" {
-  var state = State { turn_seconds: 5 }, tx = Tx.for_test()
-  ann = state.client_in(edit tx, "tell", "ann")
-  state.run_lines(edit tx, ann, ["computer enki hard", "computer utu hard", "start", "pass"])
-  late = state.think()
-  _ = (state.outboxes.take_output(ann), tasks.sleep(10s))
-
-  state.play_for_computer(edit tx, "tell", late)
-  news = state.outboxes.take_output(ann).text
-  expect news.starts_with("enki runs out of time, and passes.\n") and not news.contains("adds")
-}
-
 test "a decision isn't played in another game that has taken its town's name" {
   var state = State {}, tx = Tx.for_test()
   ann = state.client_in(edit tx, "tell", "ann")

@@ -84,7 +84,7 @@ fn handle_line(edit connection: listener.Connection, client: Client, line: [u8])
 
 fn run_line(edit connection: listener.Connection, client: Client, line: [u8]) {
   command = protocol.parse(line)
-  turn_clock.catch_up(client)
+  turn_clock.tick_town_of(client)
   shared_state.change(Shared, (state, tx) => state.run(edit tx, client, command))
   if command is :hint {
     connection.flush()  // Earlier replies shouldn't wait for this one.

@@ -8,6 +8,7 @@ import ./outboxes { Client }
 import ./protocol { Name }
 import ./state { Shared, computer_to_move }
 import ./strategy { Decision, Position }
+import ./turn_clock
 
 // Hints wait in a line of their own, so that no number of them can crowd out the computers.
 pub shared port HintLine = Semaphore
@@ -28,7 +29,11 @@ pub fn run_computers() {
 
 fn move_in(town: Name) {
   position = shared_state.read(Shared, state => state.computers_position(town)) else return
-  decision = decide(position) else return
+  if decide(position) is some(decision) { play(town, decision) }
+}
+
+fn play(town: Name, decision: Decision) {
+  turn_clock.tick(town)  // The turn may have run out meanwhile.
   shared_state.change(Shared, (state, tx) => state.play_for_computer(edit tx, town, decision))
 }
 
