@@ -6,7 +6,7 @@ part party_seats, party_moves, party_turns
 import ./building_rules { is_allowed, is_built }
 import ./doors { Doors }
 import ./drawing
-import ./game { Game, OutOfTurn, PlayerCount, seat_for }
+import ./game { Game, PlayerCount, seat_for }
 import ./layout { Seat, max_players }
 import ./outboxes { Address, Client }
 import ./protocol { Name }

@@ -23,7 +23,7 @@ pub fn Party.play(edit self, client: Client, move: Move) -> Text {
 
 fn Party.play_as(edit self, seat: Seat, move: Move) -> Text {
   edit playing = @game else fail Refusal.not_started
-  playing.play(seat, move)
+  refusal.from_game(() => playing.play(seat, move))
   news = "{reports.move_news(@players[seat].name, move)}\n{drawing.map(playing.town.layout)}"
   if game.ends_turn(move) {
     @begin_next_turn(news, Clock.monotonic())
@@ -41,7 +41,7 @@ pub fn Party.pass(edit self, client: Client) -> Text {
 
 fn Party.pass_by_choice(edit self, seat: Seat) -> Text {
   edit playing = @game else fail Refusal.not_started
-  playing.end_turn(seat)
+  refusal.from_game(() => playing.end_turn(seat))
   @begin_next_turn("{@players[seat].name} passes.", Clock.monotonic())
 }
 
@@ -68,7 +68,7 @@ pub fn Party.hint_position(self, client: Client) -> Position {
   game = @game_or_refuse()
   if @players.count(player => player.kind is :person(_, _)) > 1 { fail Refusal.no_hints }
   seat = @seat_of(client)
-  if game.mover() != seat { fail OutOfTurn {} }
+  if game.mover() != seat { fail Refusal.out_of_turn }
   Position { town: game.town, players: game.players, seat, level: :hard }
 }
 

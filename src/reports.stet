@@ -69,7 +69,7 @@ fn talk_of_the_town(layout: Layout) -> Text {
 
 // Shows what a move would do to everyone's points for a round, without making it.
 pub fn preview(game: Game, names: [Text], player: Seat, move: Move) -> Text {
-  layout = game.town.after(player, move).layout
+  layout = refusal.from_game(() => game.town.after(player, move)).layout
   (before, after) = (scoring.forecast(game.town.layout), scoring.forecast(layout))
   [
     drawing.map(layout),

@@ -240,7 +240,7 @@ fn State.join(edit self, edit tx: Tx, client: Client, town: Name, player: Name, 
   news = party.join(client, player, key, word) catch :wrong_word {
     // This refusal can't be a failure, since the count would be dropped along with the draft.
     @guesses.count_wrong(town, client.address)
-    return @outboxes.tell(edit tx, client, "error: {Refusal.wrong_word.message}")
+    return @outboxes.tell(edit tx, client, "error: {refusal.words(:wrong_word)}")
   }
 
   @town_of.put(client, town)

@@ -38,7 +38,7 @@ test "an address with a thousand deserted games is refused a new town, and nothi
   (dan, eve, ann) =
     (state.connect(edit tx, club), state.connect(edit tx, club), state.connect(edit tx, club))
   expect state.run(edit tx, dan, protocol.parse("join lagash dan")) fails Refusal.too_many_towns
-  expect Refusal.too_many_towns.message == "the server has too many towns. Try again later"
+  expect refusal.words(:too_many_towns) == "the server has too many towns. Try again later"
   expect state.parties.size() == 1006 and state.town_of.size() == 6
   for i in 0..1005 { expect state.parties.has("t{i}") }
 
@@ -218,10 +218,10 @@ test "whatever a crowd does, every client has one seat at most, and no game is s
 fn State.reply_to(edit self, edit tx: Tx, address: Address, line: Str) -> Text {
   caller = @connect(edit tx, address)
   _ = @outboxes.take_output(caller)
-  refusal = @refusal_of(edit tx, caller, line)
+  refused = @refusal_of(edit tx, caller, line)
   told = @outboxes.take_output(caller).text
   @disconnect(edit tx, caller)
-  if refusal is some(refused) { "{told}error: {refused.message}\n" } else { told }
+  if refused is some(why) { "{told}error: {refusal.words(why)}\n" } else { told }
 }
 
 // In the model, a wrong word costs 1,000 ms of credit, and an address can save up 100,000.
@@ -351,8 +351,8 @@ test "a hint isn't given once its turn has run out, or for a town that has chang
   state.run_lines(edit tx, ann, ["computer enki hard", "start"])
   late = Decision(state.hint_position(ann))
   state.tick_after(edit tx, 5s)
-  expect state.run(edit tx, ann, :hint) fails game.OutOfTurn {}
-  expect state.tell_hint(edit tx, ann, late) fails game.OutOfTurn {}
+  expect state.run(edit tx, ann, :hint) fails Refusal.out_of_turn
+  expect state.tell_hint(edit tx, ann, late) fails Refusal.out_of_turn
 
   while state.computers_position("tell") is not none {
     state.play_for_computer(edit tx, "tell", state.think())

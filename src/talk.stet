@@ -3,13 +3,11 @@ import net
 import shared_state
 import tasks
 import server/listener
-import ./game { OutOfLifts, OutOfTurn }
 import ./outboxes { Client }
 import ./protocol
 import ./refusal { Refusal }
 import ./state { Shared }
 import ./thinking
-import ./town { Forbidden }
 import ./turn_clock
 
 const max_line_size = 256
@@ -66,19 +64,9 @@ pub fn handle_connection(edit connection: listener.Connection) {
 
 // People type these lines by hand, so a mistake doesn't end the connection.
 fn handle_line(edit connection: listener.Connection, client: Client, line: [u8]) {
-  run_line(edit connection, client, line) catch failure {
-    reason: Text = match failure {
-      Refusal(refused) => refused.message
-      Forbidden(forbidden) => refusal.explain(forbidden)
-      OutOfTurn(_) => refusal.out_of_turn
-      OutOfLifts(_) => refusal.out_of_lifts
-      listener.EndReason(ending) => fail ending
-    }
-
-    shared_state.change(
-      Shared,
-      (state, tx) => state.outboxes.tell(edit tx, client, "error: {reason}"),
-    )
+  run_line(edit connection, client, line) catch Refusal(refused) {
+    reply = "error: {refusal.words(refused)}"
+    shared_state.change(Shared, (state, tx) => state.outboxes.tell(edit tx, client, reply))
   }
 }
 
