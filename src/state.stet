@@ -173,7 +173,9 @@ pub fn State.town_due_for(self, client: Client) -> Name? {
 
 pub fn State.tick(edit self, edit tx: Tx, town: Name) {
   edit party = @parties.get_to_edit(town) else return  // It may have closed since it was listed.
-  if party.tick(@turn_seconds, Clock.monotonic()) is some(news) { @announce(edit tx, town, news) }
+  if party.tick(@turn_seconds, Clock.monotonic()) is some(news) {
+    @finish_change(edit tx, town, news)
+  }
 }
 
 pub fn State.next_town_to_think_for(edit self) -> Name? { @waiting_for_computers.pop_front() }
@@ -190,7 +192,7 @@ pub fn State.play_for_computer(edit self, edit tx: Tx, town: Name, decision: Dec
   }
 
   edit party = @parties.get_to_edit(town) else return
-  if party.play_for_computer(decision) is some(news) { @announce(edit tx, town, news) }
+  if party.play_for_computer(decision) is some(news) { @finish_change(edit tx, town, news) }
 }
 
 pub fn State.hint_position(self, client: Client) -> Position {
@@ -244,7 +246,7 @@ fn State.join(edit self, edit tx: Tx, client: Client, town: Name, player: Name, 
   }
 
   @town_of.put(client, town)
-  @announce(edit tx, town, news)
+  @finish_change(edit tx, town, news)
 }
 
 fn State.start(edit self, edit tx: Tx, client: Client) {
@@ -252,7 +254,7 @@ fn State.start(edit self, edit tx: Tx, client: Client) {
   edit party = @parties.at_to_edit(town)
   news = party.start(client)
   for player in party.clients() { tell_key(edit @outboxes, edit tx, party, player) }
-  @announce(edit tx, town, news)
+  @finish_change(edit tx, town, news)
 }
 
 // This is the only function that may read a key. It tells a client their own, and nobody else.
@@ -286,7 +288,7 @@ fn State.rejoin(edit self, edit tx: Tx, client: Client, town: Name, key: SeatKey
   )
   news = party.rejoin(client, seat)
   @town_of.put(client, town)
-  @announce(edit tx, town, news)
+  @finish_change(edit tx, town, news)
 }
 
 // Takes the client out of their town, if they're in one.
@@ -294,7 +296,7 @@ fn State.depart(edit self, edit tx: Tx, client: Client, change: fn(edit Party) -
   town = copy (@town_of.get(client) else return)
   @town_of.remove(client)
   news = change(edit @parties.at_to_edit(town))
-  @announce(edit tx, town, news)
+  @finish_change(edit tx, town, news)
 }
 
 // Replies to a question about the client's game.
@@ -328,12 +330,12 @@ fn State.change_party<E>(
 
   town = @town(client)
   news = change(edit @parties.at_to_edit(town))
-  @announce(edit tx, town, news)
+  @finish_change(edit tx, town, news)
 }
 
-// Every change to a party ends here. Its players are told the news, and if it's finished, they're
-// free to join another.
-fn State.announce(edit self, edit tx: Tx, town: Name, news: Str) {
+// Every change to a party ends here, which tells its players and brings the other tables up to
+// date.
+fn State.finish_change(edit self, edit tx: Tx, town: Name, news: Str) {
   claim every other: Name {
     other == town or @parties.get(other) == old @parties.get(other)
   }
@@ -344,21 +346,31 @@ fn State.announce(edit self, edit tx: Tx, town: Name, news: Str) {
   }
 
   party = @parties.at(town)
-  for client in party.clients() { @outboxes.tell(edit tx, client, news) }
-  if party.client_to_move() is some(client) { @outboxes.tell(edit tx, client, "Your turn.") }
+  tell_news(edit @outboxes, edit tx, party, news)
   if party.is_finished() { return @close(town) }
-  if party.clients().is_empty() {
-    @desertions.add(town, party.founder)
-  } else {
-    @desertions.remove(town)
-  }
+  update_desertions(edit @desertions, party)
+  if party.computers_position() is not none { @queue_computer(edit tx, town) }
+}
 
-  if party.computers_position() is not none {
-    @waiting_for_computers.push_back(town)
-    tx.wake_all(computer_to_move)
+fn tell_news(edit outboxes: Outboxes, edit tx: Tx, party: Party, news: Str) {
+  for client in party.clients() { outboxes.tell(edit tx, client, news) }
+  if party.client_to_move() is some(client) { outboxes.tell(edit tx, client, "Your turn.") }
+}
+
+fn update_desertions(edit desertions: Desertions, party: Party) {
+  if party.clients().is_empty() {
+    desertions.add(party.town_name, party.founder)
+  } else {
+    desertions.remove(party.town_name)
   }
 }
 
+fn State.queue_computer(edit self, edit tx: Tx, town: Name) {
+  @waiting_for_computers.push_back(town)
+  tx.wake_all(computer_to_move)
+}
+
+// Its players are then free to join another town.
 fn State.close(edit self, town: Name) {
   proved require @parties.get(town) is some(party) and party.is_finished()
 
