@@ -1,5 +1,4 @@
 import random
-import rate_limit { BucketLimit }
 import tasks
 
 const turn_seconds = 3
@@ -47,7 +46,7 @@ test "whoever comes and goes, a player is waited for until they leave or miss a 
   players: PlayerCount,
   seed: u64,
 ) {
-  var party = Party("tell", 1, none, Doors(BucketLimit { ..doors.usual_pace, burst: 1_000_000 }))
+  var party = Party("tell", 1, none, Doors(doors.unlimited_pace))
   for number in 0..players {
     _ = party.join(client_for(number), "p{number}", SeatKey.random(), none)
   }
@@ -102,7 +101,7 @@ test "whoever comes and goes, a computer plays just its own seat and those that 
   seed: u64,
 ) {
   var rng = random.new(seed)
-  var party = Party("tell", 1, none, Doors(BucketLimit { ..doors.usual_pace, burst: 1_000_000 }))
+  var party = Party("tell", 1, none, Doors(doors.unlimited_pace))
   is_person = List.filled_by(players, seat => seat == 0 or rng.below(3) > 0)
   for number in 0..players {
     _ = if is_person[number] {

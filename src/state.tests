@@ -9,17 +9,55 @@ fn State.client_in(edit self, edit tx: Tx, town: Name, player: Name) -> Client {
   client
 }
 
+// None of the lines may be refused.
+fn State.run_lines(edit self, edit tx: Tx, client: Client, lines: [Str]) {
+  for line in lines { @run(edit tx, client, protocol.parse(line)) }
+}
+
+// As in the server, the command runs on a draft, which is dropped if it fails.
+fn State.run_on_draft(edit self, edit tx: Tx, client: Client, command: Command) {
+  var draft = copy self
+  draft.run(edit tx, client, command)
+  self = take draft
+}
+
+// Runs a line for a client who has read all their news, and returns the refusal if there is one.
+fn State.attempt(edit self, edit tx: Tx, client: Client, line: Str) -> Refusal? {
+  _ = @outboxes.take_output(client)
+  command = protocol.parse(line)
+  @run_on_draft(edit tx, client, command) catch refused { return refused }
+  none
+}
+
+// Lets time pass, and then does what the server's clock does.
+fn State.tick_after(edit self, edit tx: Tx, time: Duration) {
+  _ = tasks.sleep(time)
+  for town in @towns_due() { @tick(edit tx, town) }
+}
+
+// Does what the server does for the first town that's waiting for a computer, if there is one.
+fn State.serve_next_in_line(edit self, edit tx: Tx) -> Bool {
+  town = @next_town_to_think_for() else return false
+  if @computers_position(town) is some(position) {
+    @play_for_computer(edit tx, town, Decision(position))
+  }
+
+  true
+}
+
+// ## Founding towns
+
 test "a thousand new towns don't close a game whose players have both dropped" {
   var state = State {}, tx = Tx.for_test()
   ann = state.client_in(edit tx, "tell", "ann")
   bob = state.client_in(edit tx, "tell", "bob")
   key = state.parties.at("tell").key_of(ann)
-  for line in ["start", "room d4 e4"] { state.run(edit tx, ann, protocol.parse(line)) }
+  state.run_lines(edit tx, ann, ["start", "room d4 e4"])
   for client in [ann, bob] { state.disconnect(edit tx, client) }
   for i in 0..1000 { _ = state.client_in(edit tx, "t{i}", "eve") }
 
   returned = state.connect(edit tx, club)
-  state.run(edit tx, returned, :rejoin("tell", key))
+  state.run_lines(edit tx, returned, ["rejoin tell {key.expose()}"])
   expect state.outboxes.take_output(returned).text.contains("[@  ]=( W )")
 }
 
@@ -29,7 +67,7 @@ test "an address with a thousand deserted games is refused a new town, and nothi
   for i in 0..1005 {
     ann = state.client_in(edit tx, "t{i}", "ann")
     bob = state.client_in(edit tx, "t{i}", "bob")
-    state.run(edit tx, ann, :start)
+    state.run_lines(edit tx, ann, ["start"])
     keys.push(state.parties.at("t{i}").key_of(ann))
     state.disconnect(edit tx, ann)
     if i >= 5 { state.disconnect(edit tx, bob) }
@@ -42,30 +80,22 @@ test "an address with a thousand deserted games is refused a new town, and nothi
   expect state.parties.size() == 1006 and state.town_of.size() == 6
   for i in 0..1005 { expect state.parties.has("t{i}") }
 
-  state.run(edit tx, dan, protocol.parse("join kish dan"))
-  state.run(edit tx, cat, :start)
-  state.run(edit tx, ann, :rejoin("t500", keys[500]))
-  state.run(edit tx, eve, protocol.parse("join lagash eve"))
+  state.run_lines(edit tx, dan, ["join kish dan"])
+  state.run_lines(edit tx, cat, ["start"])
+  state.run_lines(edit tx, ann, ["rejoin t500 {keys[500].expose()}"])
+  state.run_lines(edit tx, eve, ["join lagash eve"])
 }
 
 test "computers don't count as connected, for the limit on founding towns" {
   var state = State {}, tx = Tx.for_test()
   for i in 0..1000 {
     ann = state.client_in(edit tx, "t{i}", "ann")
-    for line in ["computer enki easy", "start"] { state.run(edit tx, ann, protocol.parse(line)) }
+    state.run_lines(edit tx, ann, ["computer enki easy", "start"])
     state.disconnect(edit tx, ann)
   }
 
   dan = state.connect(edit tx, club)
   expect state.run(edit tx, dan, protocol.parse("join lagash dan")) fails Refusal.too_many_towns
-}
-
-// Runs a line on a draft, as the server does, and returns the refusal if there is one.
-fn State.refusal_of(edit self, edit tx: Tx, client: Client, line: Str) -> Refusal? {
-  var draft = copy self
-  draft.run(edit tx, client, protocol.parse(line)) catch Refusal(refused) { return refused }
-  self = take draft
-  none
 }
 
 // A town that has one person in it, or had.
@@ -86,7 +116,7 @@ test "whoever deserts games, founding is refused just as a plain count of them s
       )
       is_refused = counts[Int(caller.address)] >= 2 or counts.sum(count => min(count, 2)) >= 20
       name: Name = "t{step}"
-      expect state.refusal_of(edit tx, caller, "join {name} ann")
+      expect state.attempt(edit tx, caller, "join {name} ann")
         == if is_refused { Refusal.too_many_towns } else { none }
       if is_refused { continue }
 
@@ -101,9 +131,9 @@ test "whoever deserts games, founding is refused just as a plain count of them s
     at = rng.below(towns.size)
     town = copy towns[at]
     if town.person is some(person) {
-      if not state.is_playing(person) { state.run(edit tx, person, :start) }
+      if not state.is_playing(person) { state.run_lines(edit tx, person, ["start"]) }
       if rng.below(8) == 0 {
-        state.run(edit tx, person, :leave)
+        state.run_lines(edit tx, person, ["leave"])
         _ = towns.remove(at)
       } else {
         state.disconnect(edit tx, person)
@@ -111,13 +141,15 @@ test "whoever deserts games, founding is refused just as a plain count of them s
       }
     } else if rng.below(4) == 0 {
       _ = tasks.sleep(1s)  // So the seat is never taken too often.
-      state.run(edit tx, caller, :rejoin(town.name, town.key))
+      state.run_lines(edit tx, caller, ["rejoin {town.name} {town.key.expose()}"])
       towns[at].person = caller
     }
 
     expect state.parties.size() == towns.size
   }
 }
+
+// ## A crowd
 
 // These are chosen so that games start and get somewhere, while people come and go.
 fn random_line(edit rng: random.Rng, keys: [Text]) -> Text {
@@ -145,22 +177,6 @@ fn random_line(edit rng: random.Rng, keys: [Text]) -> Text {
   }
 }
 
-// Lets time pass, and then does what the server's clock does.
-fn State.tick_after(edit self, edit tx: Tx, time: Duration) {
-  _ = tasks.sleep(time)
-  for town in @towns_due() { @tick(edit tx, town) }
-}
-
-// Does what the server does for the first town that's waiting for a computer, if there is one.
-fn State.serve_next_in_line(edit self, edit tx: Tx) -> Bool {
-  town = @next_town_to_think_for() else return false
-  if @computers_position(town) is some(position) {
-    @play_for_computer(edit tx, town, Decision(position))
-  }
-
-  true
-}
-
 test "whatever a crowd does, every client has one seat at most, and no game is stuck" (seed: u64) {
   var rng = random.new(seed)
   var state = State { turn_seconds: 10 }
@@ -174,11 +190,8 @@ test "whatever a crowd does, every client has one seat at most, and no game is s
       clients[at] = state.connect(edit tx, club)
     }
 
-    // As in the server, a command runs on a draft, which is dropped if the command is refused.
     command = protocol.parse(random_line(edit rng, keys))
-    var draft = copy state
-    draft.run(edit tx, clients[at], command) catch _ { continue }
-    state = take draft
+    state.run_on_draft(edit tx, clients[at], command) catch _ { continue }
     state.tick_after(edit tx, 1s)
 
     if rng.below(4) == 0 { _ = state.serve_next_in_line(edit tx) }
@@ -217,8 +230,7 @@ test "whatever a crowd does, every client has one seat at most, and no game is s
 // Returns all that a new connection is told when it sends a line. It then drops.
 fn State.reply_to(edit self, edit tx: Tx, address: Address, line: Str) -> Text {
   caller = @connect(edit tx, address)
-  _ = @outboxes.take_output(caller)
-  refused = @refusal_of(edit tx, caller, line)
+  refused = @attempt(edit tx, caller, line)
   told = @outboxes.take_output(caller).text
   @disconnect(edit tx, caller)
   if refused is some(why) { "{told}error: {refusal.words(why)}\n" } else { told }
@@ -230,7 +242,7 @@ test "whoever guesses, each address has a hundred wrong words for a town, and th
 ) {
   set_time_limit(120s)
   var rng = random.new(seed), tx = Tx.for_test()
-  var state = State { arrival_pace: BucketLimit { ..doors.usual_pace, burst: 1_000_000 } }
+  var state = State { arrival_pace: doors.unlimited_pace }
   towns = ["ur", "kish"]
   hosts = towns.map(_ => state.connect(edit tx, club))
   for at, town in towns {
@@ -282,10 +294,6 @@ test "whoever guesses, each address has a hundred wrong words for a town, and th
 
 // ## Late decisions
 
-fn State.run_lines(edit self, edit tx: Tx, client: Client, lines: [Str]) {
-  for line in lines { @run(edit tx, client, protocol.parse(line)) }
-}
-
 fn State.think(edit self) -> Decision {
   town = @next_town_to_think_for() else panic("no town is in line")
   Decision(@computers_position(town) else panic("no computer is to move"))
@@ -336,7 +344,7 @@ test "a key takes a seat back while its stand-in is thinking, and the clock runs
   late = state.think()
   state.tick_after(edit tx, 4s)
 
-  state.run(edit tx, bob, :rejoin("tell", key))
+  state.run_lines(edit tx, bob, ["rejoin tell {key.expose()}"])
   expect state.outboxes.take_output(bob).text.ends_with("Your turn.\n")
   if each(false, true) { state.disconnect(edit tx, bob) }
   _ = state.outboxes.take_output(ann)
@@ -398,18 +406,15 @@ test "whatever a rival repeats, in any moment a player is only sent a little" {
   ann = state.client_in(edit tx, "tell", "ann")
   var bob = state.client_in(edit tx, "tell", "bob")
   key = state.parties.at("tell").key_of(bob).expose()
-  if each(false, true) { state.run(edit tx, ann, :start) }
+  if each(false, true) { state.run_lines(edit tx, ann, ["start"]) }
 
   cycle = [each(Pester.all), each(Pester.all)]
   for _ in 0..200 {
     for pester in cycle {
       if pester is :drop { state.disconnect(edit tx, bob) }
       if pester is :drop | :call_afresh { bob = state.connect(edit tx, club) }
-      _ = state.outboxes.take_output(bob)
-      command = protocol.parse((pester.line else continue).replace("KEY", key))
-      var draft = copy state
-      draft.run(edit tx, bob, command) catch _ { continue }
-      state = take draft
+      line = pester.line else continue
+      _ = state.attempt(edit tx, bob, line.replace("KEY", key))
     }
   }
 
@@ -429,10 +434,7 @@ test "if four rivals all move ladders as fast as they can, the news fits in an o
     rival = clients[at + 1]
     state.run_lines(edit tx, rival, ["ladder {ends}"])
     for _ in 0..200 {
-      _ = state.outboxes.take_output(rival)
-      var draft = copy state
-      draft.run_lines(edit tx, rival, ["lift {ends}", "ladder {ends}"]) catch _ { continue }
-      state = take draft
+      for verb in ["lift", "ladder"] { _ = state.attempt(edit tx, rival, "{verb} {ends}") }
     }
 
     state.run_lines(edit tx, rival, ["pass"])
@@ -440,14 +442,6 @@ test "if four rivals all move ladders as fast as they can, the news fits in an o
 
   news = state.outboxes.take_output(clients[0]).text
   expect news.count("takes up") == 4 * 3 and news.ends_with("Your turn.\n")
-}
-
-// Runs a line on a draft, as the server does, for a client who is keeping up with their news.
-fn State.attempt(edit self, edit tx: Tx, client: Client, line: Str) {
-  _ = @outboxes.take_output(client)
-  var draft = copy self
-  draft.run(edit tx, client, protocol.parse(line)) catch _ { return }
-  self = take draft
 }
 
 type Habit = moves_ladder | comes_and_goes | is_stood_in_for | looks
@@ -475,11 +469,11 @@ test "however long rivals keep at it, each sends 9 KB for a turn, and 200 bytes 
         for habit in [first, second, first, second] {
           // A mover who left would end the turn.
           if habit is :comes_and_goes | :is_stood_in_for and rival != mover {
-            state.attempt(edit tx, client, "leave")
+            _ = state.attempt(edit tx, client, "leave")
           }
 
           if habit is :is_stood_in_for {
-            state.attempt(edit tx, clients[mover], "standin {names[rival]}")
+            _ = state.attempt(edit tx, clients[mover], "standin {names[rival]}")
           }
 
           lines: List<Text> = match habit {
@@ -488,7 +482,7 @@ test "however long rivals keep at it, each sends 9 KB for a turn, and 200 bytes 
             :looks => ["map", "try lift {ladders[rival]}", "hint", "start"]
           }
 
-          for line in lines { state.attempt(edit tx, client, line) }
+          for line in lines { _ = state.attempt(edit tx, client, line) }
           sent += state.outboxes.take_output(clients[0]).text.size
         }
       }
@@ -499,7 +493,7 @@ test "however long rivals keep at it, each sends 9 KB for a turn, and 200 bytes 
     }
 
     if mover < 4 {
-      state.attempt(edit tx, clients[mover + 1], "rejoin tell {keys[mover + 1]}")
+      _ = state.attempt(edit tx, clients[mover + 1], "rejoin tell {keys[mover + 1]}")
     }
 
     state.run_lines(edit tx, clients[mover], ["pass"])
