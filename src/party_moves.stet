@@ -58,6 +58,13 @@ pub fn Party.computers_position(self) -> Position? {
   Position { town: game.town, players: game.players, seat, level }
 }
 
+// Fails unless the client may have a hint now.
+pub fn Party.check_hint(self, client: Client) {
+  game = @game_or_refuse()
+  if @players.count(player => player.kind is :person(_, _)) > 1 { fail Refusal.no_hints }
+  if game.mover() != @seat_of(client) { fail Refusal.out_of_turn }
+}
+
 // Returns what a hard computer would have to think about in the client's place.
 pub fn Party.hint_position(self, client: Client) -> Position {
   claim succeeds
@@ -65,11 +72,9 @@ pub fn Party.hint_position(self, client: Client) -> Position {
       and @players.count(player => player.kind is :person(_, _)) == 1)
   claim if succeeds { @is_at(result) and result.level is :hard }
 
-  game = @game_or_refuse()
-  if @players.count(player => player.kind is :person(_, _)) > 1 { fail Refusal.no_hints }
-  seat = @seat_of(client)
-  if game.mover() != seat { fail Refusal.out_of_turn }
-  Position { town: game.town, players: game.players, seat, level: :hard }
+  @check_hint(client)
+  game = @game_or_panic()
+  Position { town: game.town, players: game.players, seat: @seat_of(client), level: :hard }
 }
 
 // Makes a computer's move, unless the decision was for some other position than this one.

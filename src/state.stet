@@ -68,7 +68,14 @@ pub fn State.disconnect(edit self, edit tx: Tx, client: Client) {
   @outboxes.remove(client)
 }
 
-pub fn State.run(edit self, edit tx: Tx, client: Client, command: Command) {
+// What's left for a connection to do once its command has run.
+pub type Outcome =
+  | done              // Any reply is in its outbox.
+  | refused(Refusal)  // Unlike a failure, this keeps the change, which has counted a wrong word.
+  | needs_hint        // One is allowed, but takes too long to work out during a change.
+
+pub fn State.run(edit self, edit tx: Tx, client: Client, command: Command) -> Outcome
+    fails Refusal {
   // A connection that is being closed may still have a line on its way, which changes nothing.
   claim if old @outboxes.is_ending(client) { self == old self }
 
@@ -108,7 +115,7 @@ pub fn State.run(edit self, edit tx: Tx, client: Client, command: Command) {
 
   claim if command is :hint { self == old self }
 
-  if @outboxes.is_ending(client) { return }
+  if @outboxes.is_ending(client) { return :done }
   match command {
     :help => @outboxes.tell(edit tx, client, help.commands)
     :rules => @outboxes.tell(edit tx, client, help.rules)
@@ -117,7 +124,7 @@ pub fn State.run(edit self, edit tx: Tx, client: Client, command: Command) {
       @outboxes.tell_last(edit tx, client, "Goodbye.")
     }
     :towns => @outboxes.tell(edit tx, client, @list_towns())
-    :join(town, player, word) => @join(edit tx, client, town, player, word)
+    :join(town, player, word) => return @join(edit tx, client, town, player, word)
     :rejoin(town, key) => @rejoin(edit tx, client, town, key)
     :computer(name, level) =>
       @change_party(edit tx, client, party => party.seat_computer(name, level))
@@ -133,7 +140,10 @@ pub fn State.run(edit self, edit tx: Tx, client: Client, command: Command) {
     :stand_in(name) => @change_party(edit tx, client, party => party.stand_in(name))
     :preview(move) =>
       @answer(edit tx, client, (game, names, seat) => reports.preview(game, names, seat, move))
-    :hint => _ = @hint_position(client)  // Unless this refuses it, thinking.give_hint answers.
+    :hint => {
+      @parties.at(@town(client)).check_hint(client)
+      return :needs_hint
+    }
     :route(home) => @answer(
       edit tx,
       client,
@@ -144,6 +154,8 @@ pub fn State.run(edit self, edit tx: Tx, client: Client, command: Command) {
     :ladders =>
       @answer(edit tx, client, (game, _, seat) => reports.own_ladders(game.town.layout, seat))
   }
+
+  :done
 }
 
 // The command founds the town, or has its word (which is none for an open one) or one of its keys.
@@ -221,13 +233,20 @@ fn State.list_towns(self) -> Text {
   lines.join("\n")
 }
 
-fn State.join(edit self, edit tx: Tx, client: Client, town: Name, player: Name, word: TownWord?) {
+fn State.join(
+  edit self,
+  edit tx: Tx,
+  client: Client,
+  town: Name,
+  player: Name,
+  word: TownWord?,
+) -> Outcome {
   // A word is only tried for an address that has a guess left, and a wrong one always costs it one.
   claim before Party.join(_) {
     last Guesses.has_one_left(town: town, address: client.address) returned true
   }
 
-  claim if Party.join failed Refusal.wrong_word { succeeds }
+  claim if Party.join failed Refusal.wrong_word { succeeds and result == :refused(:wrong_word) }
   claim (Party.join failed Refusal.wrong_word)
     == (Guesses.count_wrong(town: town, address: client.address) called)
 
@@ -242,11 +261,12 @@ fn State.join(edit self, edit tx: Tx, client: Client, town: Name, player: Name, 
   news = party.join(client, player, key, word) catch :wrong_word {
     // This refusal can't be a failure, since the count would be dropped along with the draft.
     @guesses.count_wrong(town, client.address)
-    return @outboxes.tell(edit tx, client, "error: {refusal.words(:wrong_word)}")
+    return :refused(:wrong_word)
   }
 
   @town_of.put(client, town)
   @finish_change(edit tx, town, news)
+  :done
 }
 
 fn State.start(edit self, edit tx: Tx, client: Client) {

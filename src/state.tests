@@ -5,28 +5,29 @@ const club: Address = 1  // Where a test needs only one address, everyone calls 
 
 fn State.client_in(edit self, edit tx: Tx, town: Name, player: Name) -> Client {
   client = @connect(edit tx, club)
-  @run(edit tx, client, :join(town, player, none))
+  expect @run(edit tx, client, :join(town, player, none)) is :done
   client
 }
 
 // None of the lines may be refused.
 fn State.run_lines(edit self, edit tx: Tx, client: Client, lines: [Str]) {
-  for line in lines { @run(edit tx, client, protocol.parse(line)) }
+  for line in lines { expect @run(edit tx, client, protocol.parse(line)) is :done }
 }
 
 // As in the server, the command runs on a draft, which is dropped if it fails.
-fn State.run_on_draft(edit self, edit tx: Tx, client: Client, command: Command) {
+fn State.run_on_draft(edit self, edit tx: Tx, client: Client, command: Command) -> Outcome {
   var draft = copy self
-  draft.run(edit tx, client, command)
+  outcome = draft.run(edit tx, client, command)
   self = take draft
+  outcome
 }
 
 // Runs a line for a client who has read all their news, and returns the refusal if there is one.
 fn State.attempt(edit self, edit tx: Tx, client: Client, line: Str) -> Refusal? {
   _ = @outboxes.take_output(client)
   command = protocol.parse(line)
-  @run_on_draft(edit tx, client, command) catch refused { return refused }
-  none
+  outcome = @run_on_draft(edit tx, client, command) catch why { return why }
+  if outcome is :refused(why) { why } else { none }
 }
 
 // Lets time pass, and then does what the server's clock does.
@@ -191,7 +192,7 @@ test "whatever a crowd does, every client has one seat at most, and no game is s
     }
 
     command = protocol.parse(random_line(edit rng, keys))
-    state.run_on_draft(edit tx, clients[at], command) catch _ { continue }
+    _ = state.run_on_draft(edit tx, clients[at], command) catch _ { continue }
     state.tick_after(edit tx, 1s)
 
     if rng.below(4) == 0 { _ = state.serve_next_in_line(edit tx) }

@@ -62,7 +62,8 @@ pub fn handle_connection(edit connection: listener.Connection) {
   }
 }
 
-// People type these lines by hand, so a mistake doesn't end the connection.
+// Every refusal becomes its reply here. People type these lines by hand, so a mistake doesn't end
+// the connection.
 fn handle_line(edit connection: listener.Connection, client: Client, line: [u8]) {
   run_line(edit connection, client, line) catch Refusal(refused) {
     reply = "error: {refusal.words(refused)}"
@@ -73,10 +74,13 @@ fn handle_line(edit connection: listener.Connection, client: Client, line: [u8])
 fn run_line(edit connection: listener.Connection, client: Client, line: [u8]) {
   command = protocol.parse(line)
   turn_clock.tick_town_of(client)
-  shared_state.change(Shared, (state, tx) => state.run(edit tx, client, command))
-  if command is :hint {
-    connection.flush()  // Earlier replies shouldn't wait for this one.
-    thinking.give_hint(client)
+  match shared_state.change(Shared, (state, tx) => state.run(edit tx, client, command)) {
+    :done => {}
+    :refused(why) => fail why
+    :needs_hint => {
+      connection.flush()  // Earlier replies shouldn't wait for this one.
+      thinking.give_hint(client)
+    }
   }
 }
 

@@ -8,7 +8,7 @@ test "a decision that comes after its turn's time isn't played, even before the 
     with Shared = state.new(doors.usual_pace, turn_seconds: 5) {
   ann = shared_state.change(Shared, (state, tx) => state.connect(edit tx, address: 1))
   for line in ["join tell ann", "computer enki hard", "computer utu hard", "start", "pass"] {
-    shared_state.change(Shared, (state, tx) => state.run(edit tx, ann, protocol.parse(line)))
+    _ = shared_state.change(Shared, (state, tx) => state.run(edit tx, ann, protocol.parse(line)))
   }
 
   position = shared_state.read(Shared, state => state.computers_position("tell"))
