@@ -42,126 +42,111 @@ fn Turns.tick(edit self) {
   @next()
 }
 
+// A party and its model, which take each step together.
+type Trial { party: Party, turns: Turns }
+
+// Starts a game. In the model, a computer's own seat is like that of a person who has left for
+// good.
+fn Trial.new(is_person: [Bool]) -> Trial {
+  var party = Party("tell", 1, none, Doors(doors.unlimited_pace))
+  for seat, person in is_person {
+    _ = if person {
+      party.join(client_for(seat), "p{seat}", SeatKey.random(), none)
+    } else {
+      party.seat_computer("p{seat}", :easy)
+    }
+  }
+
+  _ = party.start(client_for(0))
+  is_computer = is_person.map(person => not person)
+  turns = Turns { is_connected: is_person, has_left: is_computer, has_computer: is_computer }
+  Trial { party, turns }
+}
+
+fn Trial.rejoin(edit self, seat: Int) {
+  _ = @party.rejoin(client_for(seat), Seat(seat))
+  @turns.is_connected[seat] = true
+  @turns.has_left[seat] = false
+  @turns.has_computer[seat] = false
+  if @turns.mover() == seat { @turns.was_mover_there = true }
+}
+
+fn Trial.lose_connection(edit self, seat: Int) {
+  _ = @party.lose_connection(client_for(seat))
+  @turns.is_connected[seat] = false
+}
+
+fn Trial.leave(edit self, seat: Int) {
+  _ = @party.leave(client_for(seat))
+  @turns.is_connected[seat] = false
+  @turns.has_left[seat] = true
+  if @turns.mover() == seat { @turns.next() }
+}
+
+fn Trial.tick(edit self) {
+  _ = @party.tick_after(1s, turn_seconds)
+  @turns.tick()
+}
+
+fn Trial.is_in_step(self) -> Bool { @party.game_or_panic().turns_taken == @turns.taken }
+
 test "whoever comes and goes, a player is waited for until they leave or miss a whole turn" (
   players: PlayerCount,
   seed: u64,
 ) {
-  var party = Party("tell", 1, none, Doors(doors.unlimited_pace))
-  for number in 0..players {
-    _ = party.join(client_for(number), "p{number}", SeatKey.random(), none)
-  }
-
-  _ = party.start(client_for(0))
-
-  var rng = random.new(seed)
-  var turns = Turns {
-    is_connected: List.filled(players, true),
-    has_left: List.filled(players, false),
-    has_computer: List.filled(players, false),
-  }
-
-  while turns.mover() is some(mover) {
+  var rng = random.new(seed), trial = Trial(List.filled(players, true))
+  while trial.turns.mover() is some(mover) {
     seat = rng.below(players)
-    client = client_for(seat)
     match rng.below(12) {
-      0 | 1 => {
-        _ = party.rejoin(client, Seat(seat))
-        turns.is_connected[seat] = true
-        turns.has_left[seat] = false
-        if seat == mover { turns.was_mover_there = true }
+      0 | 1 => trial.rejoin(seat)
+      2..=4 if trial.turns.is_connected[seat] => trial.lose_connection(seat)
+      5 if trial.turns.is_connected[seat] => trial.leave(seat)
+      6 if trial.turns.is_connected[mover] => {
+        _ = trial.party.pass(client_for(mover))
+        trial.turns.next()
       }
-      2..=4 if turns.is_connected[seat] => {
-        _ = party.lose_connection(client)
-        turns.is_connected[seat] = false
-      }
-      5 if turns.is_connected[seat] => {
-        _ = party.leave(client)
-        turns.is_connected[seat] = false
-        turns.has_left[seat] = true
-        if seat == mover { turns.next() }
-      }
-      6 if turns.is_connected[mover] => {
-        _ = party.pass(client_for(mover))
-        turns.next()
-      }
-      else => {
-        _ = party.tick_after(1s, turn_seconds)
-        turns.tick()
-      }
+      else => trial.tick()
     }
 
-    expect party.game_or_refuse().turns_taken == turns.taken
-    expect party.is_finished() == (turns.mover() is none)
+    expect trial.is_in_step()
+    expect trial.party.is_finished() == (trial.turns.mover() is none)
   }
 }
 
-// In the model, a computer's own seat is like that of a person who has left for good.
 test "whoever comes and goes, a computer plays just its own seat and those that it stands in for" (
   players: PlayerCount,
   seed: u64,
 ) {
   var rng = random.new(seed)
-  var party = Party("tell", 1, none, Doors(doors.unlimited_pace))
   is_person = List.filled_by(players, seat => seat == 0 or rng.below(3) > 0)
-  for number in 0..players {
-    _ = if is_person[number] {
-      party.join(client_for(number), "p{number}", SeatKey.random(), none)
-    } else {
-      party.seat_computer("p{number}", :easy)
-    }
-  }
-
-  _ = party.start(client_for(0))
-  var turns = Turns {
-    is_connected: is_person,
-    has_left: is_person.map(person => not person),
-    has_computer: is_person.map(person => not person),
-  }
-
-  while not party.is_finished() {
-    mover = turns.mover() else panic("the game should be over")
-    position = party.computers_position()
-    expect position?.seat == if turns.has_computer[mover] { Seat(mover) } else { none }
+  var trial = Trial(is_person)
+  while not trial.party.is_finished() {
+    mover = trial.turns.mover() else panic("the game should be over")
+    position = trial.party.computers_position()
+    expect position?.seat == if trial.turns.has_computer[mover] { Seat(mover) } else { none }
     if position is some(asked) { expect (asked.level is :hard) == is_person[mover] }
 
     seat = rng.below(players)
-    client = client_for(seat)
     match rng.below(12) {
-      0 if is_person[seat] => {
-        _ = party.rejoin(client, Seat(seat))
-        turns.is_connected[seat] = true
-        turns.has_left[seat] = false
-        turns.has_computer[seat] = false
-        if seat == mover { turns.was_mover_there = true }
+      0 if is_person[seat] => trial.rejoin(seat)
+      1 if trial.turns.is_connected[seat] => trial.lose_connection(seat)
+      2 if trial.turns.is_connected[seat] => trial.leave(seat)
+      3 | 4 if trial.turns.has_left[seat] and not trial.turns.has_computer[seat] => {
+        _ = trial.party.stand_in("p{seat}")
+        trial.turns.has_computer[seat] = true
       }
-      1 if turns.is_connected[seat] => {
-        _ = party.lose_connection(client)
-        turns.is_connected[seat] = false
-      }
-      2 if turns.is_connected[seat] => {
-        _ = party.leave(client)
-        turns.is_connected[seat] = false
-        turns.has_left[seat] = true
-        if seat == mover { turns.next() }
-      }
-      3 | 4 if turns.has_left[seat] and not turns.has_computer[seat] => {
-        _ = party.stand_in("p{seat}")
-        turns.has_computer[seat] = true
-      }
-      3 | 4 => expect party.stand_in("p{seat}") fails Refusal.not_passed_over
+      3 | 4 => expect trial.party.stand_in("p{seat}") fails Refusal.not_passed_over
       5 if position is some(asked) => {
         decision = Decision(asked)
-        expect party.play_for_computer(decision) is not none
-        if decision.move is not some(:ladder(_, _)) { turns.next() }
+        expect trial.party.play_for_computer(decision) is not none
+        if decision.move is not some(:ladder(_, _)) { trial.turns.next() }
       }
-      else => {
-        _ = party.tick_after(1s, turn_seconds)
-        turns.tick()
-      }
+      else => trial.tick()
     }
 
-    expect party.game_or_refuse().turns_taken == turns.taken
-    expect party.is_finished() == (turns.mover() is none or turns.has_left.all(left => left))
+    expect trial.is_in_step()
+    expect trial.party.is_finished()
+      == (trial.turns.mover() is none or trial.turns.has_left.all(left => left))
   }
 }
 
