@@ -1,43 +1,28 @@
 // Plays many five-player games at once on the built server, each of which fills the whole grid.
-import exec
 import net
-import settings
 import tasks
-import unix
-import server/listener
+import ./harness { Caller, with_server }
 
 const towns = 50
 
 fn main() {
-  program = Env.get("PROGRAM") else panic("PROGRAM isn't set")
-  port = settings.port("PORT") else panic("PORT isn't set")
-  command = exec.any_program(program, ["--listen", "127.0.0.1:{port}"])
-  :started(server) = exec.start(command, exec.Start { output: :pipe, error: :inherit })
-    else panic("the server didn't start")
-  if Exec.stream(server, :output)?.next() is none { panic("the server didn't start") }
-
-  endings = tasks.map_index(towns * 5, i => play(port, "town{i / 5}", "p{i % 5}"))
-  if endings.any(ending => ending != endings[0]) { panic("the same moves scored differently") }
-
-  // On Windows, :term is a kill.
-  stopped = exec.stop(server, :term, 10s)
-  if stopped is not :exited(0) and Process.system() is not :windows {
-    panic("the server didn't stop cleanly")
-  }
+  with_server(port => {
+    endings = tasks.map_index(towns * 5, i => play(port, "town{i / 5}", "p{i % 5}"))
+    if endings.any(ending => ending != endings[0]) { panic("the same moves scored differently") }
+  })
 }
 
 // Plays one seat, and returns the numbers in the last round's table.
 fn play(port: net.Port, town: Str, name: Str) -> Text {
-  socket = net.connect("127.0.0.1", port)
-  var connection = listener.wrap_outgoing(socket.id(), 60s), turns = 0, table = ""
+  var caller = Caller(port), turns = 0, table = ""
   moves = all_moves()
-  connection.send("join {town} {name}\n")
+  caller.send("join {town} {name}\n")
   loop {
-    line = connection.read_line(256).utf8_lossy()
+    line = caller.next_line()
     if line.starts_with("error") { panic("{line}") }
-    if line.starts_with("{name} joins") and line.count(",") == 4 { connection.send("start\n") }
+    if line.starts_with("{name} joins") and line.count(",") == 4 { caller.send("start\n") }
     if line.contains(" adds a room ") or line.ends_with(" passes.") { turns += 1 }
-    if line == "Your turn." { connection.send("{moves.get(turns) else "pass"}\n") }
+    if line == "Your turn." { caller.send("{moves.get(turns) else "pass"}\n") }
     if turns == 50
         and line.words().list() is [_, player, ..]
         and player.size == 2
