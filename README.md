@@ -155,5 +155,5 @@ These are only tested too:
 - **The game** uses no ports. In src/, each of grid, layout, routes, town, journeys, scoring, game and strategy (a computer's choice) builds on those before it.
 - **The rules that the claims use** are in building_rules, scoring_rules and strategy_rules, and in the spec functions of grid, layout, routes and game. They repeat the game's numbers on purpose, so change a rule in both places.
 - **What players read** is in drawing, reports, refusal and help.
-- **The server** is main, talk (one connection), protocol, state (all the towns), party (one town's players), doors, desertions, guesses, seat_key, town_word, outboxes, turn_clock and thinking (which runs computers and hints).
+- **The server** is main, talk (one connection), protocol, state (all the towns), party (one town's players), address, arrivals, desertions, guesses, seat_key, town_word, outboxes, turn_clock and thinking (which runs computers and hints).
 - src/scenes/ plays against the server on a simulated network. On the built one, test/run.stet plays fifty full games, test/computers.stet times a game beside twenty against computers, test/strangers.stet reaches the limits on an address, and test/lifts.stet floods a rival with lifts.

@@ -1,7 +1,7 @@
 // Counts the games that have no person connected, by the address that founded each town. That's
 // what limits founding, since the other towns are limited by the number of connections.
 import shared_state { Table, Visitor }
-import ./outboxes { Address }
+import ./address { Address }
 import ./protocol { Name }
 
 // It takes this many addresses to stop everyone else from founding a town.

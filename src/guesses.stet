@@ -1,7 +1,7 @@
 // Limits how quickly one address can try wrong words for a private town.
 import rate_limit { Bucket, BucketLimit }
 import shared_state { Table, Visitor }
-import ./outboxes { Address }
+import ./address { Address }
 import ./protocol { Name }
 
 const pace = BucketLimit { burst: 100, n: 1, per: 1s }

@@ -7,7 +7,7 @@ import net
 import rate_limit { BucketLimit }
 import tasks
 import server/listener
-import ./doors
+import ./arrivals
 import ./outboxes { Outboxes }
 import ./party { Party }
 import ./seat_key { SeatKey }
@@ -45,7 +45,7 @@ data Options is cli.Cli {
 }
 
 // The exit code is 2 for a bad option, and 1 for any other failure.
-fn main() { serve(doors.usual_pace) }
+fn main() { serve(arrivals.usual_pace) }
 
 fn serve(arrival_pace: BucketLimit) {
   Options { listen: address, turn_seconds } = cli.read<Options>("town")

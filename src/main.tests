@@ -19,7 +19,7 @@ pub fn with_unpaced_server(scenario: fn()) {
 }
 
 fn unpaced_main() -> u8 {
-  serve(doors.unlimited_pace) catch _ { return 2 }
+  serve(arrivals.unlimited_pace) catch _ { return 2 }
   0
 }
 

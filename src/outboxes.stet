@@ -2,12 +2,10 @@
 // and news stay in order, and a client that doesn't read holds up nobody else.
 import shared_state { Table, Tx, Visitor }
 import tasks
+import ./address { Address }
 
 const max_outbox_size = 64 << 10  // A client that falls further behind than this is disconnected.
 const output_added = tasks.Notify.new()
-
-// Stands for where a connection comes from, which is one IPv4 address or one IPv6 /48.
-pub type Address = u64
 
 // One connection. A number is never used twice.
 pub data Client { number: Int, address: Address }

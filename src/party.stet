@@ -3,12 +3,13 @@
 // and the parts have the changes.
 part party_seats, party_moves, party_turns
 
+import ./address { Address }
+import ./arrivals { Arrivals }
 import ./building_rules { is_allowed, is_built }
-import ./doors { Doors }
 import ./drawing
 import ./game { Game, PlayerCount, seat_for }
 import ./layout { Seat, max_players }
-import ./outboxes { Address, Client }
+import ./outboxes { Client }
 import ./protocol { Name }
 import ./refusal { Refusal }
 import ./reports
@@ -53,7 +54,7 @@ pub type Party {
   pub readonly town_name: Name,
   pub readonly founder: Address,
   word: TownWord?,  // Only a private town has one.
-  doors: Doors,
+  arrivals: Arrivals,
   players: List<Player> = [],
   game: Game? = none,
   timer: TurnTimer = TurnTimer(MonotonicTime.distant_past()),
@@ -171,8 +172,8 @@ pub spec fn Party.has_word(self, word: TownWord?) -> Bool { @word == word }
 
 // ## Making a party, and asking about it
 
-pub fn Party.new(town_name: Name, founder: Address, word: TownWord?, doors: Doors) -> Party {
-  Party { town_name, founder, word, doors }
+pub fn Party.new(town_name: Name, founder: Address, word: TownWord?, arrivals: Arrivals) -> Party {
+  Party { town_name, founder, word, arrivals }
 }
 
 pub fn Party.names(self) -> List<Text> { @players.map(player => Text(player.name)) }

@@ -48,7 +48,7 @@ type Trial { party: Party, turns: Turns }
 // Starts a game. In the model, a computer's own seat is like that of a person who has left for
 // good.
 fn Trial.new(is_person: [Bool]) -> Trial {
-  var party = Party("tell", 1, none, Doors(doors.unlimited_pace))
+  var party = Party("tell", 1, none, Arrivals(arrivals.unlimited_pace))
   for seat, person in is_person {
     _ = if person {
       party.join(client_for(seat), "p{seat}", SeatKey.random(), none)
@@ -151,7 +151,7 @@ test "whoever comes and goes, a computer plays just its own seat and those that 
 }
 
 test "a late tick doesn't charge a turn for the time before it began" {
-  var party = Party("tell", 1, none, Doors(doors.usual_pace))
+  var party = Party("tell", 1, none, Arrivals(arrivals.usual_pace))
   for number in 0..2 {
     _ = party.join(client_for(number), "p{number}", SeatKey.random(), none)
   }

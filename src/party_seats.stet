@@ -20,7 +20,7 @@ fn Party.take_next_seat(edit self, newcomer: Player) -> Text {
   if @has_started() { fail Refusal.has_started }
   if @players.any(player => player.name == newcomer.name) { fail Refusal.name_taken }
   if @players.size == max_players { fail Refusal.town_is_full }
-  @doors.admit(@players.size)
+  @arrivals.admit(@players.size)
   @players.push(newcomer)
   "{newcomer.name} joins {@summary()}."
 }
@@ -103,7 +103,7 @@ pub fn Party.rejoin(edit self, client: Client, seat: Seat) -> Text {
   proved require @is_persons(seat)
   claim if succeeds { @players == (old self).players_with(seat, :here(client)) }
 
-  @doors.admit(seat)
+  @arrivals.admit(seat)
   @players[seat].set_presence(:here(client))
   "{@players[seat].name} is back.\n{@status()}"
 }

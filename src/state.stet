@@ -3,13 +3,14 @@
 import rate_limit { BucketLimit }
 import shared_state { KeyQueue, SharedState, Table, Tx, Visitor }
 import tasks
+import ./address { Address }
+import ./arrivals { Arrivals }
 import ./desertions { Desertions }
-import ./doors { Doors }
 import ./game { Game }
 import ./guesses { Guesses }
 import ./help
 import ./layout { Seat }
-import ./outboxes { Address, Client, Outboxes }
+import ./outboxes { Client, Outboxes }
 import ./party { Party }
 import ./protocol { Command, Name }
 import ./refusal { Refusal }
@@ -34,7 +35,7 @@ pub type State {
   waiting_for_computers: KeyQueue<Name> = KeyQueue(),
   desertions: Desertions = Desertions(),
   guesses: Guesses = Guesses(),
-  arrival_pace: BucketLimit = doors.usual_pace,
+  arrival_pace: BucketLimit = arrivals.usual_pace,
   turn_seconds: Seconds = usual_turn_seconds,
 }
 
@@ -257,7 +258,8 @@ fn State.join(
   }
 
   key = SeatKey.random()
-  edit party = @parties.get_or_insert(town, Party(town, client.address, word, Doors(@arrival_pace)))
+  edit party =
+    @parties.get_or_insert(town, Party(town, client.address, word, Arrivals(@arrival_pace)))
   news = party.join(client, player, key, word) catch :wrong_word {
     // This refusal can't be a failure, since the count would be dropped along with the draft.
     @guesses.count_wrong(town, client.address)

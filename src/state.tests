@@ -243,7 +243,7 @@ test "whoever guesses, each address has a hundred wrong words for a town, and th
 ) {
   set_time_limit(120s)
   var rng = random.new(seed), tx = Tx.for_test()
-  var state = State { arrival_pace: doors.unlimited_pace }
+  var state = State { arrival_pace: arrivals.unlimited_pace }
   towns = ["ur", "kish"]
   hosts = towns.map(_ => state.connect(edit tx, club))
   for at, town in towns {

@@ -33,7 +33,7 @@ test "with nowhere to build, and no ladder that would help, either level passes"
   expect choose(Position { town: full, players: 2, seat: 1, level: each(Level.all) }) is none
 }
 
-// ## A plain model, from the ticket's words
+// ## A plain model, from what README.md says of computers
 
 // An average of one to four numbers is a whole number of twelfths.
 fn lead_in_twelfths(position: Position, town: Town) -> Int {

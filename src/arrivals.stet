@@ -7,14 +7,14 @@ import ./refusal { Refusal }
 pub const usual_pace: BucketLimit = BucketLimit { burst: 10, n: 1, per: 1s }
 
 // Each seat has its own allowance, so nobody can use up a rival's way back.
-pub type Doors { pace: BucketLimit, by_seat: [Bucket; max_players] }
+pub type Arrivals { pace: BucketLimit, by_seat: [Bucket; max_players] }
 
-pub fn Doors.new(pace: BucketLimit) -> Doors {
-  Doors { pace, by_seat: [Bucket.full(pace, Clock.monotonic()); max_players] }
+pub fn Arrivals.new(pace: BucketLimit) -> Arrivals {
+  Arrivals { pace, by_seat: [Bucket.full(pace, Clock.monotonic()); max_players] }
 }
 
 // Counts one arrival at a seat, or refuses it.
-pub fn Doors.admit(edit self, seat: Seat) {
+pub fn Arrivals.admit(edit self, seat: Seat) {
   claim if fails { self == old self }
 
   var allowance = @by_seat[seat]
