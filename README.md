@@ -1,17 +1,24 @@
 # The Town Without Streets
 
-A building game for two to five players, people or computers, served over TCP to any line-by-line client. Houses are entered through the roof, and every new room changes the neighbors' way home.
+This is a building game for two to five players, who may be people or computers. Houses are entered through the roof, and every new room changes the neighbors' way home. The program is a TCP server, and you can play with any client that sends and shows lines of text.
+
+## A first game
+Build the server and start it:
 
     stet build
     tmp/main --listen 127.0.0.1:9000
 
-Each player connects, as with `nc 127.0.0.1 9000`. Here ann and bob play a first round:
+Each player then connects from a terminal of their own, as with `nc 127.0.0.1 9000`. Here ann and bob meet in a town called tell, and play a first round. They type these lines in this order:
 
-| ann types | bob types |
-|-|-|
-| `join tell ann` | `join tell bob` |
-| `start` | |
-| `room d4 e4` | `room c4 b4` |
+| Player | Line | What it does |
+|-|-|-|
+| ann | `join tell ann` | She founds the town. |
+| bob | `join tell bob` | He takes the second seat. |
+| ann | `start` | The game starts, and it's her turn. |
+| ann | `room d4 e4` | She adds a room at d4, with a ladder down to the well at e4. |
+| bob | `room c4 b4` | He adds one next door, with a ladder toward the fields. |
+
+They're both sent the map and the round's points:
 
 ```
     a     b     c     d     e     f     g     h     i
@@ -23,23 +30,13 @@ Round 1 ends, and the households walk.
 @ ann         8           0          1           1       8      8
 $ bob         8           0          1           1       8      8
 ```
-Ann has the ladder (`=`) to the well and bob the one toward the fields, so each pays the other a favor.
+Each household crosses the other's roof to reach a ladder (`=`), so each player pays the other a favor.
 
-One server holds many towns, in memory. A turn may take three minutes, unless you set `--turn-seconds`, and may run out up to a second early. Time in which the server is paused counts toward the turn that's under way, even one that a dropped player has to come back in, and never toward the next. A player is warned with 20 seconds left, if turns are longer than that. There are no accounts and no encryption, so anyone who can connect may join an open town that hasn't started.
+The line `Your turn.` says that it's your move, and may be repeated. If a command is refused, you get one line that begins with `error: `.
 
-To play by yourself, send `join tell ann`, `computer enki easy` and `start`. In your turn, `hint` suggests a move.
+To play by yourself, send `join kish ann`, `computer enki easy` and `start`. In your turn, `hint` suggests a move.
 
-To play with friends alone, found a private town with a word, as in `join ur ann barley`, and tell them the word. `towns` doesn't show it. Guesses are only slowed, as below, so choose a word that's hard to guess. It can have up to 16 letters or digits.
-
-After `leave` or `quit`, your turns are passed at once. After a lost connection, that begins once a turn of yours runs out that you were disconnected for from start to end. Either way, `rejoin` brings you back, and needs only your key.
-
-## Limits on an address
-One address is one IPv4 address or one IPv6 /48. **A club that shares an address, or callers behind one proxy, share its limits,** so one of them can use those up for the rest.
-
-- **Deserted games.** A game with no person connected counts against the address that founded its town, even if the founder left before the start and a stranger deserted it. An address that has 1,000 or more can't found another town. Nobody can while there are 10,000 in all, counting at most 1,000 for each address. Joining a town that exists, `start` and `rejoin` still work then, and no game is closed.
-- **Wrong words.** For each private town, an address may send 100 wrong words at once, and then one a second, however many connections it uses. A missing word counts as wrong, and a right one doesn't count. While it has none left, its every `join` to that town is refused, even with the right word, and that uses nothing up. Other addresses, other towns and `rejoin` aren't affected.
-
-An address's open connections aren't limited, since a club may share one. A public server needs such a limit in front of it, or one caller can hold every connection and keep dropped players from coming back. Choose one that keeps callers' addresses, as a firewall does.
+Anyone may join an open town until its game starts. To play with friends alone, found a private town with a word, as in `join ur ann barley`, and tell them the word. `towns` doesn't list such a town. Guesses are only slowed, so choose a word that's hard to guess. It can have up to 16 letters or digits.
 
 ## The game
 The grid runs from a1 to i7. The well is at e4, the fields are columns a and i, and the rest is mud. Each floor of a house holds one household. A game has 10 rounds for two or five players, 9 for three and 8 for four, and each round opens one seat further on.
@@ -61,17 +58,6 @@ The grid runs from a1 to i7. The well is at e4, the fields are columns a and i, 
 - A roof that six or more journeys cross in a round earns its owner 3.
 - A favor is worth a point.
 
-## Computers
-A computer's *lead* is its points for a round, as `try` shows them, less the exact average of all the other seats'. It lists the allowed moves that would increase its lead, biggest increase first. Ties go by the move's plot in reading order, then no ladder before a ladder, then the ladder's other end. A ladder by itself is named from its earlier plot.
-- **Easy** lists rooms and raises, with and without ladders. It plays the middle one, or the earlier of two middles.
-- **Hard** first places the top ladder by itself, for as long as one is listed. Then it plays the top room or raise.
-- With no room or raise listed, either passes. So does one that runs out of time.
-- Neither takes up a ladder, so `hint` never suggests that.
-
-If a person has left and their turns are being passed, anyone may have a hard computer stand in for them, until they rejoin. Computers never keep a town open: it closes once every person has left.
-
-Thinking is done on other threads, and takes up to about 20 ms a move. Towns take turns at it, so on a very busy server computers and hints slow down, but other commands don't. On four cores, with 2,000 towns all waiting for computers, a move took 2.4 s and `map` took 6 ms at most.
-
 ## Commands
 | Command | What it does |
 |-|-|
@@ -89,11 +75,45 @@ Thinking is done on other threads, and takes up to about 20 ms a move. Towns tak
 | `leave`, `quit`, `rejoin TOWN KEY` | Leaves, or comes back with the key that you got at the start |
 | `rules`, `help` | Explains all this |
 
-**To be safe from your rivals' news, read at least 500 bytes a second for each rival,** so 2,000 in a game of five. A rival's turn sends you about 9 KB at most, and each rival may have two turns between yours. Their coming and going adds 2 KB at once, and then 200 bytes a second. At that speed you're never much over a minute behind, so read faster if turns are shorter than the usual three minutes. Four rivals together could send some 80 KB at once. The server keeps 64 KB for you, and the network's buffers have to hold the rest, as usual ones do.
+## Time, leaving and coming back
+A turn may take three minutes, unless the server's keeper has set another time, and may run out up to a second early. If yours runs out, you pass. You're warned with 20 seconds left, if turns are longer than that.
 
-A refusal is one line that begins with `error: `. The line `Your turn.` says that it's your move, and may be repeated.
+After `leave` or `quit`, your turns are passed at once. After a lost connection, that begins once a turn of yours runs out that you were disconnected for from start to end. While your turns are being passed, anyone in the game may have a hard computer stand in for you until you're back.
+
+When the game starts, you're sent a `rejoin` line with your seat's key. That line is all that you need to come back, and it closes any other connection that has your seat. A town closes when its game ends or every person has left, since computers never keep one open.
+
+**On a slow connection, read at least 500 bytes a second for each rival,** so 2,000 in a game of five. Your rivals' news then can't get you disconnected, and you're never much over a minute behind. Read faster if turns are shorter than the usual three minutes.
+
+## Computers
+A computer's *lead* is its points for a round, as `try` shows them, less the exact average of all the other seats'. It lists the allowed moves that would increase its lead, biggest increase first. Ties go by the move's plot in reading order, then no ladder before a ladder, then the ladder's other end. A ladder by itself is named from its earlier plot.
+- **Easy** lists rooms and raises, with and without ladders. It plays the middle one, or the earlier of two middles.
+- **Hard** first places the top ladder by itself, for as long as one is listed. Then it plays the top room or raise.
+- With no room or raise listed, either passes. So does one that runs out of time.
+- Neither takes up a ladder, so `hint` never suggests that.
+
+## Keeping a server
+`--listen HOST:PORT` says where players connect. `--turn-seconds N` says how long a turn may take, which is at least 1 and is usually 180. The server exits with 2 for a bad option, and with 1 for any other failure.
+
+One server holds many towns. It keeps them in memory, so they're lost when it stops. On SIGTERM it tells the players, closes their connections and exits with 0. There are no accounts and no encryption.
+
+If the server is paused, that time counts toward the turn that's under way, and never toward the next. So a pause can use up the turn that a dropped player has to come back in.
+
+### Limits on an address
+One address is one IPv4 address or one IPv6 /48. **A club that shares an address, or callers behind one proxy, share its limits,** so one of them can use those up for the rest.
+
+- **Deserted games.** A game with no person connected counts against the address that founded its town, even if the founder left before the start and a stranger deserted it. An address that has 1,000 or more can't found another town. Nobody can while there are 10,000 in all, counting at most 1,000 for each address. Joining a town that exists, `start` and `rejoin` still work then, and no game is closed.
+- **Wrong words.** For each private town, an address may send 100 wrong words at once, and then one a second, however many connections it uses. A missing word counts as wrong, and a right one doesn't count. While it has none left, its every `join` to that town is refused, even with the right word, and that uses nothing up. Other addresses, other towns and `rejoin` aren't affected.
+
+An address's open connections aren't limited, since a club may share one. A public server needs such a limit in front of it, or one caller can hold every connection and keep dropped players from coming back. Choose one that keeps callers' addresses, as a firewall does.
+
+### Load
+Computers think on other threads, for up to about 20 ms a move. Towns take turns at that, a move at a time and in order of asking, and hints have a line of their own. So on a very busy server computers and hints slow down, but other commands don't. On four cores, with 2,000 towns all waiting for computers, a move took 2.4 s and `map` took 6 ms at most.
+
+A rival's turn sends a player about 9 KB at most, and each rival may have two turns between that player's. A rival's coming and going adds 2 KB at once, and then 200 bytes a second. Four rivals together could send some 80 KB at once. The server keeps 64 KB for each player, and the network's buffers have to hold the rest, as usual ones do.
 
 ## What's proved
+`stet prove` proves these rules, for any input.
+
 **Building**
 - Every household always has a way to the well. That's checked on every move, and the check is proved to refuse a move just when someone would have none.
 - A move is accepted if it's the player's turn and it keeps the building rules above, and otherwise it's refused and leaves the game as it was.
@@ -113,13 +133,13 @@ A refusal is one line that begins with `error: `. The line `Your turn.` says tha
 **Turns**
 - Only the player whose turn it is can move or pass. A turn is only passed for a player who has run out of time or left.
 - Once a game is told that a player has lost their connection, they only count as having left if they miss a whole turn of their own.
-- Nothing sets a turn's clock back, be it a ladder, a lift, a lost connection or `rejoin`. Each turn is timed from a reading of the clock that's taken as it begins. Whenever the server checks a turn, that ends if its time is up, and never if a second or more is left. That it checks often enough is only tested.
+- Nothing sets a turn's clock back, be it a ladder, a lift, a lost connection or `rejoin`. Each turn is timed from a reading of the clock that's taken as it begins. Whenever the server checks a turn, that ends if its time is up, and never if a second or more is left.
 - A game never waits for a player who has left, unless a computer stands in for them.
 
 **Computers**
 - A computer only moves in the turn of its own seat, or of one that it stands in for. It only stands in for a person whose turns are being passed, so it never moves for someone who is connected or still being waited for.
 - What it plays is its level's choice for the town as it then stands. That keeps the building rules, builds just what was chosen, and changes no other town.
-- Every move that it chooses increases its lead, and it only chooses to pass if no room or raise would. Hard takes a ladder by itself whenever one is listed, and always the top of its list. Easy never places one by itself. That easy takes the middle of its list is only tested.
+- Every move that it chooses increases its lead, and it only chooses to pass if no room or raise would. Hard takes a ladder by itself whenever one is listed, and always the top of its list. Easy never places one by itself.
 - It never chooses to take up a ladder.
 - A town only closes when its game is over, or no person in it is connected or being waited for.
 - Asking for a hint changes no town. It's only allowed in the asker's turn, in a game with no other person.
@@ -127,33 +147,38 @@ A refusal is one line that begins with `error: `. The line `Your turn.` says tha
 **Keys**
 - A seat's stored key is only ever put in a message for that seat's player. No news, refusal or log can quote it.
 - Once a game has started, a connection only gets a seat by `rejoin` with that seat's key.
-- A connection that is being closed can't change anything by a command. That using a key closes the seat's old connection is only tested.
+- A connection that is being closed can't change anything by a command.
 
 **Towns**
 - A command only changes its sender's own town, or one that it names in `join` or `rejoin`. So founding a town never closes a game in another.
 - A town that's founded with a word has that word, and nothing that's done in it changes the word. A command from outside only gets a seat there, or changes the town, if it has the word or one of the town's keys.
 - Joining with a wrong word, or with none, is refused before the town's names, seats or game are looked at. It sends nobody else any news, and doesn't count toward the limit on taking a seat. A word for an open town is refused too.
-- A word is only tried once the server has found that the sender's address has a guess left for that town, and just the wrong ones are counted. That the count allows 100 and then one a second is only tested.
+- A word is only tried once the server has found that the sender's address has a guess left for that town, and just the wrong ones are counted.
 
-### Where the proofs stop
-The rules of building, turns and seats are proved for a game, given what the server tells it. It's only tested that the server passes on each move, each lost connection and the time as it should, and that a `join` never replaces a game that has the same town name.
+**Where the proofs stop.** The rules of building, turns and seats are proved for a game, given what the server tells it. The proofs are about work that finishes without a panic (an internal error). The search for a route and the check of a move are also proved not to panic, given stack for a route of 252 steps. Scoring, a computer's choice and the server aren't. A panic in a command would undo it and close its connection.
 
-The proofs are about work that finishes without a panic (an internal error). The search for a route and the check of a move are also proved not to panic, given stack for a route of 252 steps. Scoring, a computer's choice and the server aren't. A panic in a command would undo it and close its connection.
+## What's only tested
+`stet test --scripts` checks these on examples and on generated input, and no proof covers them.
 
-These are only tested too:
-- Reading a line as a command, including the names of plots, and handing it to the right town.
-- How many bytes rivals can send a player, and that a slow reader still gets her turns. That's with small towns, and the sizes above for the largest map were worked out by hand.
-- What players are shown, including the list from `ladders`, and that each message goes to the connection that it's for.
-- That keys are random, and that nothing else gives one away, such as the code that holds keys (src/seat_key.stet) or an echo of the line that held the key. Two games that differ only in their keys are tested to send the same bytes. Nothing checks how long a reply takes.
-- That the right word lets a friend in, that `towns` leaves out private towns, and that no word is shown or logged.
-- That every turn is checked on time, on a busy server and after a pause, that a move which comes too late isn't played in that turn, and that the mover is warned.
-- That a computer gets round to moving, and that computers and hints hold up no other town. The compiler does check that a move is only chosen by way of one function, which hands that work to another thread.
-- That a hint names hard's move for the town as it stands, and that a stand-in is given when it should be.
-- Gathering players and computers, the limit on coming and going, that a finished town does close, the limit on founding towns, and slow, silent or dropped connections.
+- **Commands.** A line is read as the right command, including the names of plots, and is handed to the right town. The server passes on each move, each lost connection and the time as it should.
+- **Messages.** Players are shown the right things, including the list from `ladders`, and each message goes to the connection that it's for.
+- **Turns.** Every turn is checked on time, even on a busy server or after a pause. The mover is warned, and a move that comes too late isn't played in that turn.
+- **Computers.** A computer gets round to moving, and easy takes the middle of its list. A hint names hard's move for the town as it stands, and a stand-in is given when it should be. Computers and hints hold up no other town. The compiler does check that a move is only chosen by way of one function, which hands that work to another thread.
+- **Keys.** Using a key closes the seat's old connection. Keys are random, and nothing else gives one away, such as the code that holds keys (src/seat_key.stet) or an echo of the line that held the key. Two games that differ only in their keys send the same bytes. Nothing checks how long a reply takes.
+- **Towns.** Players and computers gather as they should, a `join` never replaces a game that has the same town name, and a finished town does close. The limits on founding towns and on coming and going are kept.
+- **Words.** The right word lets a friend in, `towns` leaves out private towns, and no word is shown or logged. The count of wrong words allows 100, and then one a second.
+- **Connections.** Slow, silent and dropped connections are dealt with, and so is a shutdown. Rivals can only send a player so many bytes, and a slow reader still gets her turns. That's tested with small towns, and the sizes under "Load" for the largest map were worked out by hand.
 
 ## The code
-- **The game** uses no ports. In src/, each of grid, layout, routes, town, journeys, scoring, game and strategy (a computer's choice) builds on those before it.
+NOTES.md has the rules that must always hold, and the small ones that this page leaves out. The modules are in src/.
+
+- **The game** uses no ports. Each of grid, layout, routes, town, journeys, scoring, game and strategy (a computer's choice) builds on those before it.
 - **The rules that the claims use** are in building_rules, scoring_rules and strategy_rules, and in the spec functions of grid, layout, routes and game. They repeat the game's numbers on purpose, so change a rule in both places.
 - **What players read** is in drawing, reports, refusal and help.
-- **The server** is main, talk (one connection), protocol, state (all the towns), party (one town's players), address, arrivals, desertions, guesses, seat_key, town_word, outboxes, turn_clock and thinking (which runs computers and hints).
-- src/scenes/ plays against the server on a simulated network. On the built one, test/run.stet plays fifty full games, test/computers.stet times a game beside twenty against computers, test/strangers.stet reaches the limits on an address, and test/lifts.stet floods a rival with lifts.
+- **One town's players** are in party, whose parts are party_seats, party_moves and party_turns. It uses seat_key, town_word and turn_timer.
+- **The server** is main, talk (one connection), protocol, state (all the towns) and outboxes. Beside the connections, turn_clock ends overdue turns, and thinking runs computers and hints.
+- **The limits** are in arrivals (how often a seat is taken), desertions and guesses. The last two count by the type in address.
+
+A line goes from talk to protocol, which reads it as a command, and then to `State.run`, which puts the reply and any news in the outboxes. A refusal comes back to talk, which sends its words. So does a request for a hint, which talk hands to thinking.
+
+A module's own tests are beside it. Those in src/scenes/ play against the server on a simulated network, with a file for each subject, and src/main.tests starts that server for them. The scripts in test/ run the built server, by way of test/harness.stet. There run.stet plays fifty full games, computers.stet times a game beside twenty against computers, strangers.stet reaches the limits on an address, and lifts.stet floods a rival with lifts.

@@ -5,6 +5,23 @@ import ../main { with_server }
 import ./errors
 import ./helpers { join, receive, send, start_game }
 
+test "README's first round goes as it's shown" with scenarios {
+  with_server(() => {
+    start_game(["ann", "bob"])
+    _ = send("ann", "room d4 e4\n")
+    for news in [send("bob", "room c4 b4\n"), receive("ann")] {
+      expect news.contains("\n    a     b     c     d     e     f     g     h     i\n")
+      expect news.contains("\n4  ,,,    .  =[$  ] [@  ]=( W )   .     .     .    ,,,\n")
+      expect news.contains("""
+        Round 1 ends, and the households walk.
+               journeys  busy roofs  favors in  favors out  points  total
+        @ ann         8           0          1           1       8      8
+        $ bob         8           0          1           1       8      8
+        """)
+    }
+  })
+}
+
 test "two players build, walk and play to the end" with scenarios {
   with_server(() => {
     start_game(["ann", "bob"])
