@@ -179,6 +179,6 @@ NOTES.md has the rules that must always hold, and the small ones that this page 
 - **The server** is main, talk (one connection), protocol, state (all the towns) and outboxes. Beside the connections, turn_clock ends overdue turns, and thinking runs computers and hints.
 - **The limits** are in arrivals (how often a seat is taken), desertions and guesses. The last two count by the type in address.
 
-A line goes from talk to protocol, which reads it as a command, and then to `State.run`, which puts the reply and any news in the outboxes. A refusal comes back to talk, which sends its words. So does a request for a hint, which talk hands to thinking.
+A line goes from talk to protocol, which reads it as a command, and then to `State.run`, which puts the reply and any news in the outboxes. If it's refused, `State.refuse` writes the `error: ` line. If it needs a hint, `State.run` says so, and talk has thinking work that out.
 
 A module's own tests are beside it. Those in src/scenes/ play against the server on a simulated network, with a file for each subject, and src/main.tests starts that server for them. The scripts in test/ run the built server, by way of test/harness.stet. There run.stet plays fifty full games, computers.stet times a game beside twenty against computers, strangers.stet reaches the limits on an address, and lifts.stet floods a rival with lifts.

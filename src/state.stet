@@ -71,10 +71,11 @@ pub fn State.disconnect(edit self, edit tx: Tx, client: Client) {
 
 // What's left for a connection to do once its command has run.
 pub type Outcome =
-  | done              // Any reply is in its outbox.
-  | refused(Refusal)  // Unlike a failure, this keeps the change, which has counted a wrong word.
-  | needs_hint        // One is allowed, but takes too long to work out during a change.
+  | done        // Any reply is in its outbox.
+  | needs_hint  // One is allowed, but takes too long to work out during a change.
 
+// If this fails, its draft is dropped, so the caller passes the refusal to `refuse` in a new
+// change.
 pub fn State.run(edit self, edit tx: Tx, client: Client, command: Command) -> Outcome
     fails Refusal {
   // A connection that is being closed may still have a line on its way, which changes nothing.
@@ -125,7 +126,7 @@ pub fn State.run(edit self, edit tx: Tx, client: Client, command: Command) -> Ou
       @outboxes.tell_last(edit tx, client, "Goodbye.")
     }
     :towns => @outboxes.tell(edit tx, client, @list_towns())
-    :join(town, player, word) => return @join(edit tx, client, town, player, word)
+    :join(town, player, word) => @join(edit tx, client, town, player, word)
     :rejoin(town, key) => @rejoin(edit tx, client, town, key)
     :computer(name, level) =>
       @change_party(edit tx, client, party => party.seat_computer(name, level))
@@ -167,6 +168,11 @@ spec fn State.is_opened_by(self, command: Command, town: Name) -> Bool {
     :rejoin(named, key) => named == town and any seat: Seat { party.is_key_to(seat, key) }
     else => false
   }
+}
+
+// Every refusal becomes its reply here.
+pub fn State.refuse(edit self, edit tx: Tx, client: Client, why: Refusal) {
+  @outboxes.tell(edit tx, client, "error: {refusal.words(why)}")
 }
 
 pub fn State.is_playing(self, client: Client) -> Bool {
@@ -234,20 +240,13 @@ fn State.list_towns(self) -> Text {
   lines.join("\n")
 }
 
-fn State.join(
-  edit self,
-  edit tx: Tx,
-  client: Client,
-  town: Name,
-  player: Name,
-  word: TownWord?,
-) -> Outcome {
+fn State.join(edit self, edit tx: Tx, client: Client, town: Name, player: Name, word: TownWord?) {
   // A word is only tried for an address that has a guess left, and a wrong one always costs it one.
   claim before Party.join(_) {
     last Guesses.has_one_left(town: town, address: client.address) returned true
   }
 
-  claim if Party.join failed Refusal.wrong_word { succeeds and result == :refused(:wrong_word) }
+  claim if Party.join failed Refusal.wrong_word { succeeds }
   claim (Party.join failed Refusal.wrong_word)
     == (Guesses.count_wrong(town: town, address: client.address) called)
 
@@ -263,12 +262,11 @@ fn State.join(
   news = party.join(client, player, key, word) catch :wrong_word {
     // This refusal can't be a failure, since the count would be dropped along with the draft.
     @guesses.count_wrong(town, client.address)
-    return :refused(:wrong_word)
+    return @refuse(edit tx, client, :wrong_word)
   }
 
   @town_of.put(client, town)
   @finish_change(edit tx, town, news)
-  :done
 }
 
 fn State.start(edit self, edit tx: Tx, client: Client) {

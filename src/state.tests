@@ -15,19 +15,18 @@ fn State.run_lines(edit self, edit tx: Tx, client: Client, lines: [Str]) {
 }
 
 // As in the server, the command runs on a draft, which is dropped if it fails.
-fn State.run_on_draft(edit self, edit tx: Tx, client: Client, command: Command) -> Outcome {
+fn State.run_on_draft(edit self, edit tx: Tx, client: Client, command: Command) {
   var draft = copy self
-  outcome = draft.run(edit tx, client, command)
+  _ = draft.run(edit tx, client, command)
   self = take draft
-  outcome
 }
 
-// Runs a line for a client who has read all their news, and returns the refusal if there is one.
+// Runs a line for a client who has read all their news, and returns the refusal if it fails.
 fn State.attempt(edit self, edit tx: Tx, client: Client, line: Str) -> Refusal? {
   _ = @outboxes.take_output(client)
   command = protocol.parse(line)
-  outcome = @run_on_draft(edit tx, client, command) catch why { return why }
-  if outcome is :refused(why) { why } else { none }
+  @run_on_draft(edit tx, client, command) catch why { return why }
+  none
 }
 
 // Lets time pass, and then does what the server's clock does.
@@ -192,7 +191,7 @@ test "whatever a crowd does, every client has one seat at most, and no game is s
     }
 
     command = protocol.parse(random_line(edit rng, keys))
-    _ = state.run_on_draft(edit tx, clients[at], command) catch _ { continue }
+    state.run_on_draft(edit tx, clients[at], command) catch _ { continue }
     state.tick_after(edit tx, 1s)
 
     if rng.below(4) == 0 { _ = state.serve_next_in_line(edit tx) }

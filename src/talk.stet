@@ -62,12 +62,10 @@ pub fn handle_connection(edit connection: listener.Connection) {
   }
 }
 
-// Every refusal becomes its reply here. People type these lines by hand, so a mistake doesn't end
-// the connection.
+// People type these lines by hand, so a mistake doesn't end the connection.
 fn handle_line(edit connection: listener.Connection, client: Client, line: [u8]) {
-  run_line(edit connection, client, line) catch Refusal(refused) {
-    reply = "error: {refusal.words(refused)}"
-    shared_state.change(Shared, (state, tx) => state.outboxes.tell(edit tx, client, reply))
+  run_line(edit connection, client, line) catch Refusal(why) {
+    shared_state.change(Shared, (state, tx) => state.refuse(edit tx, client, why))
   }
 }
 
@@ -76,7 +74,6 @@ fn run_line(edit connection: listener.Connection, client: Client, line: [u8]) {
   turn_clock.tick_town_of(client)
   match shared_state.change(Shared, (state, tx) => state.run(edit tx, client, command)) {
     :done => {}
-    :refused(why) => fail why
     :needs_hint => {
       connection.flush()  // Earlier replies shouldn't wait for this one.
       thinking.give_hint(client)
